@@ -1,0 +1,33 @@
+fn at(latitude: Latitude, longitude: Longitude) -> Position { Position { latitude, longitude } }
+
+test "distances agree with published ones" {
+  expect miles_between(at(36.12, -86.67), at(33.94, -118.40)) == 1793  // Nashville to Los Angeles
+  expect miles_between(at(40.0, -90.0), at(41.0, -90.0)) == 69  // a degree of latitude
+  expect miles_between(at(60.0, 10.0), at(60.0, 11.0)) == 34  // a degree of longitude at 60 north
+}
+
+test "the date line, the poles and opposite sides of the earth" {
+  expect miles_between(at(0.0, 179.5), at(0.0, -179.5)) == 69
+  expect miles_between(at(90.0, 0.0), at(90.0, 120.0)) == 0
+  expect miles_between(at(90.0, 0.0), at(-90.0, 0.0)) == 12_436
+  expect miles_between(at(10.0, 20.0), at(-10.0, -160.0)) == 12_436
+}
+
+test "two ends of a truck stop are the same place" {
+  expect miles_between(at(41.618, -90.781), at(41.621, -90.776)) == 0
+}
+
+test "a distance is the same both ways, and zero from a place to itself" (
+  a: Position,
+  b: Position,
+) {
+  expect miles_between(a, b) == miles_between(b, a)
+  expect miles_between(a, a) == 0
+}
+
+test "drivable miles are rounded down, and never overflow" {
+  expect drivable_miles(65, 0s) == 0
+  expect drivable_miles(65, 30m) == 32
+  expect drivable_miles(60, 1h - 1us) == 59
+  expect drivable_miles(Int.max_value(), 10_000h) == i128(Int.max_value()) * 10_000
+}
