@@ -1,0 +1,82 @@
+import ./fixtures { sample_log, sample_receipts, sample_week }
+
+fn refusal(log: Str, receipts: Str) -> Text {
+  _ = read_week(log, receipts) catch e { return "{e.export.name}: {e.message}" }
+  "accepted"
+}
+
+fn log_refusal(from: Str, to: Str) -> Text {
+  refusal(sample_log.replace(from, to), sample_receipts)
+}
+
+fn receipts_refusal(from: Str, to: Str) -> Text {
+  refusal(sample_log, sample_receipts.replace(from, to))
+}
+
+fn with_rows_reversed(text: Str) -> Text {
+  lines = text.lines()
+  "{lines[0]}\n{lines[1..].reversed().join("\n")}"
+}
+
+test "a driving entry leads to where the next entry was logged" {
+  entries = sample_week().entries.values
+  expect entries[1].destination == entries[2].position
+  expect entries[4].destination == entries[4].position
+}
+
+test "rows are put in order of time" {
+  loaded = read_week(with_rows_reversed(sample_log), with_rows_reversed(sample_receipts))
+  expect loaded.entries.values == sample_week().entries.values
+  expect loaded.receipts.values == sample_week().receipts.values
+}
+
+test "a spreadsheet's export, with other columns and another UTC offset" {
+  loaded = read_week(
+    sample_log,
+    "\u{feff}Receipt, Amount, Kind, Time, Place, Longitude, Latitude, Driver\r\n"
+      + "R1, 4.20, toll, 2027-01-04T13:40:00Z,\"Dixon, IL\", -89.44, 41.81, DANA RUIZ\r\n",
+  )
+  expect loaded.receipts.values
+    == [Receipt { ..sample_week().receipts.values[0], place: "Dixon, IL" }]
+  expect loaded.utc_offset == -360
+}
+
+test "a log that contradicts itself is refused" {
+  expect log_refusal("E3,on_duty,2027-01-04T09:15", "E3,on_duty,2027-01-04T09:14")
+    == "log: E3 starts before E2 ends"
+  expect log_refusal("E3,on_duty,2027-01-04T09:15", "E3,on_duty,2027-01-04T09:45")
+    == "log: line 4: E3 doesn't end after it starts"
+  expect log_refusal("E3", "E2") == "log: line 4: E2 is listed twice"
+}
+
+test "another driver's rows are refused" {
+  expect log_refusal("Dana Ruiz,E2", "Lee Park,E2")
+    == "log: line 3: this row is for Lee Park, but the log is for Dana Ruiz"
+  expect receipts_refusal("Dana Ruiz", "Lee Park")
+    == "receipts: line 2: this row is for Lee Park, but the log is for Dana Ruiz"
+}
+
+test "a bad cell is refused, by its line and column" {
+  expect receipts_refusal("07:40:00-06:00", "07:40:00")
+    == "receipts: line 2: time: must be a time with its UTC offset, like 2027-01-04T06:00:00-06:00"
+  expect receipts_refusal("R2", "R1") == "receipts: line 3: R1 is listed twice"
+  expect receipts_refusal("R2", " ") == "receipts: line 3: receipt: can't be blank"
+  expect receipts_refusal("41.810", "90.1") == "receipts: line 2: latitude: must be from -90 to 90"
+  expect receipts_refusal("41.810", "NaN").starts_with("receipts: line 2: latitude: ")
+  expect receipts_refusal("weigh", "lunch").starts_with("receipts: line 4: kind: ")
+  expect receipts_refusal("Dixon IL", "Dixon, IL").starts_with("receipts: line 2: ")
+}
+
+test "a week needs a log, but may have no receipts" {
+  expect refusal(sample_log.lines()[0], sample_receipts) == "log: the log has no entries"
+  expect refusal(sample_log, sample_receipts.lines()[0]) == "accepted"
+  expect refusal(sample_log, "") == "receipts: the file is empty"
+}
+
+test "a damaged export is read or refused, and never panics" (position: u16, new_byte: u8?) {
+  var damaged = copy each(sample_log, sample_receipts).bytes
+  index = Int(position) % damaged.size
+  if new_byte is some(byte) { damaged[index] = byte } else { damaged.truncate(index) }
+  _ = refusal(damaged.utf8_lossy(), sample_receipts)
+  _ = refusal(sample_log, damaged.utf8_lossy())
+}
