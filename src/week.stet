@@ -61,3 +61,12 @@ pub fn Week.add_entry(edit self, take entry: Entry) -> Bool {
 }
 
 pub fn Week.add_receipt(edit self, take receipt: Receipt) { _ = @receipts.add(receipt) }
+
+// Returns the entry that covers this time, or none if the log has a hole there.
+pub fn Week.entry_at(self, at: Moment) -> Id<Entry>? {
+  claim every id: Id<Entry> {
+    (result == id) == (@entries.has(id) and @entries.at(id).covers(at))
+  }
+
+  @entries.ids().first_where(id => @entries.at(id).covers(at))
+}

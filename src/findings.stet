@@ -1,0 +1,79 @@
+// What a receipt from off-duty time says about the log. That depends only on the log, so matching
+// a receipt to some other entry can't make a finding go away.
+import idmap { Id }
+import ./travel { Miles, Mph }
+import ./week { Entry, Receipt, Week }
+
+// `entry` is the off-duty entry that the receipt's time falls in, and `miles` is the distance
+// between them. `gap` runs from the entry's start, when its location was logged, to the receipt.
+pub data Finding {
+  receipt: Id<Receipt>,
+  entry: Id<Entry>,
+  miles: Miles,
+  gap: Duration,
+  drivable_miles: i128,
+}
+
+// A flagged finding is a possible falsification, and any other is a note.
+pub fn Finding.is_flagged(self) -> Bool { @miles > @drivable_miles }
+
+spec fn is_during(entry: Entry, receipt: Receipt) -> Bool {
+  entry.start <= receipt.time < entry.end
+}
+
+spec fn is_resting(entry: Entry) -> Bool { entry.status is :off_duty | :sleeper }
+
+spec fn is_out_of_reach(entry: Entry, receipt: Receipt, top_speed: Mph) -> Bool {
+  miles = travel.miles_between(entry.position, receipt.position)
+  miles * 3_600_000_000 > top_speed * (receipt.time.micros() - entry.start.micros())
+}
+
+// The finding's receipt and entry exist, the receipt is from that entry's off-duty time, and it's
+// flagged exactly if it's out of reach.
+pub spec fn is_justified(finding: Finding, week: Week, top_speed: Mph) -> Bool {
+  week.receipts.get(finding.receipt) is some(receipt)
+    and week.entries.get(finding.entry) is some(entry)
+    and is_resting(entry)
+    and is_during(entry, receipt)
+    and finding.is_flagged() == is_out_of_reach(entry, receipt, top_speed)
+}
+
+pub spec fn is_from_off_duty_time(receipt: Receipt, week: Week) -> Bool {
+  any id: Id<Entry> {
+    week.entries.get(id) is some(entry) and is_resting(entry) and is_during(entry, receipt)
+  }
+}
+
+pub fn finding_for(week: Week, id: Id<Receipt>, top_speed: Mph) -> Finding? {
+  require week.receipts.has(id)
+  claim (result is not none) == is_from_off_duty_time(week.receipts.at(id), week)
+  claim if result is some(found) { found.receipt == id and is_justified(found, week, top_speed) }
+
+  // Nothing is held against a driver who was logged as working at the time.
+  claim every other: Id<Entry> {
+    if week.entries.get(other) is some(working) and working.status is :driving | :on_duty {
+      if is_during(working, week.receipts.at(id)) { result is none }
+    }
+  }
+
+  receipt = week.receipts.at(id)
+  entry_id = try week.entry_at(receipt.time)
+  entry = week.entries.at(entry_id)
+  if not entry.status.is_off_duty { return none }
+  gap = receipt.time - entry.start
+  Finding {
+    receipt: id,
+    entry: entry_id,
+    miles: travel.miles_between(entry.position, receipt.position),
+    gap,
+    drivable_miles: travel.drivable_miles(top_speed, gap),
+  }
+}
+
+// Giving the driver the benefit of a higher speed never turns a note into a flag.
+pub proof fn faster_never_flags_more(week: Week, id: Id<Receipt>, slow: Mph, fast: Mph) {
+  require week.receipts.has(id), slow <= fast
+  claim if finding_for(week, id, fast) is some(at_fast) and at_fast.is_flagged() {
+    finding_for(week, id, slow) is some(at_slow) and at_slow.is_flagged()
+  }
+}
