@@ -1,0 +1,92 @@
+// What the auditor has decided so far.
+import idmap { Groups, Id }
+import ./travel { Mph }
+import ./week { Entry, Receipt, Week }
+
+// The auditor's answer to a receipt's flag. A receipt with no flag stays `unreviewed`.
+pub type Review = unreviewed | confirmed | dismissed
+
+// A receipt is open until it's in `decided`, which is in the order that the decisions were made.
+// An entry may have several receipts, as a drive has several tolls.
+pub type Audit {
+  pub readonly week: Week,
+  pub readonly top_speed: Mph,
+  pub readonly matches: Groups<Entry, Receipt> = Groups.new(),
+  pub readonly decided: Map<Id<Receipt>, Review> = Map(),
+}
+  claim @matches.joins(@week.entries, @week.receipts)
+  claim every id: Id<Receipt> {
+    if @decided.has(id) { @week.receipts.has(id) }
+  }
+  claim every id: Id<Receipt> {
+    if @matches.owner_of(id) is not none { @decided.has(id) }
+  }
+
+  // The evidence never changes, so whatever a finding names is still there for the report.
+  claim every method { identical(@week, old @week) and @top_speed == old @top_speed }
+
+pub fn Audit.new(take week: Week, top_speed: Mph) -> Audit { Audit { week, top_speed } }
+
+// Returns the earliest receipt that's still open.
+pub fn Audit.next_receipt(self) -> Id<Receipt>? {
+  claim if result is some(id) { @week.receipts.has(id) and not @decided.has(id) }
+  claim if result is none {
+    every id: Id<Receipt> {
+      if @week.receipts.has(id) { @decided.has(id) }
+    }
+  }
+
+  @week.receipts.ids().first_where(id => not @decided.has(id))
+}
+
+pub fn Audit.open_count(self) -> Int { @week.receipts.size() - @decided.size }
+
+pub fn Audit.last_decided(self) -> Id<Receipt>? { @decided.keys().last() }
+
+spec fn Audit.agrees_on(self, other: Audit, id: Id<Receipt>) -> Bool {
+  @matches.owner_of(id) == other.matches.owner_of(id) and @decided.get(id) == other.decided.get(id)
+}
+
+// Matches an open receipt to the entry, or leaves it unexplained if that's none.
+pub fn Audit.decide(edit self, receipt: Id<Receipt>, entry: Id<Entry>?, review: Review) {
+  require @week.receipts.has(receipt), not @decided.has(receipt)
+  require if entry is some(id) { @week.entries.has(id) }
+  claim @matches.owner_of(receipt) == entry and @decided.get(receipt) == review
+  claim every other: Id<Receipt> { other == receipt or @agrees_on(old self, other) }
+
+  @decided[receipt] = review
+  if entry is some(id) { @matches.put(id, receipt) }
+}
+
+// Opens a receipt again, and takes it off its entry.
+pub fn Audit.undo(edit self, receipt: Id<Receipt>) {
+  claim @matches.owner_of(receipt) is none and not @decided.has(receipt)
+  claim every other: Id<Receipt> { other == receipt or @agrees_on(old self, other) }
+
+  _ = @matches.remove_member(receipt)
+  @decided.retain((id, _) => id != receipt)
+}
+
+// After a decision and its undo, every receipt has the entry and the review that it had before, and
+// every entry has the receipts that it had before.
+pub fn undo_restores_both_sides(
+  before: Audit,
+  receipt: Id<Receipt>,
+  entry: Id<Entry>?,
+  review: Review,
+) -> ProofOnly<Bool> {
+  require before.week.receipts.has(receipt), not before.decided.has(receipt)
+  require if entry is some(id) { before.week.entries.has(id) }
+  claim result
+
+  var after = copy before
+  after.decide(receipt, entry, review)
+  after.undo(receipt)
+  proof_only(
+    every id: Id<Receipt> {
+      after.agrees_on(before, id) and every owner: Id<Entry> {
+        after.matches.members_of(owner).has(id) == before.matches.members_of(owner).has(id)
+      }
+    }
+  )
+}
