@@ -1,9 +1,10 @@
 // reconcile LOG RECEIPTS --top-speed MPH
 import cli
 import io
-import printf
 import system
+import ./audit { Audit }
 import ./exports
+import ./report
 import ./travel { Mph }
 import ./week { Week }
 
@@ -39,8 +40,9 @@ fn main() -> u8 {
     }
   }
 
-  entries = loaded.entries.size().with_noun("log entry", "log entries")
-  receipts = loaded.receipts.size().with_noun("receipt", "receipts")
-  Console.print(printf.replace_control_chars("{loaded.driver}: {entries}, {receipts}"))
+  io.write_stdout(report.render(Audit.new(loaded, options.top_speed))) catch e {
+    return report_error(3, "the report is incomplete: {e.text()}")
+  }
+
   0
 }

@@ -9,9 +9,13 @@ fn with_sample(scene: fn()) {
   scenarios.run(main, autostart: false, files: files, scene)
 }
 
-test "the sample week is loaded" with scenarios {
+test "a receipt that nobody reviewed is unexplained, and its flag is still reported"
+    with scenarios {
   with_sample(() => {
-    expect run_command(sample) == CommandResult { stdout: "Dana Ruiz: 8 log entries, 6 receipts\n" }
+    result = run_command(sample)
+    expect result.exit_code == 0
+    expect result.stdout.contains("Matched pairs (0)\n\nUnexplained receipts (6)\n")
+    expect result.stdout.contains("Findings (2)\n  Possible falsification: not reviewed\n")
   })
 }
 

@@ -1,0 +1,101 @@
+// The report that ends an audit: the matched pairs, the unexplained receipts and the findings.
+import idmap { Id }
+import printf { replace_control_chars }
+import ./audit { Audit }
+import ./findings { Finding, finding_for, is_from_off_duty_time, is_justified }
+import ./week { Entry, Receipt }
+import ./wording { describe_entry, describe_match, describe_reach, describe_receipt, describe_zone }
+
+data Pair { receipt: Id<Receipt>, entry: Id<Entry> }
+data Report { matched: List<Pair>, unexplained: List<Id<Receipt>>, findings: List<Finding> }
+
+spec fn Report.times_listed(self, id: Id<Receipt>) -> Int {
+  @matched.count(pair => pair.receipt == id) + @unexplained.count(listed => listed == id)
+}
+
+fn compile(audit: Audit) -> Report {
+  // Each receipt is listed exactly once, as the auditor decided, and nothing else is listed.
+  claim every id: Id<Receipt> {
+    result.times_listed(id) == if audit.week.receipts.has(id) { 1 } else { 0 }
+  }
+
+  claim every pair in result.matched {
+    audit.matches.owner_of(pair.receipt) == pair.entry and audit.week.entries.has(pair.entry)
+  }
+
+  claim every id in result.unexplained { audit.matches.owner_of(id) is none }
+
+  // Every finding is borne out by a receipt and an entry that exist, and none is left out.
+  claim every finding in result.findings { is_justified(finding, audit.week, audit.top_speed) }
+  claim every id: Id<Receipt> {
+    if audit.week.receipts.get(id) is some(receipt) and is_from_off_duty_time(receipt, audit.week) {
+      result.findings.any(finding => finding.receipt == id)
+    }
+  }
+
+  var report = Report { matched: [], unexplained: [], findings: [] }
+  receipts = audit.week.receipts.ids()
+  for at, receipt in receipts {
+    invariant every id: Id<Receipt> {
+      report.times_listed(id) == if receipts[..at].has(id) { 1 } else { 0 }
+    }
+
+    invariant every id in receipts[..at] {
+      if is_from_off_duty_time(audit.week.receipts.at(id), audit.week) {
+        report.findings.any(finding => finding.receipt == id)
+      }
+    }
+
+    if audit.matches.owner_of(receipt) is some(entry) {
+      report.matched.push(Pair { receipt, entry })
+    } else {
+      report.unexplained.push(receipt)
+    }
+
+    if finding_for(audit.week, receipt, audit.top_speed) is some(finding) {
+      report.findings.push(finding)
+    }
+  }
+
+  report
+}
+
+pub fn render(audit: Audit) -> Text {
+  report = compile(audit)
+  flags = report.findings.filter(finding => finding.is_flagged())
+  notes = report.findings.filter(finding => not finding.is_flagged())
+  "Receipt audit for {replace_control_chars(audit.week.driver)}\n"
+    + "Top speed {audit.top_speed} mph. Times are {describe_zone(audit.week)}.\n"
+    + section("Matched pairs", report.matched.map(pair => pair_lines(audit, pair)))
+    + section("Unexplained receipts", report.unexplained.map(id => unexplained_lines(audit, id)))
+    + section("Findings", (flags + notes).map(finding => finding_lines(audit, finding)))
+}
+
+fn section(title: Str, items: [Text]) -> Text { "\n{title} ({items.size})\n{items.join("")}" }
+
+fn pair_lines(audit: Audit, pair: Pair) -> Text {
+  "  {describe_receipt(audit.week, pair.receipt)}\n"
+    + "    -> {describe_match(audit.week, pair.entry, pair.receipt)}\n"
+}
+
+fn unexplained_lines(audit: Audit, receipt: Id<Receipt>) -> Text {
+  state = if audit.decided.has(receipt) { "" } else { " (not reviewed)" }
+  "  {describe_receipt(audit.week, receipt)}{state}\n"
+}
+
+fn finding_lines(audit: Audit, finding: Finding) -> Text {
+  heading = if not finding.is_flagged() {
+    "Note: off duty, but within reach"
+  } else {
+    match audit.decided.get(finding.receipt) {
+      some(:confirmed) => "Possible falsification: confirmed by the auditor"
+      some(:dismissed) => "Possible falsification: dismissed by the auditor"
+      some(:unreviewed) | none => "Possible falsification: not reviewed"
+    }
+  }
+
+  "  {heading}\n"
+    + "    Receipt {describe_receipt(audit.week, finding.receipt)}\n"
+    + "    Entry {describe_entry(audit.week, finding.entry)}\n"
+    + "    {describe_reach(finding, audit.top_speed)}\n"
+}

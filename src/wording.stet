@@ -1,0 +1,82 @@
+// How receipts, entries and findings are put in words, at the prompt and in the report. Each is one
+// line, and text from the exports can't break it or control the terminal.
+import idmap { Id }
+import printf { replace_control_chars }
+import time
+import ./findings { Finding }
+import ./fit
+import ./week { Entry, Receipt, Week }
+
+const weekdays: [Str; 7] = ["Mon", "Tue", "Wed", "Thu", "Fri", "Sat", "Sun"]
+
+pub fn describe_zone(week: Week) -> Text {
+  minutes = week.utc_offset.abs()
+  sign = if week.utc_offset < 0 { "-" } else { "+" }
+  "UTC{sign}{(minutes / 60).zero_pad(2)}:{(minutes % 60).zero_pad(2)}"
+}
+
+fn day(week: Week, at: Moment) -> Text {
+  date = time.date(at + 1m * week.utc_offset)
+  "{weekdays[date.weekday() - 1]} {date}"
+}
+
+fn clock(week: Week, at: Moment) -> Text {
+  local = time.time_of_day(at + 1m * week.utc_offset)
+  seconds = if local.second == 0 { "" } else { ":{local.second.zero_pad(2)}" }
+  "{local.hour.zero_pad(2)}:{local.minute.zero_pad(2)}{seconds}"
+}
+
+fn length(duration: Duration) -> Text {
+  seconds = duration.seconds()
+  counts: List<(Int, Str)> = [
+    (seconds / 3600, "h"),
+    (seconds / 60 % 60, "min"),
+    (seconds % 60, "s"),
+  ]
+  parts = counts.filter(((count, _)) => count > 0).map(((count, unit)) => "{count} {unit}")
+  if parts.is_empty() { "0 min" } else { parts.join(" ") }
+}
+
+fn miles(count: i128) -> Text {
+  if count == 1 { "1 mile" } else { "{count} miles" }
+}
+
+fn with_place(description: Str, place: Str) -> Text {
+  replace_control_chars(if place.is_empty() { "{description}" } else { "{description}, {place}" })
+}
+
+pub fn describe_receipt(week: Week, id: Id<Receipt>) -> Text {
+  receipt = week.receipts.at(id)
+  when = "{day(week, receipt.time)} {clock(week, receipt.time)}"
+  with_place("{receipt.name} {receipt.kind.name}, {when}", receipt.place)
+}
+
+pub fn describe_entry(week: Week, id: Id<Entry>) -> Text {
+  entry = week.entries.at(id)
+  start_day = day(week, entry.start)
+  end_day = day(week, entry.end)
+  end = if end_day == start_day {
+    clock(week, entry.end)
+  } else {
+    "{end_day} {clock(week, entry.end)}"
+  }
+
+  when = "{start_day} {clock(week, entry.start)} to {end}"
+  with_place("{entry.name} {entry.status.label}, {when}", entry.place)
+}
+
+// Describes an entry, and how far the receipt is from it in time and in place.
+pub fn describe_match(week: Week, entry: Id<Entry>, receipt: Id<Receipt>) -> Text {
+  apart = fit.fit_of(week.entries.at(entry), week.receipts.at(receipt))
+  var misses = List<Text>()
+  if apart.time_off > 0s { misses.push(length(apart.time_off)) }
+  if apart.miles_off > 0 { misses.push(miles(apart.miles_off)) }
+  remark = if misses.is_empty() { "fits" } else { "{misses.join(" and ")} off" }
+  "{describe_entry(week, entry)} ({remark})"
+}
+
+// Gives the figures that make a finding a flag or a note.
+pub fn describe_reach(finding: Finding, top_speed: Int) -> Text {
+  "{miles(finding.miles)} from the logged location, {length(finding.gap)} after it was logged; "
+    + "{top_speed} mph covers {miles(finding.drivable_miles)}"
+}
