@@ -5,6 +5,7 @@ import system
 import ./audit { Audit }
 import ./exports
 import ./report
+import ./session
 import ./travel { Mph }
 import ./week { Week }
 
@@ -40,9 +41,12 @@ fn main() -> u8 {
     }
   }
 
-  io.write_stdout(report.render(Audit.new(loaded, options.top_speed))) catch e {
+  // The report is printed however the session ends, so that the auditor's work isn't lost.
+  var progress = Audit.new(loaded, options.top_speed), exit_code: u8 = 0
+  session.run(edit progress) catch e { exit_code = report_error(1, "the session broke off: {e}") }
+  io.write_stdout(report.render(progress)) catch e {
     return report_error(3, "the report is incomplete: {e.text()}")
   }
 
-  0
+  exit_code
 }

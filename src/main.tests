@@ -35,3 +35,112 @@ test "the auditor has to state a top speed" with scenarios {
     expect result.exit_code == 2 and result.stdout == "" and result.stderr.contains("--top-speed")
   })
 }
+
+// Runs the sample week with these answers, which are written with a ; between lines.
+fn answer(lines: Str) -> CommandResult {
+  result = run_command(sample, input: "{lines.replace(";", "\n")}\n")
+  expect result.exit_code == 0
+  result
+}
+
+// Reads the report back in brief: "R1=E2" for a matched pair, and "R1" for an unexplained receipt.
+fn outcome(result: CommandResult) -> Text {
+  var listed = List<Text>()
+  for line in result.stdout.cut_text("\nFindings").0.lines() {
+    if line.starts_with("  R") { listed.push(line[2..4]) }
+    if line.starts_with("    -> ") { listed[listed.size - 1] += "={line[7..9]}" }
+  }
+
+  listed.join(" ")
+}
+
+test "accepting every proposal" with scenarios {
+  with_sample(() => {
+    result = answer("a;a;a;a;a;y;a;done")
+    expect outcome(result) == "R1=E2 R2=E3 R3=E4 R4=E5 R5=E6 R6=E8"
+    expect result.stdout.contains("Possible falsification: confirmed by the auditor")
+    expect result.stderr.contains(
+      "Receipt 2 of 6: R2 fuel, Mon 2027-01-04 09:25, Walcott IA\n  Proposed: E3"
+    )
+    expect result.stderr.contains("Gretna NE\n  Note: within reach of E5")
+    expect result.stderr.contains("Kearney NE\n  POSSIBLE FALSIFICATION of E6")
+    expect result.stderr.contains("Topeka KS\n  The log has no entry at this time.")
+  })
+}
+
+test "picking an entry from the menu or by name, and backing out" with scenarios {
+  with_sample(() => {
+    expect outcome(answer("a;pick;0;9;two;2;p E8")) == "R1=E2 R2=E2 R3=E8 R4 R5 R6"
+    expect outcome(answer("pick;;x;a")) == "R2=E3 R1 R3 R4 R5 R6"
+  })
+}
+
+test "a flag needs a yes or a no, and is asked about again after an undo" with scenarios {
+  with_sample(() => {
+    expect answer("a;a;a;a;x;;a;no").stdout.contains("falsification: dismissed")
+    expect answer("a;a;a;a;a;y;undo").stdout.contains("falsification: not reviewed")
+    expect answer("a;a;a;a;a;n;undo;a;y").stdout.contains("falsification: confirmed")
+  })
+}
+
+test "a match is kept if the input ends at the question about its flag" with scenarios {
+  with_sample(() => {
+    result = answer("x;x;x;x;a")
+    expect outcome(result) == "R5=E6 R1 R2 R3 R4 R6"
+    expect result.stdout.contains("falsification: not reviewed")
+  })
+}
+
+test "undoing gives the report that there would have been without the match" with scenarios {
+  with_sample(() => {
+    expect answer("a;p E2;undo").stdout == answer("a").stdout
+    expect answer("a;a;a;a;a;y;a;u;u;u;u;u;u").stdout == answer("").stdout
+    expect outcome(answer("a;a;a;undo R1;p E1;a")) == "R1=E1 R2=E3 R3=E4 R4=E5 R5 R6"
+  })
+}
+
+test "finishing early has to be confirmed" with scenarios {
+  with_sample(() => {
+    result = answer("done;n;a;done;y;a")
+    expect outcome(result) == "R1=E2 R2 R3 R4 R5 R6"
+    expect result.stderr.contains("Finish, and list 5 open receipts as unexplained?")
+  })
+}
+
+test "a command that can't be carried out says why, and changes nothing" with scenarios {
+  (command, message) = each(
+    ("undo", "There's nothing to undo."),
+    ("undo R2", "R2 is still open."),
+    ("undo R9", "There's no receipt R9."),
+    ("pick E9", "There's no entry E9."),
+    ("yes", "That isn't a command."),
+    ("?", "x  unexplained"),
+  )
+  with_sample(() => {
+    result = answer(command)
+    expect result.stderr.contains(message) and result.stdout == answer("").stdout
+  })
+}
+
+table Typed   | text: Str {
+  accept      | "a"
+  unexplained | "x"
+  menu        | "p"
+  second      | "2"
+  pick_e1     | "p E1"
+  undo        | "u"
+  undo_r2     | "u R2"
+  yes         | "y"
+  no          | "n"
+  done        | "d"
+  blank       | ""
+}
+
+test "whatever is typed, each receipt and both findings are printed once" (typed: List<Typed>)
+    with scenarios {
+  with_sample(() => {
+    result = answer(typed.map(line => line.text).join(";"))
+    expect outcome(result).words().map(word => word[..2]).sorted().join(" ") == "R1 R2 R3 R4 R5 R6"
+    expect result.stdout.count("Possible falsification") == 1 and result.stdout.count("Note:") == 1
+  })
+}

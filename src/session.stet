@@ -1,0 +1,169 @@
+// Steps the auditor through the receipts, in order of time.
+import idmap { Id }
+import printf { replace_control_chars }
+import ./ask { InputEnded, say }
+import ./audit { Audit, Review }
+import ./commands { Command }
+import ./findings { finding_for }
+import ./fit
+import ./week { Entry, Receipt }
+import ./wording { describe_entry, describe_match, describe_reach, describe_receipt, describe_zone }
+
+// A command that can't be carried out, which leaves the audit as it was.
+data Refusal { message: Text }
+
+// Returns when the auditor is done, or their input ends.
+pub fn run(edit audit: Audit) {
+  say(
+    "Auditing {replace_control_chars(audit.week.driver)} at a top speed of {audit.top_speed} mph."
+  )
+  say("Times are {describe_zone(audit.week)}. Type ? for help.")
+  converse(edit audit) catch InputEnded {} {}
+}
+
+fn converse(edit audit: Audit) {
+  loop {
+    choices = if audit.next_receipt() is some(receipt) {
+      show(audit, receipt)
+      "accept, pick, unexplained, undo, done"
+    } else {
+      say("\nNo receipts are left to decide.")
+      "undo, done"
+    }
+
+    typed = ask.line(choices) else continue
+    if typed.is_blank() { continue }
+    command = commands.parse(typed) else {
+      say("That isn't a command. Type ? for help.")
+      continue
+    }
+
+    is_done = carry_out(edit audit, command) catch Refusal { message } {
+      say(replace_control_chars(message))
+      false
+    }
+
+    if is_done { return }
+  }
+}
+
+fn show(audit: Audit, receipt: Id<Receipt>) {
+  receipts = audit.week.receipts
+  number = receipts.position_of(receipt) + 1
+  say("\nReceipt {number} of {receipts.size()}: {describe_receipt(audit.week, receipt)}")
+  if audit.week.entry_at(receipts.at(receipt).time) is none {
+    say("  The log has no entry at this time.")
+  }
+
+  if finding_for(audit.week, receipt, audit.top_speed) is some(finding) {
+    verdict = if finding.is_flagged() {
+      "POSSIBLE FALSIFICATION of"
+    } else {
+      "Note: within reach of"
+    }
+
+    say("  {verdict} {describe_entry(audit.week, finding.entry)}")
+    say("    {describe_reach(finding, audit.top_speed)}")
+  }
+
+  say("  Proposed: {describe_match(audit.week, proposal(audit, receipt), receipt)}")
+}
+
+// Returns true if the session is over.
+fn carry_out(edit audit: Audit, command: Command) -> Bool {
+  match command.verb {
+    :accept => {
+      receipt = current_receipt(audit)
+      entry = proposal(audit, receipt)
+      decide(edit audit, receipt, entry)
+    }
+    :pick => {
+      receipt = current_receipt(audit)
+      if pick_entry(audit, receipt, command.name) is some(entry) {
+        decide(edit audit, receipt, entry)
+      }
+    }
+    :unexplained => decide(edit audit, current_receipt(audit), none)
+    :undo => undo(edit audit, command.name)
+    :done => return is_ready_to_finish(audit)
+    :help => say(commands.help())
+  }
+
+  false
+}
+
+fn current_receipt(audit: Audit) -> Id<Receipt> {
+  audit.next_receipt() else fail Refusal { message: "No receipt is open." }
+}
+
+fn receipt_named(audit: Audit, name: Str) -> Id<Receipt> {
+  receipts = audit.week.receipts
+  receipts.ids().first_where(id => receipts.at(id).name == name)
+    else fail Refusal { message: "There's no receipt {name}." }
+}
+
+fn ranking(audit: Audit, receipt: Id<Receipt>) -> List<Id<Entry>> {
+  fit.ranked_entries(audit.week, audit.week.receipts.at(receipt), audit.top_speed)
+}
+
+fn proposal(audit: Audit, receipt: Id<Receipt>) -> Id<Entry> {
+  ranking(audit, receipt).first() else panic("a log with no entries is refused as it's read")
+}
+
+// Returns none if the auditor leaves the menu without choosing.
+fn pick_entry(audit: Audit, receipt: Id<Receipt>, name: Text?) -> Id<Entry>? {
+  entries = ranking(audit, receipt)
+  if name is some(wanted) {
+    return entries.first_where(id => audit.week.entries.at(id).name == wanted)
+      else fail Refusal { message: "There's no entry {wanted}." }
+  }
+
+  entries[try ask.choose("Entry", entries.map(id => describe_match(audit.week, id, receipt)))]
+}
+
+// The receipt stays open if the auditor backs out of the question about its flag.
+fn decide(edit audit: Audit, receipt: Id<Receipt>, entry: Id<Entry>?) {
+  answer = review_flag(audit, receipt) catch e {
+    audit.decide(receipt, entry, :unreviewed)  // The decision was made, so the report has it.
+    fail e
+  }
+
+  review = answer else return
+  audit.decide(receipt, entry, review)
+  outcome = if entry is some(id) {
+    "matched to {audit.week.entries.at(id).name}"
+  } else {
+    "unexplained"
+  }
+
+  say(replace_control_chars("{audit.week.receipts.at(receipt).name} is {outcome}."))
+}
+
+fn review_flag(audit: Audit, receipt: Id<Receipt>) -> Review? {
+  finding = finding_for(audit.week, receipt, audit.top_speed) else return :unreviewed
+  if not finding.is_flagged() { return :unreviewed }
+  if try ask.confirm("Confirm the finding of possible falsification?") {
+    :confirmed
+  } else {
+    :dismissed
+  }
+}
+
+fn undo(edit audit: Audit, name: Text?) {
+  receipt = if name is some(wanted) {
+    receipt_named(audit, wanted)
+  } else {
+    audit.last_decided() else fail Refusal { message: "There's nothing to undo." }
+  }
+
+  receipt_name = audit.week.receipts.at(receipt).name
+  if not audit.decided.has(receipt) { fail Refusal { message: "{receipt_name} is still open." } }
+  audit.undo(receipt)
+  say(replace_control_chars("{receipt_name} is open again."))
+}
+
+fn is_ready_to_finish(audit: Audit) -> Bool {
+  if audit.open_count() == 0 { return true }
+  open = audit.open_count().with_noun("open receipt", "open receipts")
+  ask.confirm("Finish, and list {open} as unexplained?") == true
+}
