@@ -1,34 +1,76 @@
-// Talks with the auditor. The conversation goes to standard error, so that standard output holds
-// only the report. A question's answer is none if the auditor backs out of it.
+// Talks with the auditor, by prompts and menus at a terminal, and otherwise by plain lines. The
+// conversation goes to standard error, so that standard output holds only the report. A question's
+// answer is none if the auditor backs out of it, as with Ctrl-C.
 import io
+import screen_io { Interrupted }
 import system
+import terminal { NoTerminal }
+import extra/prompt
 
 // The failure when no more answers can come.
 pub data InputEnded {}
 
 pub fn say(text: Str) { io.print_error(text) }
 
+// Fails with Interrupted only at a signal, so `question` has to catch the one for Ctrl-C itself.
+fn at_terminal<R: Owned, E>(question: fn(terminal.PromptIo) -> R fails E) -> R {
+  // Piped answers stay the only source of answers, even once they've run out.
+  if not Terminal.is_terminal(:input) { fail NoTerminal {} }
+  terminal.prompt(question)
+}
+
 pub fn line(question: Str) -> Text? {
-  say("{question}>")
-  typed = io.read_stdin_line(system.no_limit) else fail InputEnded {}
-  typed.utf8_lossy()
+  var input = prompt.Input.new("{question}> ", [])
+  typed = at_terminal(screen => with screen_io.ScreenIo = screen {
+    input.read()
+  }) catch NoTerminal {} {
+    return plain_line(question)
+  }
+
+  match typed {
+    :text(text) => text
+    :interrupted => none
+    :eof => fail InputEnded {}
+  }
 }
 
 // Returns the position of the choice.
 pub fn choose(question: Str, choices: [Text]) -> Size? {
-  for at, choice in choices { say("  {at + 1}. {choice}") }
-  loop {
-    answer = try line("{question} (1 to {choices.size}, or nothing to go back)")
-    if answer.is_blank() { return none }
-    if answer.trim().to_int() is some(number) and 1 <= number <= choices.size { return number - 1 }
+  var menu = prompt.Menu.new(question, choices)
+  at_terminal(screen => with screen_io.ScreenIo = screen {
+    menu.select() catch Interrupted {} { none }
+  }) catch NoTerminal {} {
+    plain_choose(question, choices)
   }
 }
 
 // There's no default, so that a stray Enter never answers for the auditor.
 pub fn confirm(question: Str) -> Bool? {
+  at_terminal(screen => with screen_io.ScreenIo = screen {
+    some(prompt.confirm(question, none)) catch Interrupted {} { none }
+  }) catch NoTerminal {} {
+    plain_confirm(question)
+  }
+}
+
+fn plain_line(question: Str) -> Text {
+  say("{question}>")
+  typed = io.read_stdin_line(system.no_limit) else fail InputEnded {}
+  typed.utf8_lossy()
+}
+
+fn plain_choose(question: Str, choices: [Text]) -> Size? {
+  for at, choice in choices { say("  {at + 1}. {choice}") }
   loop {
-    answer = try line("{question} [y/n]")
-    match answer.trim().lower_ascii() {
+    answer = plain_line("{question} (1 to {choices.size}, or nothing to go back)")
+    if answer.is_blank() { return none }
+    if answer.trim().to_int() is some(number) and 1 <= number <= choices.size { return number - 1 }
+  }
+}
+
+fn plain_confirm(question: Str) -> Bool {
+  loop {
+    match plain_line("{question} [y/n]").trim().lower_ascii() {
       "y" | "yes" => return true
       "n" | "no" => return false
       else => {}

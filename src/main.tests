@@ -1,5 +1,6 @@
 // These tests run the real main on a simulated machine.
-import server/scenarios { CommandResult, run_command }
+import extra/tui
+import server/scenarios { CommandResult, HostProcess, becomes_true, run_command, start_command }
 import ./fixtures { sample_log, sample_receipts }
 
 const sample = "log.csv receipts.csv --top-speed 65"
@@ -142,5 +143,66 @@ test "whatever is typed, each receipt and both findings are printed once" (typed
     result = answer(typed.map(line => line.text).join(";"))
     expect outcome(result).words().map(word => word[..2]).sorted().join(" ") == "R1 R2 R3 R4 R5 R6"
     expect result.stdout.count("Possible falsification") == 1 and result.stdout.count("Note:") == 1
+  })
+}
+
+fn screen(console: HostProcess) -> Text {
+  var pane = tui.Pane.new(80, 24, 0)
+  _ = pane.push(console.terminal_output().bytes)
+  pane.frame(0).text()
+}
+
+// Types the keys, and waits for the screen to show the text.
+fn press(console: HostProcess, keys: Str, expected: Str) {
+  console.type_text(keys)
+  expect becomes_true(1s, () => screen(console).contains(expected))
+}
+
+fn start_at_terminal() -> HostProcess {
+  console = start_command(sample, has_piped_output: true, has_terminal: true)
+  press(console, "", "done>")
+  console
+}
+
+const ctrl_c = "\u{3}"
+const ctrl_d = "\u{4}"
+
+test "a whole session at a terminal, with the report sent to a pipe" with scenarios {
+  with_sample(() => {
+    console = start_at_terminal()
+    press(console, "a\r", "Receipt 2 of 6")
+    press(console, "p\r", "E4 driving")
+    press(console, "\u{1b}[B\r", "R2 is matched to E2.")
+    press(console, "x\r", "Receipt 4 of 6")
+    press(console, "a\r", "Receipt 5 of 6")
+    press(console, "a\r", "Confirm the finding")
+    press(console, "y\r", "Receipt 6 of 6")
+    press(console, "x\r", "No receipts are left")
+    console.type_text("done\r")
+    expect console.wait_for_exit(1s) == 0
+    expect console.stdout() == answer("a;p E2;x;a;a;y;x").stdout
+  })
+}
+
+test "Ctrl-C backs out of a question, and Ctrl-D prints the report" with scenarios {
+  with_sample(() => {
+    console = start_at_terminal()
+    press(console, "p\r", "E3 on duty")
+    press(console, "{ctrl_c}a\r", "R1 is matched to E2.")
+    press(console, "x{ctrl_c}a\ra\ra\r", "Receipt 5 of 6")
+    press(console, "a\r", "Confirm the finding")
+    console.type_text("{ctrl_c}{ctrl_d}")
+    expect console.wait_for_exit(1s) == 0
+    expect console.stdout() == answer("a;a;a;a").stdout
+  })
+}
+
+test "a signal at the prompt still prints the work so far" with scenarios {
+  with_sample(() => {
+    console = start_at_terminal()
+    press(console, "a\r", "Receipt 2 of 6")
+    console.signal(:term)
+    expect console.wait_for_exit(10s) == 143
+    expect console.stdout() == answer("a").stdout
   })
 }
