@@ -13,6 +13,7 @@ pub type Audit {
   pub readonly top_speed: Mph,
   pub readonly matches: Groups<Entry, Receipt> = Groups.new(),
   pub readonly decided: Map<Id<Receipt>, Review> = Map(),
+  pub readonly remarks: Map<Id<Receipt>, Text> = Map(),
 }
   claim @matches.joins(@week.entries, @week.receipts)
   claim every id: Id<Receipt> {
@@ -58,13 +59,20 @@ pub fn Audit.decide(edit self, receipt: Id<Receipt>, entry: Id<Entry>?, review: 
   if entry is some(id) { @matches.put(id, receipt) }
 }
 
-// Opens a receipt again, and takes it off its entry.
+// Opens a receipt again, and takes it off its entry. Its remark is kept.
 pub fn Audit.undo(edit self, receipt: Id<Receipt>) {
   claim @matches.owner_of(receipt) is none and not @decided.has(receipt)
   claim every other: Id<Receipt> { other == receipt or @agrees_on(old self, other) }
 
   _ = @matches.remove_member(receipt)
   @decided.retain((id, _) => id != receipt)
+}
+
+// An empty remark removes the one that was there.
+pub fn Audit.set_remark(edit self, receipt: Id<Receipt>, remark: Str) {
+  require @week.receipts.has(receipt)
+
+  if remark.is_empty() { _ = @remarks.swap_remove(receipt) } else { @remarks[receipt] = remark }
 }
 
 // After a decision and its undo, every receipt has the entry and the review that it had before, and

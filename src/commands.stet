@@ -4,6 +4,7 @@ pub table Verb | letter: Str | operand: Str | meaning: Str {
   accept       | "a"         | ""           | "match the receipt to the proposed entry"
   pick         | "p"         | "[ENTRY]"    | "match it to another entry, from a menu or by name"
   unexplained  | "x"         | ""           | "list it as unexplained"
+  remark       | "r"         | "[RECEIPT]"  | "write a remark on it, or on that receipt"
   undo         | "u"         | "[RECEIPT]"  | "take back the last decision, or the one on that receipt"
   done         | "d"         | ""           | "print the report and exit"
   help         | "?"         | ""           | "show this list"

@@ -123,6 +123,16 @@ test "a command that can't be carried out says why, and changes nothing" with sc
   })
 }
 
+test "with no editor, a remark is typed, and it outlasts an undo" with scenarios {
+  with_sample(() => {
+    result = answer("remark;plate is smudged;a;undo;r R5;card was lent")
+    expect result.stderr.contains("  Remark: plate is smudged\n  Proposed: E2")
+    expect result.stdout.contains("Dixon IL (not reviewed)\n    Remark: plate is smudged\n")
+    expect result.stdout.contains("65 mph covers 81 miles\n    Remark: card was lent\n")
+    expect answer("r;mistake;r;").stdout == answer("").stdout
+  })
+}
+
 table Typed   | text: Str {
   accept      | "a"
   unexplained | "x"
@@ -130,6 +140,7 @@ table Typed   | text: Str {
   second      | "2"
   pick_e1     | "p E1"
   undo        | "u"
+  remark      | "r"
   undo_r2     | "u R2"
   yes         | "y"
   no          | "n"

@@ -76,11 +76,12 @@ fn section(title: Str, items: [Text]) -> Text { "\n{title} ({items.size})\n{item
 fn pair_lines(audit: Audit, pair: Pair) -> Text {
   "  {describe_receipt(audit.week, pair.receipt)}\n"
     + "    -> {describe_match(audit.week, pair.entry, pair.receipt)}\n"
+    + remark_on(audit, pair.receipt)
 }
 
 fn unexplained_lines(audit: Audit, receipt: Id<Receipt>) -> Text {
   state = if audit.decided.has(receipt) { "" } else { " (not reviewed)" }
-  "  {describe_receipt(audit.week, receipt)}{state}\n"
+  "  {describe_receipt(audit.week, receipt)}{state}\n" + remark_on(audit, receipt)
 }
 
 fn finding_lines(audit: Audit, finding: Finding) -> Text {
@@ -98,4 +99,9 @@ fn finding_lines(audit: Audit, finding: Finding) -> Text {
     + "    Receipt {describe_receipt(audit.week, finding.receipt)}\n"
     + "    Entry {describe_entry(audit.week, finding.entry)}\n"
     + "    {describe_reach(finding, audit.top_speed)}\n"
+    + remark_on(audit, finding.receipt)
+}
+
+fn remark_on(audit: Audit, receipt: Id<Receipt>) -> Text {
+  wording.remark_lines(audit.remarks.get(receipt)).map(line => "    {line}\n").join("")
 }

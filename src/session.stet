@@ -6,6 +6,7 @@ import ./audit { Audit, Review }
 import ./commands { Command }
 import ./findings { finding_for }
 import ./fit
+import ./remarks
 import ./week { Entry, Receipt }
 import ./wording { describe_entry, describe_match, describe_reach, describe_receipt, describe_zone }
 
@@ -25,10 +26,10 @@ fn converse(edit audit: Audit) {
   loop {
     choices = if audit.next_receipt() is some(receipt) {
       show(audit, receipt)
-      "accept, pick, unexplained, undo, done"
+      "accept, pick, unexplained, remark, undo, done"
     } else {
       say("\nNo receipts are left to decide.")
-      "undo, done"
+      "remark RECEIPT, undo, done"
     }
 
     typed = ask.line(choices) else continue
@@ -66,6 +67,7 @@ fn show(audit: Audit, receipt: Id<Receipt>) {
     say("    {describe_reach(finding, audit.top_speed)}")
   }
 
+  for line in wording.remark_lines(audit.remarks.get(receipt)) { say("  {line}") }
   say("  Proposed: {describe_match(audit.week, proposal(audit, receipt), receipt)}")
 }
 
@@ -84,6 +86,7 @@ fn carry_out(edit audit: Audit, command: Command) -> Bool {
       }
     }
     :unexplained => decide(edit audit, current_receipt(audit), none)
+    :remark => write_remark(edit audit, command.name)
     :undo => undo(edit audit, command.name)
     :done => return is_ready_to_finish(audit)
     :help => say(commands.help())
@@ -147,6 +150,14 @@ fn review_flag(audit: Audit, receipt: Id<Receipt>) -> Review? {
   } else {
     :dismissed
   }
+}
+
+fn write_remark(edit audit: Audit, name: Text?) {
+  receipt = if name is some(wanted) { receipt_named(audit, wanted) } else { current_receipt(audit) }
+  about = describe_receipt(audit.week, receipt)
+  remark = remarks.write(about, audit.remarks.get(receipt) else "") else return
+  audit.set_remark(receipt, remark)
+  say("{if remark.is_empty() { "There's no remark" } else { "The remark is kept" }} on {about}.")
 }
 
 fn undo(edit audit: Audit, name: Text?) {

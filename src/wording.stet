@@ -80,3 +80,9 @@ pub fn describe_reach(finding: Finding, top_speed: Int) -> Text {
   "{miles(finding.miles)} from the logged location, {length(finding.gap)} after it was logged; "
     + "{top_speed} mph covers {miles(finding.drivable_miles)}"
 }
+
+// Every line is marked, so that a remark can't pass for part of the report.
+pub fn remark_lines(remark: Text?) -> List<Text> {
+  text = remark else return []
+  text.lines().map(line => "Remark: {replace_control_chars(line.replace("\t", " "))}".trim_end())
+}

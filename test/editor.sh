@@ -1,0 +1,37 @@
+#!/bin/sh
+# Writes remarks through real editors, which here are small scripts.
+set -eu
+sample=$(dirname "$0")/../sample
+unset VISUAL
+mkdir drafts
+
+# Runs the sample week with this editor and these answers.
+audit() {
+  printf "$2" | EDITOR=$1 TMPDIR=$PWD/drafts \
+    "$PROGRAM" "$sample/log.csv" "$sample/receipts.csv" --top-speed 65 > out 2> err
+}
+
+expect_count() {
+  count=$(grep -cF -- "$3" "$2" || true)
+  [ "$count" = "$1" ] || { echo "expected '$3' $1 times in $2, but got: $(cat "$2")"; exit 1; }
+}
+
+# The second edit starts from what the first one wrote.
+echo 'cp "$1" seen; echo "#2 lane was closed" >> "$1"' > append
+audit 'sh append' 'r\nr\na\n'
+expect_count 1 seen '# R1 toll'
+expect_count 1 seen '#2 lane was closed'
+expect_count 2 out 'Remark: #2 lane was closed'
+expect_count 0 out '# '
+expect_count 1 out 'Matched pairs (1)'
+[ -z "$(ls drafts)" ]
+
+audit 'no-such-editor' 'r\na\n'
+expect_count 1 err 'The editor failed'
+expect_count 1 out 'Matched pairs (1)'
+
+# An editor that saves and then fails leaves its draft, and the auditor is told where.
+echo 'echo "half done" > "$1"; exit 1' > crash
+audit 'sh crash' 'r\n'
+expect_count 0 out 'Remark'
+expect_count 1 "$(sed -n 's/.*Your draft is in //p' err)" 'half done'
