@@ -41,7 +41,7 @@ fn main() -> u8 {
     }
   }
 
-  // The report is printed however the session ends, so that the auditor's work isn't lost.
+  // The report is printed even if the session breaks off, so that the auditor's work isn't lost.
   var progress = Audit.new(loaded, options.top_speed), exit_code: u8 = 0
   session.run(edit progress) catch e { exit_code = report_error(1, "the session broke off: {e}") }
   io.write_stdout(report.render(progress)) catch e {

@@ -1,0 +1,27 @@
+#!/bin/sh
+# Audits a week far busier than any real one: a change of status each minute, and 504 receipts.
+set -eu
+
+# Odd minutes are off duty. Every receipt is from 30 seconds into one, when 65 mph covers less than
+# a mile, and every second receipt is from 6 miles north of where the truck was logged.
+awk '
+  function at(minute, second) {
+    return sprintf("2027-01-%02dT%02d:%02d:%02dZ", 4 + minute / 1440, minute / 60 % 24, minute % 60, second)
+  }
+  BEGIN {
+    print "driver,entry,status,start,end,place,latitude,longitude" > "log.csv"
+    print "driver,receipt,kind,time,place,latitude,longitude" > "receipts.csv"
+    for (m = 0; m < 10080; m++) {
+      print "D,E" m "," (m % 2 ? "off_duty" : "driving") "," at(m, 0) "," at(m + 1, 0) ",,40,-90" > "log.csv"
+      if (m % 20 != 1) continue
+      is_far = m % 40 == 1
+      print "D,R" m ",toll," at(m, 30) ",," (is_far ? 40.1 : 40) ",-90" > "receipts.csv"
+      print (is_far ? "accept\nyes" : "accept") > "answers"
+    }
+  }'
+
+"$PROGRAM" log.csv receipts.csv --top-speed 65 < answers > out 2> err
+grep -qx 'Matched pairs (504)' out
+grep -qx 'Unexplained receipts (0)' out
+[ "$(grep -c 'Possible falsification: confirmed' out)" = 252 ]
+[ "$(grep -c 'Note: off duty' out)" = 252 ]
