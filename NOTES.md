@@ -11,3 +11,17 @@
 3. No driver is flagged for a receipt that they could have driven to in the gap at the stated top speed, or for one from on-duty time.
 4. No receipt from off-duty time goes unmentioned: it's flagged if it's out of reach, and is otherwise a note, whatever it's matched to.
 5. Every finding names its receipt and its entry, and both exist when the report is printed.
+
+## Other rules
+- Distances are straight lines, rounded down to whole miles, so a receipt from less than a mile away is never flagged. There's no other allowance for a wrong clock or position.
+- The instant at which the status changes belongs to the new entry.
+- A finding always names the entry that covers the receipt's time, even if the auditor matches the receipt to another.
+- A flag that the auditor dismisses stays in the report, marked as dismissed. An undo takes back the answer to a flag, and keeps the remark.
+- An entry may have several receipts.
+- The proposed entry is the one with the fewest miles off, where time outside the entry counts as the miles that the top speed covers in it. A driving entry runs from its location to the next entry's, and its miles off are half the detour to the receipt. If it ends the log, it's measured from where it began.
+- A receipt that's still open at the end is listed as unexplained, and marked as not reviewed. `done` asks first, and Ctrl-D or the end of piped answers doesn't.
+- A session isn't saved, so it can't be resumed.
+- An export is refused if it has another driver's rows, a name that's used twice, entries that overlap or one that has no length. So is a log with no entries. A log may have holes, and may be longer than a week.
+- All times are shown at the UTC offset of the log's first row.
+- The top speed is a whole number of miles an hour.
+- With no editor set, a remark is typed on one line. An empty remark removes the old one.
