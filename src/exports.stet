@@ -118,8 +118,14 @@ fn read_rows<Row: csv.Csv + Owned>(text: Str) -> List<(Int, Row)> {
     while reader.next() {
       rows.push((reader.line, reader.decode<Row>(csv.RecordOptions { trim_cells: true })))
     }
+
+    // Only decoding a row checks the header, so a lone receipt could otherwise pass for one.
+    if csv.column_names<Row>().first_where(name => not reader.names.has(name)) is some(missing) {
+      fail Mistake { message: "the header has no column called {missing}" }
+    }
   } catch e {
     fail match e {
+      Mistake(own) => own
       csv.ParseError(bad) => mistake(bad.line, "{bad.kind.message()}")
       csv.RecordError(bad) => {
         hint = if bad.hint.is_empty() { "" } else { " ({bad.hint})" }

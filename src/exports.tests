@@ -73,6 +73,13 @@ test "a week needs a log, but may have no receipts" {
   expect refusal(sample_log, "") == "receipts: the file is empty"
 }
 
+test "a file of one line has to be a header, or its receipt would be lost" {
+  expect refusal(sample_log, each(sample_receipts.lines()[5], "Error: the export timed out"))
+    == "receipts: the header has no column called driver"
+  expect refusal(sample_log, sample_log.lines()[0])
+    == "receipts: the header has no column called receipt"
+}
+
 test "a damaged export is read or refused, and never panics" (position: u16, new_byte: u8?) {
   var damaged = copy each(sample_log, sample_receipts).bytes
   index = Int(position) % damaged.size
