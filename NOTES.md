@@ -21,7 +21,7 @@
 - The proposed entry is the one with the fewest miles off, where time outside the entry counts as the miles that the top speed covers in it. A driving entry runs from its location to the next entry's, and its miles off are half the detour to the receipt. If it ends the log, it's measured from where it began.
 - A receipt that's still open at the end is listed as unexplained, and marked as not reviewed. `done` asks first, and Ctrl-D or the end of piped answers doesn't.
 - A session isn't saved, so it can't be resumed.
-- An export is refused if it has another driver's rows, a name that's used twice, entries that overlap or one that has no length. So is a log with no entries, and a file whose first line isn't a full header, even if no rows follow. A log may have holes, and may be longer than a week.
+- An export is refused if it has another driver's rows, two names that would be printed the same, entries that overlap or one that has no length. So is a log with no entries, and a file whose first line isn't a full header, even if no rows follow. A log may have holes, and may be longer than a week.
 - All times are shown at the UTC offset of the log's first row.
 - The top speed is a whole number of miles an hour.
 - With no editor set, a remark is typed on one line. An empty remark removes the old one.

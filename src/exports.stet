@@ -1,5 +1,6 @@
 // Reads a week from the carrier's two CSV exports.
 import csv
+import printf { replace_control_chars }
 import time
 import unicode
 import ./travel { Latitude, Longitude, Position }
@@ -143,8 +144,9 @@ fn check_row(line: Int, driver: Str, expected_driver: Str, name: Str, edit names
     fail mistake(line, "this row is for {driver}, but the log is for {expected_driver}")
   }
 
-  if names.has(name) { fail mistake(line, "{name} is listed twice") }
-  names.add(name)
+  shown = replace_control_chars(name)
+  if names.has(shown) { fail mistake(line, "{shown} is listed twice") }
+  names.add(shown)
 }
 
 fn read_time(line: Int, column: Str, text: Str) -> (Moment, time.Offset) {

@@ -49,6 +49,11 @@ test "a log that contradicts itself is refused" {
   expect log_refusal("E3", "E2") == "log: line 4: E2 is listed twice"
 }
 
+test "two names that would be printed the same are refused" {
+  twins = sample_receipts.replace("R1", "R\u{1}").replace("R2", "R\u{2}")
+  expect refusal(sample_log, twins) == "receipts: line 3: R\u{fffd} is listed twice"
+}
+
 test "another driver's rows are refused" {
   expect log_refusal("Dana Ruiz,E2", "Lee Park,E2")
     == "log: line 3: this row is for Lee Park, but the log is for Dana Ruiz"
