@@ -1,3 +1,4 @@
+import ./drawn { Sketch }
 import ./fixtures { sample_log, sample_receipts, sample_week }
 
 fn refusal(log: Str, receipts: Str) -> Text {
@@ -28,6 +29,48 @@ test "rows are put in order of time" {
   loaded = read_week(with_rows_reversed(sample_log), with_rows_reversed(sample_receipts))
   expect loaded.entries.values == sample_week().entries.values
   expect loaded.receipts.values == sample_week().receipts.values
+}
+
+test "each row becomes one entry or receipt, with its own time, status and place" (sketch: Sketch) {
+  loaded = sketch.load()
+  expect loaded.entries.values == sketch.true_entries()
+  expect loaded.receipts.values == sketch.true_receipts()
+  expect loaded.driver == drawn.driver and loaded.utc_offset == sketch.zone()
+}
+
+// One line of an export can go missing, be repeated or be moved to the top, even the header.
+type Slip = drop | repeat | move_to_top
+
+fn with_slip(export: Str, slip: Slip, position: Size) -> List<Str> {
+  var lines = export.lines()
+  at = position % lines.size
+  line = lines[at]
+  if slip is :drop | :move_to_top { lines.remove(at) }
+  if slip is :repeat | :move_to_top {
+    lines.insert(if slip is :repeat { at } else { 0 }, line)
+  }
+
+  lines
+}
+
+test "an export with a line out of place is refused, or none of its rows is lost" {
+  (slip, position) = (each(Slip.all), each(0..9))
+  few_receipts = sample_receipts.lines().first_items(each(1..4)).join("\n")
+  receipts = with_slip(few_receipts, slip, position)
+  if refusal(sample_log, receipts.join("\n")) == "accepted" {
+    names = read_week(sample_log, receipts.join("\n")).receipts.values.map(receipt => receipt.name)
+    expect names == row_names(receipts)
+  }
+
+  log = with_slip(sample_log, slip, position)
+  if refusal(log.join("\n"), sample_receipts) == "accepted" {
+    names = read_week(log.join("\n"), sample_receipts).entries.values.map(entry => entry.name)
+    expect names == row_names(log)
+  }
+}
+
+fn row_names(lines: [Str]) -> List<Text> {
+  lines.filter(line => line.starts_with("Dana Ruiz,")).map(line => line[10..12])
 }
 
 test "a spreadsheet's export, with other columns and another UTC offset" {

@@ -1,0 +1,156 @@
+// Weeks for tests to draw. A Sketch is what really happened, and it can write itself as the
+// carrier's exports. Most of its times and places come from a few, so that ties and edges are
+// common.
+import csv
+import random
+import time
+import ./exports
+import ./travel { Position }
+import ./week { Entry, Receipt, ReceiptKind, Status, Week }
+
+type Seconds = Int where 1 <= it <= 200_000
+type Span = second | minute | hour | night | other(Seconds)
+
+fn Span.duration(self) -> Duration {
+  match self {
+    :second => 1s
+    :minute => 1m
+    :hour => 1h
+    :night => 10h
+    :other(seconds) => 1s * seconds
+  }
+}
+
+// The pump is under a mile from the yard, the town is 6 miles north and the city is 69.
+type Site = yard | pump | town | city | other(Text, Position)
+
+fn Site.place(self) -> Text {
+  match self {
+    :yard => "Yard"
+    :pump => ""
+    :town => "Town, IL"
+    :city => "The \"City\""
+    :other(place, _) => place.trim_chars(ascii_set(" \t"))
+  }
+}
+
+fn Site.position(self) -> Position {
+  match self {
+    :yard => Position { latitude: 40.0, longitude: -90.0 }
+    :pump => Position { latitude: 40.003, longitude: -90.002 }
+    :town => Position { latitude: 40.1, longitude: -90.0 }
+    :city => Position { latitude: 41.0, longitude: -90.0 }
+    :other(_, position) => position
+  }
+}
+
+// An entry starts when the one before it ends, or after a hole.
+data EntrySketch { status: Status, hole: Span?, length: Span, site: Site, zone: time.Offset }
+
+// A receipt is timed from the start of one of the entries.
+type Timing = at_start | at_end | halfway | after(Span) | before(Span)
+data ReceiptSketch { kind: ReceiptKind, entry: u8, timing: Timing, site: Site, zone: time.Offset }
+
+type EntrySketches = List<EntrySketch> where 1 <= it.size <= 8
+type ReceiptSketches = List<ReceiptSketch> where it.size <= 8
+
+// `layout` decides the order of the columns and of the log's rows, and how lines end.
+pub type Sketch { entries: EntrySketches, receipts: ReceiptSketches, layout: u16 }
+
+pub const driver = "Dana Ruiz"
+
+// Returns the entries in order of time. Their names count down, so that no sort by name would do.
+pub fn Sketch.true_entries(self) -> List<Entry> {
+  var entries = List<Entry>()
+  var clock = time.parse("2027-01-04T00:00:00Z") else panic("that's a time")
+  for at, drawn in @entries {
+    start = clock + (drawn.hole.map(span => span.duration()) else 0s)
+    clock = start + drawn.length.duration()
+    is_moving = drawn.status is :driving and at + 1 < @entries.size
+    entries.push(Entry {
+      name: "E{@entries.size - at}",
+      status: drawn.status,
+      start,
+      end: clock,
+      place: drawn.site.place(),
+      position: drawn.site.position(),
+      destination: @entries[if is_moving { at + 1 } else { at }].site.position(),
+    })
+  }
+
+  entries
+}
+
+fn Sketch.receipts_as_listed(self) -> List<Receipt> {
+  entries = @true_entries()
+  List.filled_by(@receipts.size, at => {
+    drawn = @receipts[at]
+    entry = entries[Int(drawn.entry) % entries.size]
+    Receipt {
+      name: "R{@receipts.size - at}",
+      kind: drawn.kind,
+      time: match drawn.timing {
+        :at_start => entry.start
+        :at_end => entry.end
+        :halfway => entry.start + (entry.end - entry.start) / 2
+        :after(span) => entry.start + span.duration()
+        :before(span) => entry.start - span.duration()
+      },
+      place: drawn.site.place(),
+      position: drawn.site.position(),
+    }
+  })
+}
+
+// Returns the receipts in order of time, with ties as the export lists them.
+pub fn Sketch.true_receipts(self) -> List<Receipt> {
+  @receipts_as_listed().sorted_by(receipt => receipt.time)
+}
+
+fn Sketch.shuffled(self, count: Size) -> List<Size> {
+  var order = List.filled_by(count, at => Size(at)), rng = random.new(@layout)
+  rng.shuffle(edit order)
+  order
+}
+
+// Returns the UTC offset of the log's first row.
+pub fn Sketch.zone(self) -> time.Offset { @entries[@shuffled(@entries.size)[0]].zone }
+
+pub fn stamp(at: Moment, zone: time.Offset) -> Text {
+  time.Timestamp.of(at).format_with_offset(zone)
+}
+
+// Writes a CSV file that has these columns, and those that both exports share.
+fn Sketch.export(self, columns: Str, rows: [(List<Text>, Position)]) -> Text {
+  header: List<Text> = "{columns} driver latitude longitude odometer".words().map(name => name)
+  cells = rows.map(((own, at)) => own + [driver, "{at.latitude}", "{at.longitude}", "7"])
+  var out = csv.Writer.for_programs(',', if @layout % 2 == 0 { :lf } else { :crlf })
+  for row in [header] + cells { out.write_row(@shuffled(header.size).map(at => row[at])) }
+  text = out.take_text()
+  if @layout % 3 == 0 { text.trim_suffix("\n").trim_suffix("\r") } else { text }
+}
+
+pub fn Sketch.log_export(self) -> Text {
+  entries = @true_entries()
+  @export("entry status start end place", @shuffled(entries.size).map(at => {
+    (entry, zone) = (entries[at], @entries[at].zone)
+    times: List<Text> = [stamp(entry.start, zone), stamp(entry.end, 0)]
+    ([entry.name, entry.status.name] + times + [entry.place], entry.position)
+  }))
+}
+
+pub fn Sketch.receipts_export(self) -> Text {
+  receipts = @receipts_as_listed()
+  @export("receipt kind time place", List.filled_by(receipts.size, at => {
+    receipt = receipts[at]
+    cells: List<Text> = [
+      receipt.name,
+      receipt.kind.name,
+      stamp(receipt.time, @receipts[at].zone),
+      receipt.place,
+    ]
+    (cells, receipt.position)
+  }))
+}
+
+pub fn Sketch.load(self) -> Week { exports.read_week(@log_export(), @receipts_export()) }
