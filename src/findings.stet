@@ -28,13 +28,23 @@ spec fn is_out_of_reach(entry: Entry, receipt: Receipt, top_speed: Mph) -> Bool 
   miles * 3_600_000_000 > top_speed * (receipt.time.micros() - entry.start.micros())
 }
 
-// The finding's receipt and entry exist, the receipt is from that entry's off-duty time, and it's
-// flagged exactly if it's out of reach.
+// The miles and the gap are the ones between this entry and this receipt, and the drivable miles
+// are the whole miles that the top speed covers in that gap.
+spec fn has_true_figures(finding: Finding, entry: Entry, receipt: Receipt, top_speed: Mph) -> Bool {
+  gap = receipt.time.micros() - entry.start.micros()
+  finding.miles == travel.miles_between(entry.position, receipt.position)
+    and finding.gap.micros() == gap
+    and finding.drivable_miles == top_speed * gap / 3_600_000_000
+}
+
+// The finding's receipt and entry exist, the receipt is from that entry's off-duty time, its
+// figures are true, and it's flagged exactly if it's out of reach.
 pub spec fn is_justified(finding: Finding, week: Week, top_speed: Mph) -> Bool {
   week.receipts.get(finding.receipt) is some(receipt)
     and week.entries.get(finding.entry) is some(entry)
     and is_resting(entry)
     and is_during(entry, receipt)
+    and has_true_figures(finding, entry, receipt, top_speed)
     and finding.is_flagged() == is_out_of_reach(entry, receipt, top_speed)
 }
 

@@ -3,7 +3,7 @@ import idmap { Id }
 import printf { replace_control_chars }
 import ./audit { Audit }
 import ./findings { Finding, finding_for, is_from_off_duty_time, is_justified }
-import ./week { Entry, Receipt }
+import ./week { Entry, Receipt, Week }
 import ./wording { describe_entry, describe_match, describe_reach, describe_receipt, describe_zone }
 
 data Pair { receipt: Id<Receipt>, entry: Id<Entry> }
@@ -13,6 +13,15 @@ spec fn Report.times_listed(self, id: Id<Receipt>) -> Int {
   @matched.count(pair => pair.receipt == id) + @unexplained.count(listed => listed == id)
 }
 
+spec fn Report.findings_on(self, id: Id<Receipt>) -> Int {
+  @findings.count(finding => finding.receipt == id)
+}
+
+spec fn needs_finding(week: Week, id: Id<Receipt>) -> Bool {
+  week.receipts.get(id) is some(receipt) and is_from_off_duty_time(receipt, week)
+}
+
+// Returns the lists as they're printed, with the flags before the notes.
 fn compile(audit: Audit) -> Report {
   // Each receipt is listed exactly once, as the auditor decided, and nothing else is listed.
   claim every id: Id<Receipt> {
@@ -25,12 +34,11 @@ fn compile(audit: Audit) -> Report {
 
   claim every id in result.unexplained { audit.matches.owner_of(id) is none }
 
-  // Every finding is borne out by a receipt and an entry that exist, and none is left out.
+  // Every finding is borne out by a receipt and an entry that exist, and none is left out or
+  // repeated.
   claim every finding in result.findings { is_justified(finding, audit.week, audit.top_speed) }
   claim every id: Id<Receipt> {
-    if audit.week.receipts.get(id) is some(receipt) and is_from_off_duty_time(receipt, audit.week) {
-      result.findings.any(finding => finding.receipt == id)
-    }
+    result.findings_on(id) == if needs_finding(audit.week, id) { 1 } else { 0 }
   }
 
   var report = Report { matched: [], unexplained: [], findings: [] }
@@ -40,10 +48,9 @@ fn compile(audit: Audit) -> Report {
       report.times_listed(id) == if receipts[..at].has(id) { 1 } else { 0 }
     }
 
-    invariant every id in receipts[..at] {
-      if is_from_off_duty_time(audit.week.receipts.at(id), audit.week) {
-        report.findings.any(finding => finding.receipt == id)
-      }
+    invariant every id: Id<Receipt> {
+      report.findings_on(id)
+        == if receipts[..at].has(id) and needs_finding(audit.week, id) { 1 } else { 0 }
     }
 
     if audit.matches.owner_of(receipt) is some(entry) {
@@ -57,18 +64,17 @@ fn compile(audit: Audit) -> Report {
     }
   }
 
+  report.findings.sort_by(finding => not finding.is_flagged())
   report
 }
 
 pub fn render(audit: Audit) -> Text {
   report = compile(audit)
-  flags = report.findings.filter(finding => finding.is_flagged())
-  notes = report.findings.filter(finding => not finding.is_flagged())
   "Receipt audit for {replace_control_chars(audit.week.driver)}\n"
     + "Top speed {audit.top_speed} mph. Times are {describe_zone(audit.week)}.\n"
     + section("Matched pairs", report.matched.map(pair => pair_lines(audit, pair)))
     + section("Unexplained receipts", report.unexplained.map(id => unexplained_lines(audit, id)))
-    + section("Findings", (flags + notes).map(finding => finding_lines(audit, finding)))
+    + section("Findings", report.findings.map(finding => finding_lines(audit, finding)))
 }
 
 fn section(title: Str, items: [Text]) -> Text { "\n{title} ({items.size})\n{items.join("")}" }
