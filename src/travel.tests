@@ -1,3 +1,5 @@
+import random
+
 fn at(latitude: Latitude, longitude: Longitude) -> Position { Position { latitude, longitude } }
 
 test "distances agree with published ones" {
@@ -30,4 +32,36 @@ test "drivable miles are rounded down, and never overflow" {
   expect drivable_miles(65, 30m) == 32
   expect drivable_miles(60, 1h - 1us) == 59
   expect drivable_miles(Int.max_value(), 10_000h) == i128(Int.max_value()) * 10_000
+}
+
+// Measures the angle between two lines from the earth's center, which shares no formula with the
+// code.
+fn miles_by_vectors(a: Position, b: Position) -> F64 {
+  ((ax, ay, az), (bx, by, bz)) = (unit_vector(a), unit_vector(b))
+  cross = (ay * bz - az * by).powi(2) + (az * bx - ax * bz).powi(2) + (ax * by - ay * bx).powi(2)
+  3958.8 * cross.sqrt().atan2(ax * bx + ay * by + az * bz)
+}
+
+fn unit_vector(position: Position) -> (F64, F64, F64) {
+  (north, east) = (position.latitude.to_radians(), position.longitude.to_radians())
+  (north.cos() * east.cos(), north.cos() * east.sin(), north.sin())
+}
+
+// A thousandth of a mile allows for the rounding of floats.
+fn is_rounded_down(a: Position, b: Position) -> Bool {
+  -0.001 < miles_by_vectors(a, b) - F64(miles_between(a, b)) < 1.001
+}
+
+test "a distance is the true one rounded down, at any two places" (a: Position, b: Position) {
+  expect is_rounded_down(a, b)
+}
+
+test "and on trips of every length, from a few yards up" (seed: u16) {
+  var rng = random.new(seed)
+  for degrees in [0.001, 0.02, 0.3, 5.0, 40.0] {
+    from = at(rng.float() * 130.0 - 65.0, rng.float() * 320.0 - 160.0)
+    north = (rng.float() - 0.5) * degrees
+    east = (rng.float() - 0.5) * degrees
+    expect is_rounded_down(from, at(from.latitude + north, from.longitude + east))
+  }
 }
