@@ -105,17 +105,14 @@ fn receipt_named(audit: Audit, name: Str) -> Id<Receipt> {
     else fail Refusal { message: "There's no receipt {name}." }
 }
 
-fn ranking(audit: Audit, receipt: Id<Receipt>) -> List<Id<Entry>> {
-  fit.ranked_entries(audit.week, audit.week.receipts.at(receipt), audit.top_speed)
-}
-
 fn proposal(audit: Audit, receipt: Id<Receipt>) -> Id<Entry> {
-  ranking(audit, receipt).first() else panic("a log with no entries is refused as it's read")
+  fit.best_entry(audit.week, audit.week.receipts.at(receipt), audit.top_speed)
+    else panic("a log with no entries is refused as it's read")
 }
 
 // Returns none if the auditor leaves the menu without choosing.
 fn pick_entry(audit: Audit, receipt: Id<Receipt>, name: Text?) -> Id<Entry>? {
-  entries = ranking(audit, receipt)
+  entries = fit.ranked_entries(audit.week, audit.week.receipts.at(receipt), audit.top_speed)
   if name is some(wanted) {
     return entries.first_where(id => audit.week.entries.at(id).name == wanted)
       else fail Refusal { message: "There's no entry {wanted}." }
