@@ -39,23 +39,106 @@ ReceiptRow is csv.Csv
 // What's wrong with an export, before it's known which one that is.
 data Mistake { message: Text }
 
+spec fn says_time(text: Str, at: Moment) -> Bool {
+  time.Timestamp.parse_zoned(text) returns (timestamp, _) and timestamp.moment() == at
+}
+
+spec fn EntryRow.describes(self, entry: Entry) -> Bool {
+  entry.name == @entry
+    and entry.status == @status
+    and says_time(@start, entry.start)
+    and says_time(@end, entry.end)
+    and entry.place == @place
+    and identical(entry.position.latitude, @latitude)
+    and identical(entry.position.longitude, @longitude)
+}
+
+spec fn ReceiptRow.describes(self, receipt: Receipt) -> Bool {
+  receipt.name == @receipt
+    and receipt.kind == @kind
+    and says_time(@time, receipt.time)
+    and receipt.place == @place
+    and identical(receipt.position.latitude, @latitude)
+    and identical(receipt.position.longitude, @longitude)
+}
+
+// Each row has an entry, no two rows can share one, and there are no more entries than rows.
+spec fn has_entry_per_row(entries: [Entry], rows: [(Int, EntryRow)]) -> Bool {
+  entries.size == rows.size and every at in 0..rows.size {
+    entries.any(entry => rows[at].1.describes(entry))
+      and every earlier in 0..at { rows[earlier].1.entry != rows[at].1.entry }
+  }
+}
+
+spec fn has_receipt_per_row(receipts: [Receipt], rows: [(Int, ReceiptRow)]) -> Bool {
+  receipts.size == rows.size and every at in 0..rows.size {
+    receipts.any(receipt => rows[at].1.describes(receipt))
+      and every earlier in 0..at { rows[earlier].1.receipt != rows[at].1.receipt }
+  }
+}
+
 // Returns the week with its entries and its receipts each in order of time.
 pub fn read_week(log: Str, receipts: Str) -> Week {
-  var loaded = read_log(log) catch e { fail InvalidExport { export: :log, message: e.message } }
-  listed = read_receipts(receipts, loaded.driver) catch e {
+  claim if succeeds {
+    read_rows<EntryRow>(log) returns rows and has_entry_per_row(result.entries.values, rows)
+  }
+
+  claim if succeeds {
+    read_rows<ReceiptRow>(receipts) returns rows
+      and has_receipt_per_row(result.receipts.values, rows)
+  }
+
+  var loaded = week_from(read_rows<EntryRow>(log)) catch e {
+    fail InvalidExport { export: :log, message: e.message }
+  }
+
+  listed = receipts_from(read_rows<ReceiptRow>(receipts), loaded.driver) catch e {
     fail InvalidExport { export: :receipts, message: e.message }
   }
 
-  for receipt in take listed { loaded.add_receipt(receipt) }
+  for at, receipt in listed {
+    invariant identical(loaded.receipts.values, listed[..at])
+
+    loaded.add_receipt(receipt)
+  }
+
   loaded
 }
 
-fn read_log(text: Str) -> Week {
-  rows = read_rows<EntryRow>(text)
-  (_, first) = rows.first() else fail Mistake { message: "the log has no entries" }
+// Returns a week that has no receipts yet.
+fn week_from(rows: [(Int, EntryRow)]) -> Week {
+  claim if succeeds { has_entry_per_row(result.entries.values, rows) }
+  claim if succeeds { result.entries.size() > 0 and result.receipts.size() == 0 }
+
+  (first_line, first) = rows.first() else fail Mistake { message: "the log has no entries" }
+  var entries = entries_from(rows, first.driver)
+  add_destinations(edit entries)
+  (_, utc_offset) = read_time(first_line, "start", first.start)
+  var loaded = Week.new(first.driver, utc_offset)
+  for at, entry in entries {
+    invariant identical(loaded.entries.values, entries[..at])
+
+    if not loaded.add_entry(entry) {
+      fail Mistake { message: "{entry.name} starts before {entries[at - 1].name} ends" }
+    }
+  }
+
+  loaded
+}
+
+fn entries_from(rows: [(Int, EntryRow)], driver: Str) -> List<Entry> {
+  claim if succeeds { has_entry_per_row(result, rows) }
+
   var entries = List<Entry>(), names = Set<Text>()
-  for (line, row) in rows {
-    check_row(line, row.driver, first.driver, row.entry, edit names)
+  for at, (line, row) in rows {
+    invariant entries.size == at
+    invariant every done in 0..at { rows[done].1.describes(entries[done]) }
+    invariant every done in 0..at { names.has(replace_control_chars(rows[done].1.entry)) }
+    invariant every done in 0..at {
+      every earlier in 0..done { rows[earlier].1.entry != rows[done].1.entry }
+    }
+
+    check_row(line, row.driver, driver, row.entry, edit names)
     (start, _) = read_time(line, "start", row.start)
     (end, _) = read_time(line, "end", row.end)
     if end <= start {
@@ -75,31 +158,40 @@ fn read_log(text: Str) -> Week {
   }
 
   entries.sort_by(entry => entry.start)
+  entries
+}
+
+// Has each drive lead to where the next entry was logged.
+fn add_destinations(edit entries: List<Entry>) {
+  claim entries.size == (old entries).size
+  claim every at in 0..entries.size {
+    identical(entries[at], Entry { ..(old entries)[at], destination: entries[at].destination })
+  }
+
   for at in 1..entries.size {
     if entries[at - 1].status is :driving { entries[at - 1].destination = entries[at].position }
   }
-
-  (_, utc_offset) = read_time(rows[0].0, "start", first.start)
-  var loaded = Week.new(first.driver, utc_offset)
-  for at, entry in entries {
-    if not loaded.add_entry(entry) {
-      fail Mistake { message: "{entry.name} starts before {entries[at - 1].name} ends" }
-    }
-  }
-
-  loaded
 }
 
-fn read_receipts(text: Str, driver: Str) -> List<Receipt> {
+fn receipts_from(rows: [(Int, ReceiptRow)], driver: Str) -> List<Receipt> {
+  claim if succeeds { has_receipt_per_row(result, rows) }
+
   var receipts = List<Receipt>(), names = Set<Text>()
-  for (line, row) in read_rows<ReceiptRow>(text) {
+  for at, (line, row) in rows {
+    invariant receipts.size == at
+    invariant every done in 0..at { rows[done].1.describes(receipts[done]) }
+    invariant every done in 0..at { names.has(replace_control_chars(rows[done].1.receipt)) }
+    invariant every done in 0..at {
+      every earlier in 0..done { rows[earlier].1.receipt != rows[done].1.receipt }
+    }
+
     check_row(line, row.driver, driver, row.receipt, edit names)
-    (at, _) = read_time(line, "time", row.time)
+    (paid_at, _) = read_time(line, "time", row.time)
     position = Position { latitude: row.latitude, longitude: row.longitude }
     receipts.push(Receipt {
       name: row.receipt,
       kind: row.kind,
-      time: at,
+      time: paid_at,
       place: row.place,
       position,
     })
@@ -150,6 +242,8 @@ fn check_row(line: Int, driver: Str, expected_driver: Str, name: Str, edit names
 }
 
 fn read_time(line: Int, column: Str, text: Str) -> (Moment, time.Offset) {
+  claim if succeeds { says_time(text, result.0) }
+
   (timestamp, utc_offset) = time.Timestamp.parse_zoned(text) catch _ {
     fail mistake(
       line,
