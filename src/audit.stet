@@ -54,6 +54,7 @@ pub fn Audit.decide(edit self, receipt: Id<Receipt>, entry: Id<Entry>?, review: 
   require if entry is some(id) { @week.entries.has(id) }
   claim @matches.owner_of(receipt) == entry and @decided.get(receipt) == review
   claim every other: Id<Receipt> { other == receipt or @agrees_on(old self, other) }
+  claim identical(@remarks, old @remarks)
 
   @decided[receipt] = review
   if entry is some(id) { @matches.put(id, receipt) }
@@ -63,6 +64,7 @@ pub fn Audit.decide(edit self, receipt: Id<Receipt>, entry: Id<Entry>?, review: 
 pub fn Audit.undo(edit self, receipt: Id<Receipt>) {
   claim @matches.owner_of(receipt) is none and not @decided.has(receipt)
   claim every other: Id<Receipt> { other == receipt or @agrees_on(old self, other) }
+  claim identical(@remarks, old @remarks)
 
   _ = @matches.remove_member(receipt)
   @decided.retain((id, _) => id != receipt)
@@ -71,6 +73,12 @@ pub fn Audit.undo(edit self, receipt: Id<Receipt>) {
 // An empty remark removes the one that was there.
 pub fn Audit.set_remark(edit self, receipt: Id<Receipt>, remark: Str) {
   require @week.receipts.has(receipt)
+  claim if remark.is_empty() { not @remarks.has(receipt) } else { @remarks.get(receipt) == remark }
+  claim every other: Id<Receipt> {
+    other == receipt or @remarks.get(other) == (old @remarks).get(other)
+  }
+
+  claim every id: Id<Receipt> { @agrees_on(old self, id) }
 
   if remark.is_empty() { _ = @remarks.swap_remove(receipt) } else { @remarks[receipt] = remark }
 }

@@ -15,6 +15,9 @@ data Refusal { message: Text }
 
 // Returns when the auditor is done, or their input ends.
 pub fn run(edit audit: Audit) {
+  // So no command can get around the question about a flag.
+  claim never uses Audit.decide except [decide]
+
   say(
     "Auditing {replace_control_chars(audit.week.driver)} at a top speed of {audit.top_speed} mph."
   )
@@ -123,6 +126,15 @@ fn pick_entry(audit: Audit, receipt: Id<Receipt>, name: Text?) -> Id<Entry>? {
 
 // The receipt stays open if the auditor backs out of the question about its flag.
 fn decide(edit audit: Audit, receipt: Id<Receipt>, entry: Id<Entry>?) {
+  // A flag is only ever confirmed by the auditor's yes, or dismissed by their no.
+  claim before Audit.decide(_, decided, matched, review) {
+    decided == receipt and matched == entry and match review {
+      :confirmed => last ask.confirm returned some(true)
+      :dismissed => last ask.confirm returned some(false)
+      :unreviewed => true
+    }
+  }
+
   answer = review_flag(audit, receipt) catch e {
     audit.decide(receipt, entry, :unreviewed)  // The decision was made, so the report has it.
     fail e
