@@ -1,7 +1,9 @@
 // These tests run the real main on a simulated machine.
 import extra/tui
 import server/scenarios { CommandResult, HostProcess, becomes_true, run_command, start_command }
+import ./drawn { Sketch }
 import ./fixtures { sample_log, sample_receipts }
+import ./model { Action }
 
 const sample = "log.csv receipts.csv --top-speed 65"
 
@@ -154,6 +156,25 @@ test "whatever is typed, each receipt and both findings are printed once" (typed
     result = answer(typed.map(line => line.text).join(";"))
     expect outcome(result).words().map(word => word[..2]).sorted().join(" ") == "R1 R2 R3 R4 R5 R6"
     expect result.stdout.count("Possible falsification") == 1 and result.stdout.count("Note:") == 1
+  })
+}
+
+fn with_week(sketch: Sketch, scene: fn()) {
+  (log, receipts) = (sketch.log_export(), sketch.receipts_export())
+  files: List<(Str, [u8])> = [("log.csv", log), ("receipts.csv", receipts)]
+  scenarios.run(main, autostart: false, files: files, scene)
+}
+
+test "for any week and any answers, the report is what the auditor decided" (
+  sketch: Sketch,
+  top_speed: Mph,
+  actions: List<Action>,
+) with scenarios {
+  expected = model.play(sketch, top_speed, actions)
+  with_week(sketch, () => {
+    result = run_command("log.csv receipts.csv --top-speed {top_speed}", input: expected.typed)
+    expect result.exit_code == 0
+    expect result.stdout == expected.report()
   })
 }
 

@@ -1,0 +1,267 @@
+// A slow, plain model of a whole audit, written from SPEC.md and NOTES.md. Given a drawn week and
+// an auditor's actions, it says what they'd type and what has to be printed. The only logic that it
+// shares with the program is miles_between, which travel.tests checks against another formula.
+import printf { replace_control_chars }
+import time
+import ./drawn { Sketch }
+import ./travel { Mph, miles_between }
+import ./week { Entry, Receipt }
+
+// The answer to a question, if one is asked. A stray line has to be asked about again.
+type Answer = yes | no | stray_then_yes | stray_then_no | input_ends
+
+table Remark | typed: Str         | printed: Str {
+  plain      | "plate is smudged" | "plate is smudged"
+  empty      | ""                 | ""
+  padded     | "  # café\tno. 2 " | "# café no. 2"
+  a_command  | "undo"             | "undo"
+  an_escape  | "\u{1b}[2J"        | "\u{fffd}[2J"
+}
+
+// A number chooses among the week's entries or receipts.
+pub type Action =
+  | accept(Answer)
+  | pick_from_menu(u8, Answer)
+  | pick_by_name(u8, Answer)
+  | unexplained(Answer)
+  | leave_menu
+  | remark(u8?, Remark)
+  | undo(u8?)
+  | done(Answer)
+  | nonsense
+
+data Decision { receipt: Text, entry: Entry?, verdict: Text }
+
+pub type Model {
+  entries: List<Entry>,
+  receipts: List<Receipt>,
+  zone: time.Offset,
+  top_speed: Mph,
+  decisions: List<Decision> = [],
+  remarks: Map<Text, Remark> = Map(),
+  is_over: Bool = false,
+  pub readonly typed: Text = "",
+}
+
+pub fn play(sketch: Sketch, top_speed: Mph, actions: [Action]) -> Model {
+  var model = Model {
+    entries: sketch.true_entries(),
+    receipts: sketch.true_receipts(),
+    zone: sketch.zone(),
+    top_speed,
+  }
+
+  for action in actions {
+    if not model.is_over { model.act(action) }
+  }
+
+  model
+}
+
+fn Model.act(edit self, action: Action) {
+  match action {
+    :accept(answer) => if @command_on_open("accept") is some(receipt) {
+      @decide(receipt, @ranking(receipt)[0], answer)
+    }
+    :pick_from_menu(number, answer) => if @command_on_open("pick") is some(receipt) {
+      at = Int(number) % @entries.size
+      @type_line("{at + 1}")
+      @decide(receipt, @ranking(receipt)[at], answer)
+    }
+    :pick_by_name(number, answer) => {
+      entry = @entries[Int(number) % @entries.size]
+      if @command_on_open("p {entry.name}") is some(receipt) { @decide(receipt, entry, answer) }
+    }
+    :unexplained(answer) => if @command_on_open("x") is some(receipt) {
+      @decide(receipt, none, answer)
+    }
+    :leave_menu => if @command_on_open("p") is not none { @type_line("") }
+    :remark(none, remark) => if @command_on_open("r") is some(receipt) {
+      @write(receipt.name, remark)
+    }
+    :remark(some(number), remark) => {
+      name = @receipt_name(number)
+      @type_line("remark {name}")
+      if @receipts.any(receipt => receipt.name == name) { @write(name, remark) }
+    }
+    :undo(none) => {
+      @type_line("undo")
+      _ = @decisions.pop()
+    }
+    :undo(some(number)) => {
+      name = @receipt_name(number)
+      @type_line("u {name}")
+      @decisions.retain(made => made.receipt != name)
+    }
+    :done(answer) => @is_over = @command_on_open("done") is none or @reply(answer) != false
+    :nonsense => @type_line("yes")
+  }
+}
+
+fn Model.type_line(edit self, line: Str) { @typed.add("{line}\n") }
+
+// R0 is nobody's name.
+fn Model.receipt_name(self, number: u8) -> Text { "R{(Int(number) + 1) % (@receipts.size + 1)}" }
+
+fn Model.decision_on(self, receipt: Receipt) -> Decision? {
+  @decisions.first_where(made => made.receipt == receipt.name)
+}
+
+// Types a command, and returns the earliest open receipt.
+fn Model.command_on_open(edit self, command: Str) -> Receipt? {
+  @type_line(command)
+  @receipts.first_where(receipt => @decision_on(receipt) is none)
+}
+
+fn Model.reply(edit self, answer: Answer) -> Bool? {
+  if answer is :input_ends {
+    @is_over = true
+    return none
+  }
+
+  if answer is :stray_then_yes | :stray_then_no { @type_line("a") }
+  is_yes = answer is :yes | :stray_then_yes
+  @type_line(if is_yes { "y" } else { "n" })
+  is_yes
+}
+
+fn Model.decide(edit self, receipt: Receipt, entry: Entry?, answer: Answer) {
+  verdict = match if @is_flagged(receipt) { @reply(answer) } else { none } {
+    some(true) => "confirmed by the auditor"
+    some(false) => "dismissed by the auditor"
+    none => "not reviewed"
+  }
+
+  @decisions.push(Decision { receipt: receipt.name, entry, verdict })
+}
+
+fn Model.write(edit self, receipt: Str, remark: Remark) {
+  @type_line(remark.typed)
+  @remarks[receipt] = remark
+}
+
+// ## The rules
+
+fn time_off(entry: Entry, receipt: Receipt) -> Duration {
+  if receipt.time < entry.start { return entry.start - receipt.time }
+  if receipt.time > entry.end { receipt.time - entry.end } else { 0s }
+}
+
+fn miles_off(entry: Entry, receipt: Receipt) -> Int {
+  there = miles_between(entry.position, receipt.position)
+  if entry.status is not :driving { return there }
+  onward = miles_between(receipt.position, entry.destination)
+  max(there + onward - miles_between(entry.position, entry.destination), 0) / 2
+}
+
+fn is_during(entry: Entry, receipt: Receipt) -> Bool { entry.start <= receipt.time < entry.end }
+
+fn Model.ranking(self, receipt: Receipt) -> List<Entry> {
+  @entries.sorted_by(entry => {
+    by_time = i128(@top_speed) * time_off(entry, receipt).ms()
+    (i128(miles_off(entry, receipt)) * 3_600_000 + by_time, not is_during(entry, receipt))
+  })
+}
+
+fn Model.rest_at(self, receipt: Receipt) -> Entry? {
+  @entries.first_where(entry => is_during(entry, receipt) and entry.status is :off_duty | :sleeper)
+}
+
+fn Model.is_flagged(self, receipt: Receipt) -> Bool {
+  rest = @rest_at(receipt) else return false
+  miles = miles_between(rest.position, receipt.position)
+  i128(miles) * 3_600_000 > i128(@top_speed) * (receipt.time - rest.start).ms()
+}
+
+// ## The words
+
+// Every drawn time is within 60 days of this Monday.
+fn Model.day(self, at: Moment) -> Text {
+  monday = time.parse("2026-11-02T00:00:00Z") else panic("that's a time")
+  weekday = ((at - monday).seconds() + @zone * 60) / 86_400 % 7
+  "{"MonTueWedThuFriSatSun"[3 * weekday..3 * weekday + 3]} {drawn.stamp(at, @zone)[..10]}"
+}
+
+fn Model.clock(self, at: Moment) -> Text { drawn.stamp(at, @zone)[11..19].trim_suffix(":00") }
+
+fn length(duration: Duration) -> Text {
+  var left = duration.seconds(), words = ""
+  for (size, unit) in [(3600, "h"), (60, "min"), (1, "s")] {
+    if left >= size { words.add("{left / size} {unit} ") }
+    left %= size
+  }
+
+  if words.is_empty() { "0 min" } else { words.trim() }
+}
+
+fn miles(count: i128) -> Text { "{count} mile{if count == 1 { "" } else { "s" }}" }
+
+fn place(name: Str) -> Text {
+  if name.is_empty() { "" } else { ", {replace_control_chars(name)}" }
+}
+
+fn Model.receipt_text(self, receipt: Receipt) -> Text {
+  when = "{@day(receipt.time)} {@clock(receipt.time)}"
+  "{receipt.name} {receipt.kind.name}, {when}{place(receipt.place)}"
+}
+
+fn Model.entry_text(self, entry: Entry) -> Text {
+  status = entry.status.name.replace("_", " ")
+  end_day = if @day(entry.end) == @day(entry.start) { "" } else { "{@day(entry.end)} " }
+  when = "{@day(entry.start)} {@clock(entry.start)} to {end_day}{@clock(entry.end)}"
+  "{entry.name} {status}, {when}{place(entry.place)}"
+}
+
+fn Model.match_text(self, entry: Entry, receipt: Receipt) -> Text {
+  (wait, far) = (time_off(entry, receipt), miles_off(entry, receipt))
+  how = match (wait > 0s, far > 0) {
+    (true, true) => "{length(wait)} and {miles(far)} off"
+    (true, false) => "{length(wait)} off"
+    (false, true) => "{miles(far)} off"
+    (false, false) => "fits"
+  }
+
+  "{@entry_text(entry)} ({how})"
+}
+
+fn Model.reach_text(self, rest: Entry, receipt: Receipt) -> Text {
+  gap = receipt.time - rest.start
+  "{miles(miles_between(rest.position, receipt.position))} from the logged location, "
+    + "{length(gap)} after it was logged; "
+    + "{@top_speed} mph covers {miles(i128(@top_speed) * gap.ms() / 3_600_000)}"
+}
+
+fn Model.remark_line(self, indent: Str, receipt: Receipt) -> Text {
+  remark = @remarks.get(receipt.name) else :empty
+  if remark is :empty { "" } else { "{indent}Remark: {remark.printed}\n" }
+}
+
+pub fn Model.report(self) -> Text {
+  var matched = List<Text>(), unexplained = List<Text>(), flags = List<Text>(), notes = List<Text>()
+  for receipt in @receipts {
+    (named, remark) = (@receipt_text(receipt), @remark_line("    ", receipt))
+    decision = @decision_on(receipt)
+    match decision {
+      some(made) if made.entry is some(entry) => {
+        matched.push("  {named}\n    -> {@match_text(entry, receipt)}\n{remark}")
+      }
+      some(_) => unexplained.push("  {named}\n{remark}")
+      none => unexplained.push("  {named} (not reviewed)\n{remark}")
+    }
+
+    rest = @rest_at(receipt) else continue
+    evidence = "    Receipt {named}\n    Entry {@entry_text(rest)}\n"
+      + "    {@reach_text(rest, receipt)}\n{remark}"
+    if @is_flagged(receipt) {
+      flags.push("  Possible falsification: {decision?.verdict else "not reviewed"}\n{evidence}")
+    } else {
+      notes.push("  Note: off duty, but within reach\n{evidence}")
+    }
+  }
+
+  offset = drawn.stamp(Moment.epoch(), @zone)[19..].replace("Z", "+00:00")
+  "Receipt audit for {drawn.driver}\nTop speed {@top_speed} mph. Times are UTC{offset}.\n"
+    + "\nMatched pairs ({matched.size})\n{matched.join("")}"
+    + "\nUnexplained receipts ({unexplained.size})\n{unexplained.join("")}"
+    + "\nFindings ({flags.size + notes.size})\n{flags.join("")}{notes.join("")}"
+}
