@@ -165,7 +165,7 @@ fn with_week(sketch: Sketch, scene: fn()) {
   scenarios.run(main, autostart: false, files: files, scene)
 }
 
-test "for any week and any answers, the report is what the auditor decided" (
+test "for any week and any answers, the dialogue and the report are the model's" (
   sketch: Sketch,
   top_speed: Mph,
   actions: List<Action>,
@@ -174,6 +174,7 @@ test "for any week and any answers, the report is what the auditor decided" (
   with_week(sketch, () => {
     result = run_command("log.csv receipts.csv --top-speed {top_speed}", input: expected.typed)
     expect result.exit_code == 0
+    expect model.about_the_week(result.stderr) == expected.shown
     expect result.stdout == expected.report()
   })
 }

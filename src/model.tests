@@ -41,6 +41,7 @@ pub type Model {
   remarks: Map<Text, Remark> = Map(),
   is_over: Bool = false,
   pub readonly typed: Text = "",
+  pub readonly shown: Text = "",  // the lines of the dialogue that are about a receipt or an entry
 }
 
 pub fn play(sketch: Sketch, top_speed: Mph, actions: [Action]) -> Model {
@@ -55,46 +56,47 @@ pub fn play(sketch: Sketch, top_speed: Mph, actions: [Action]) -> Model {
     if not model.is_over { model.act(action) }
   }
 
+  if not model.is_over { _ = model.show_open() }
   model
 }
 
 fn Model.act(edit self, action: Action) {
   match action {
-    :accept(answer) => if @command_on_open("accept") is some(receipt) {
+    :accept(answer) => if @command("accept") is some(receipt) {
       @decide(receipt, @ranking(receipt)[0], answer)
     }
-    :pick_from_menu(number, answer) => if @command_on_open("pick") is some(receipt) {
+    :pick_from_menu(number, answer) => if @command("pick") is some(receipt) {
       at = Int(number) % @entries.size
+      @show_menu(receipt)
       @type_line("{at + 1}")
       @decide(receipt, @ranking(receipt)[at], answer)
     }
     :pick_by_name(number, answer) => {
       entry = @entries[Int(number) % @entries.size]
-      if @command_on_open("p {entry.name}") is some(receipt) { @decide(receipt, entry, answer) }
+      if @command("p {entry.name}") is some(receipt) { @decide(receipt, entry, answer) }
     }
-    :unexplained(answer) => if @command_on_open("x") is some(receipt) {
-      @decide(receipt, none, answer)
+    :unexplained(answer) => if @command("x") is some(receipt) { @decide(receipt, none, answer) }
+    :leave_menu => if @command("p") is some(receipt) {
+      @show_menu(receipt)
+      @type_line("")
     }
-    :leave_menu => if @command_on_open("p") is not none { @type_line("") }
-    :remark(none, remark) => if @command_on_open("r") is some(receipt) {
-      @write(receipt.name, remark)
-    }
+    :remark(none, remark) => if @command("r") is some(receipt) { @write(receipt.name, remark) }
     :remark(some(number), remark) => {
       name = @receipt_name(number)
-      @type_line("remark {name}")
+      _ = @command("remark {name}")
       if @receipts.any(receipt => receipt.name == name) { @write(name, remark) }
     }
     :undo(none) => {
-      @type_line("undo")
-      _ = @decisions.pop()
+      _ = @command("undo")
+      if @decisions.last() is some(made) { @undo(made.receipt) }
     }
     :undo(some(number)) => {
       name = @receipt_name(number)
-      @type_line("u {name}")
-      @decisions.retain(made => made.receipt != name)
+      _ = @command("u {name}")
+      if @receipts.any(receipt => receipt.name == name) { @undo(name) }
     }
-    :done(answer) => @is_over = @command_on_open("done") is none or @reply(answer) != false
-    :nonsense => @type_line("yes")
+    :done(answer) => @is_over = @command("done") is none or @reply(answer) != false
+    :nonsense => _ = @command("yes")
   }
 }
 
@@ -108,9 +110,41 @@ fn Model.decision_on(self, receipt: Receipt) -> Decision? {
 }
 
 // Types a command, and returns the earliest open receipt.
-fn Model.command_on_open(edit self, command: Str) -> Receipt? {
-  @type_line(command)
-  @receipts.first_where(receipt => @decision_on(receipt) is none)
+fn Model.command(edit self, line: Str) -> Receipt? {
+  @type_line(line)
+  @show_open()
+}
+
+fn Model.show_open(edit self) -> Receipt? {
+  at = try @receipts.find_where(receipt => @decision_on(receipt) is none)
+  receipt = @receipts[at]
+  @shown += "Receipt {at + 1} of {@receipts.size}: {@receipt_text(receipt)}\n"
+  if not @entries.any(entry => is_during(entry, receipt)) {
+    @shown += "  The log has no entry at this time.\n"
+  }
+
+  if @rest_at(receipt) is some(rest) {
+    verdict = if @is_flagged(receipt) { "POSSIBLE FALSIFICATION" } else { "Note: within reach" }
+    @shown += "  {verdict} of {@entry_text(rest)}\n    {@reach_text(rest, receipt)}\n"
+  }
+
+  @shown += @remark_line("  ", receipt)
+  @shown += "  Proposed: {@match_text(@ranking(receipt)[0], receipt)}\n"
+  receipt
+}
+
+fn Model.show_menu(edit self, receipt: Receipt) {
+  for at, entry in @ranking(receipt) { @shown += "  {at + 1}. {@match_text(entry, receipt)}\n" }
+}
+
+// Returns the lines of a real dialogue that a model's `shown` stands for.
+pub fn about_the_week(dialogue: Str) -> Text {
+  dialogue.lines()
+    .filter(
+      line => line.starts_with("  ") or line.starts_with("R") and not line.starts_with("Remark")
+    )
+    .map(line => "{line}\n")
+    .join("")
 }
 
 fn Model.reply(edit self, answer: Answer) -> Bool? {
@@ -133,6 +167,14 @@ fn Model.decide(edit self, receipt: Receipt, entry: Entry?, answer: Answer) {
   }
 
   @decisions.push(Decision { receipt: receipt.name, entry, verdict })
+  outcome = if entry is some(matched) { "matched to {matched.name}" } else { "unexplained" }
+  if not @is_over { @shown += "{receipt.name} is {outcome}.\n" }
+}
+
+fn Model.undo(edit self, take receipt: Text) {
+  was_decided = @decisions.any(made => made.receipt == receipt)
+  @decisions.retain(made => made.receipt != receipt)
+  @shown += "{receipt} is {if was_decided { "open again" } else { "still open" }}.\n"
 }
 
 fn Model.write(edit self, receipt: Str, remark: Remark) {
