@@ -20,8 +20,9 @@
 - An entry may have several receipts.
 - The proposed entry is the one with the fewest miles off, where time outside the entry counts as the miles that the top speed covers in it. A driving entry runs from its location to the next entry's, and its miles off are half the detour to the receipt. If it ends the log, it's measured from where it began. A tie goes to the entry that covers the receipt's time, and then to the earlier one. The menu is in the same order.
 - A receipt that's still open at the end is listed as unexplained, and marked as not reviewed. `done` asks first, and Ctrl-D or the end of piped answers doesn't.
+- Ctrl-D at a yes-or-no question backs out of it, as Ctrl-C does, and the receipt stays open. If piped answers end at the question about a flag, the decision is kept and the flag is marked as not reviewed.
 - A session isn't saved, so it can't be resumed.
 - An export is refused if it has another driver's rows, two names that would be printed the same, entries that overlap or one that has no length. So is a log with no entries, and a file whose first line isn't a full header, even if no rows follow. A log may have holes, and may be longer than a week.
-- All times are shown at the UTC offset of the log's first row.
+- All times are shown at the UTC offset of the log's first row. Times and gaps are shown rounded down to the second, and judged to the microsecond.
 - The top speed is a whole number of miles an hour.
 - With no editor set, a remark is typed on one line. An empty remark removes the old one.

@@ -3,7 +3,7 @@ import extra/tui
 import server/scenarios { CommandResult, HostProcess, becomes_true, run_command, start_command }
 import ./drawn { Sketch }
 import ./fixtures { sample_log, sample_receipts }
-import ./model { Action }
+import ./model { Action, ctrl_c, ctrl_d }
 
 const sample = "log.csv receipts.csv --top-speed 65"
 
@@ -172,7 +172,8 @@ test "for any week and any answers, the dialogue and the report are the model's"
 ) with scenarios {
   expected = model.play(sketch, top_speed, actions)
   with_week(sketch, () => {
-    result = run_command("log.csv receipts.csv --top-speed {top_speed}", input: expected.typed)
+    result =
+      run_command("log.csv receipts.csv --top-speed {top_speed}", input: expected.typed.join(""))
     expect result.exit_code == 0
     expect model.about_the_week(result.stderr) == expected.shown
     expect result.stdout == expected.report()
@@ -197,9 +198,6 @@ fn start_at_terminal() -> HostProcess {
   console
 }
 
-const ctrl_c = "\u{3}"
-const ctrl_d = "\u{4}"
-
 test "a whole session at a terminal, with the report sent to a pipe" with scenarios {
   with_sample(() => {
     console = start_at_terminal()
@@ -214,6 +212,25 @@ test "a whole session at a terminal, with the report sent to a pipe" with scenar
     console.type_text("done\r")
     expect console.wait_for_exit(1s) == 0
     expect console.stdout() == answer("a;p E2;x;a;a;y;x").stdout
+  })
+}
+
+test "for any week and any keys at a terminal, the report is the model's" (
+  sketch: Sketch,
+  top_speed: Mph,
+  actions: List<Action>,
+) with scenarios {
+  expected = model.play(sketch, top_speed, actions, at_terminal: true)
+  with_week(sketch, () => {
+    arguments = "log.csv receipts.csv --top-speed {top_speed}"
+    console = start_command(arguments, has_piped_output: true, has_terminal: true)
+    for keys in expected.typed {
+      scenarios.wait(1s)
+      console.type_text(keys)
+    }
+
+    expect console.wait_for_exit(1s) == 0
+    expect console.stdout() == expected.report()
   })
 }
 

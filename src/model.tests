@@ -7,7 +7,13 @@ import ./drawn { Sketch }
 import ./travel { Mph, miles_between }
 import ./week { Entry, Receipt }
 
-// The answer to a question, if one is asked. A stray line has to be asked about again.
+pub const ctrl_c = "\u{3}"
+pub const ctrl_d = "\u{4}"
+const backspace = "\u{7f}"
+const down_arrow = "\u{1b}[B"
+
+// The answer to a question, if one is asked. A stray line has to be asked about again. Piped input
+// can end there, but Ctrl-D at a terminal only backs out of the question.
 type Answer = yes | no | stray_then_yes | stray_then_no | input_ends
 
 table Remark | typed: Str         | printed: Str {
@@ -37,26 +43,32 @@ pub type Model {
   receipts: List<Receipt>,
   zone: time.Offset,
   top_speed: Mph,
+  at_terminal: Bool,
   decisions: List<Decision> = [],
   remarks: Map<Text, Remark> = Map(),
   is_over: Bool = false,
-  pub readonly typed: Text = "",
+  pub readonly typed: List<Text> = [],
   pub readonly shown: Text = "",  // the lines of the dialogue that are about a receipt or an entry
 }
 
-pub fn play(sketch: Sketch, top_speed: Mph, actions: [Action]) -> Model {
+pub fn play(sketch: Sketch, top_speed: Mph, actions: [Action], at_terminal: Bool = false) -> Model {
   var model = Model {
     entries: sketch.true_entries(),
     receipts: sketch.true_receipts(),
     zone: sketch.zone(),
     top_speed,
+    at_terminal,
   }
 
   for action in actions {
     if not model.is_over { model.act(action) }
   }
 
-  if not model.is_over { _ = model.show_open() }
+  if not model.is_over {
+    _ = model.show_open()
+    model.end_input()
+  }
+
   model
 }
 
@@ -68,7 +80,7 @@ fn Model.act(edit self, action: Action) {
     :pick_from_menu(number, answer) => if @command("pick") is some(receipt) {
       at = Int(number) % @entries.size
       @show_menu(receipt)
-      @type_line("{at + 1}")
+      @type_line(if @at_terminal { down_arrow.repeat(at) } else { "{at + 1}" })
       @decide(receipt, @ranking(receipt)[at], answer)
     }
     :pick_by_name(number, answer) => {
@@ -78,7 +90,7 @@ fn Model.act(edit self, action: Action) {
     :unexplained(answer) => if @command("x") is some(receipt) { @decide(receipt, none, answer) }
     :leave_menu => if @command("p") is some(receipt) {
       @show_menu(receipt)
-      @type_line("")
+      @typed.push(if @at_terminal { ctrl_c } else { "\n" })
     }
     :remark(none, remark) => if @command("r") is some(receipt) { @write(receipt.name, remark) }
     :remark(some(number), remark) => {
@@ -95,12 +107,18 @@ fn Model.act(edit self, action: Action) {
       _ = @command("u {name}")
       if @receipts.any(receipt => receipt.name == name) { @undo(name) }
     }
-    :done(answer) => @is_over = @command("done") is none or @reply(answer) != false
+    :done(answer) => if @command("done") is none or @reply(answer) == true { @is_over = true }
     :nonsense => _ = @command("yes")
   }
 }
 
-fn Model.type_line(edit self, line: Str) { @typed.add("{line}\n") }
+fn Model.type_line(edit self, line: Str) {
+  @typed.push(if @at_terminal { "{line}\r" } else { "{line}\n" })
+}
+
+fn Model.end_input(edit self) {
+  if @at_terminal { @typed.push(ctrl_d) }
+}
 
 // R0 is nobody's name.
 fn Model.receipt_name(self, number: u8) -> Text { "R{(Int(number) + 1) % (@receipts.size + 1)}" }
@@ -149,18 +167,25 @@ pub fn about_the_week(dialogue: Str) -> Text {
 
 fn Model.reply(edit self, answer: Answer) -> Bool? {
   if answer is :input_ends {
-    @is_over = true
+    @end_input()
+    @is_over = not @at_terminal
     return none
   }
 
-  if answer is :stray_then_yes | :stray_then_no { @type_line("a") }
+  if answer is :stray_then_yes | :stray_then_no {
+    @type_line("a")
+    if @at_terminal { @typed.push(backspace) }  // The line is kept there, to be corrected.
+  }
+
   is_yes = answer is :yes | :stray_then_yes
   @type_line(if is_yes { "y" } else { "n" })
   is_yes
 }
 
 fn Model.decide(edit self, receipt: Receipt, entry: Entry?, answer: Answer) {
-  verdict = match if @is_flagged(receipt) { @reply(answer) } else { none } {
+  said = if @is_flagged(receipt) { @reply(answer) } else { none }
+  if @at_terminal and @is_flagged(receipt) and said is none { return }
+  verdict = match said {
     some(true) => "confirmed by the auditor"
     some(false) => "dismissed by the auditor"
     none => "not reviewed"
@@ -178,8 +203,10 @@ fn Model.undo(edit self, take receipt: Text) {
 }
 
 fn Model.write(edit self, receipt: Str, remark: Remark) {
-  @type_line(remark.typed)
-  @remarks[receipt] = remark
+  // At a terminal, a tab or an escape is a key for the line editor, and isn't text.
+  written = if @at_terminal and remark is :padded | :an_escape { Remark.plain } else { remark }
+  @type_line(written.typed)
+  @remarks[receipt] = written
 }
 
 // ## The rules
