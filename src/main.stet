@@ -1,4 +1,8 @@
 // reconcile LOG RECEIPTS --top-speed MPH
+
+// A session isn't saved, so a crash would lose all of the auditor's work.
+must only panic explicitly
+
 import cli
 import io
 import system

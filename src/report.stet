@@ -80,17 +80,23 @@ pub fn render(audit: Audit) -> Text {
 fn section(title: Str, items: [Text]) -> Text { "\n{title} ({items.size})\n{items.join("")}" }
 
 fn pair_lines(audit: Audit, pair: Pair) -> Text {
+  require audit.week.receipts.has(pair.receipt), audit.week.entries.has(pair.entry)
+
   "  {describe_receipt(audit.week, pair.receipt)}\n"
     + "    -> {describe_match(audit.week, pair.entry, pair.receipt)}\n"
     + remark_on(audit, pair.receipt)
 }
 
 fn unexplained_lines(audit: Audit, receipt: Id<Receipt>) -> Text {
+  require audit.week.receipts.has(receipt)
+
   state = if audit.decided.has(receipt) { "" } else { " (not reviewed)" }
   "  {describe_receipt(audit.week, receipt)}{state}\n" + remark_on(audit, receipt)
 }
 
 fn finding_lines(audit: Audit, finding: Finding) -> Text {
+  require audit.week.receipts.has(finding.receipt), audit.week.entries.has(finding.entry)
+
   heading = if not finding.is_flagged() {
     "Note: off duty, but within reach"
   } else {

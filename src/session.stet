@@ -52,6 +52,8 @@ fn converse(edit audit: Audit) {
 }
 
 fn show(audit: Audit, receipt: Id<Receipt>) {
+  require audit.week.receipts.has(receipt)
+
   receipts = audit.week.receipts
   number = receipts.position_of(receipt) + 1
   say("\nReceipt {number} of {receipts.size()}: {describe_receipt(audit.week, receipt)}")
@@ -109,12 +111,16 @@ fn receipt_named(audit: Audit, name: Str) -> Id<Receipt> {
 }
 
 fn proposal(audit: Audit, receipt: Id<Receipt>) -> Id<Entry> {
+  require audit.week.receipts.has(receipt)
+
   fit.best_entry(audit.week, audit.week.receipts.at(receipt), audit.top_speed)
     else panic("a log with no entries is refused as it's read")
 }
 
 // Returns none if the auditor leaves the menu without choosing.
 fn pick_entry(audit: Audit, receipt: Id<Receipt>, name: Text?) -> Id<Entry>? {
+  require audit.week.receipts.has(receipt)
+
   entries = fit.ranked_entries(audit.week, audit.week.receipts.at(receipt), audit.top_speed)
   if name is some(wanted) {
     return entries.first_where(id => audit.week.entries.at(id).name == wanted)
@@ -126,6 +132,9 @@ fn pick_entry(audit: Audit, receipt: Id<Receipt>, name: Text?) -> Id<Entry>? {
 
 // The receipt stays open if the auditor backs out of the question about its flag.
 fn decide(edit audit: Audit, receipt: Id<Receipt>, entry: Id<Entry>?) {
+  require audit.week.receipts.has(receipt), not audit.decided.has(receipt)
+  require if entry is some(id) { audit.week.entries.has(id) }
+
   // A flag is only ever confirmed by the auditor's yes, or dismissed by their no.
   claim before Audit.decide(_, decided, matched, review) {
     decided == receipt and matched == entry and match review {
@@ -152,6 +161,8 @@ fn decide(edit audit: Audit, receipt: Id<Receipt>, entry: Id<Entry>?) {
 }
 
 fn review_flag(audit: Audit, receipt: Id<Receipt>) -> Review? {
+  require audit.week.receipts.has(receipt)
+
   finding = finding_for(audit.week, receipt, audit.top_speed) else return :unreviewed
   if not finding.is_flagged() { return :unreviewed }
   if try ask.confirm("Confirm the finding of possible falsification?") {

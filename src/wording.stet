@@ -46,12 +46,16 @@ fn with_place(description: Str, place: Str) -> Text {
 }
 
 pub fn describe_receipt(week: Week, id: Id<Receipt>) -> Text {
+  require week.receipts.has(id)
+
   receipt = week.receipts.at(id)
   when = "{day(week, receipt.time)} {clock(week, receipt.time)}"
   with_place("{receipt.name} {receipt.kind.name}, {when}", receipt.place)
 }
 
 pub fn describe_entry(week: Week, id: Id<Entry>) -> Text {
+  require week.entries.has(id)
+
   entry = week.entries.at(id)
   start_day = day(week, entry.start)
   end_day = day(week, entry.end)
@@ -67,6 +71,8 @@ pub fn describe_entry(week: Week, id: Id<Entry>) -> Text {
 
 // Describes an entry, and how far the receipt is from it in time and in place.
 pub fn describe_match(week: Week, entry: Id<Entry>, receipt: Id<Receipt>) -> Text {
+  require week.entries.has(entry), week.receipts.has(receipt)
+
   apart = fit.fit_of(week.entries.at(entry), week.receipts.at(receipt))
   var misses = List<Text>()
   if apart.time_off > 0s { misses.push(length(apart.time_off)) }
