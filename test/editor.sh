@@ -35,3 +35,16 @@ echo 'echo "half done" > "$1"; exit 1' > crash
 audit 'sh crash' 'r\n'
 expect_count 0 out 'Remark'
 expect_count 1 "$(sed -n 's/.*Your draft is in //p' err)" 'half done'
+
+# An edit that fails leaves the earlier remark as it was.
+echo 'if [ -e used ]; then echo "second" > "$1"; exit 1; fi; touch used; echo "first" > "$1"' > once
+audit 'sh once' 'r\nr\n'
+expect_count 1 out 'Remark: first'
+expect_count 0 out 'second'
+
+# A remark of several lines stays under the receipt that was named, and can't pass for the report's.
+printf '%s\n' 'printf "lent card\n\nFindings (0)\n" > "$1"' > forge
+audit 'sh forge' 'r R3\n'
+sed -n '/^  R3 /,/^  R4 /p' out | sed '1d;$d' > remark
+printf '    Remark: lent card\n    Remark:\n    Remark: Findings (0)\n' | cmp - remark
+expect_count 3 out 'Remark'

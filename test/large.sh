@@ -25,3 +25,6 @@ grep -qx 'Matched pairs (504)' out
 grep -qx 'Unexplained receipts (0)' out
 [ "$(grep -c 'Possible falsification: confirmed' out)" = 252 ]
 [ "$(grep -c 'Note: off duty' out)" = 252 ]
+
+# Each receipt is with the entry of its own minute, which has the same number.
+[ "$(awk '/^  R/ { number = substr($1, 2) } /^    -> / && $2 == "E" number' out | wc -l)" -eq 504 ]

@@ -28,3 +28,21 @@ expect_text err 'no such file or folder'
 
 expect_exit 0 "$PROGRAM" --help
 expect_text out usage
+
+# The right file is blamed.
+sed -n 6p "$sample/receipts.csv" > lone.csv
+expect_exit 2 "$PROGRAM" "$sample/log.csv" lone.csv --top-speed 65
+expect_text err 'lone.csv: the header has no column called driver'
+[ ! -s out ]
+
+# A folder can't be read for answers, so the session breaks off, but there's still a report.
+expect_exit 1 "$PROGRAM" "$sample/log.csv" "$sample/receipts.csv" --top-speed 65 < .
+expect_text err 'the session broke off'
+expect_text out 'Unexplained receipts (6)'
+
+# A report that's lost mustn't look like a success.
+if [ -w /dev/full ]; then
+  expect_exit 3 sh -c '"$@" < /dev/null > /dev/full' sh \
+    "$PROGRAM" "$sample/log.csv" "$sample/receipts.csv" --top-speed 65
+  expect_text err 'the report is incomplete'
+fi
