@@ -6,11 +6,13 @@
 - **What do the carrier's exports look like?** The spec doesn't say. They're taken to be CSV files with coordinates, and times with UTC offsets.
 
 ## Rules that must always hold
-1. No receipt is lost or counted twice: the report has each one matched to exactly one log entry, or lists it as unexplained.
+1. No receipt is lost or counted twice: each row of an accepted export is one receipt or entry, and the report has each receipt matched to exactly one log entry, or lists it as unexplained.
 2. Undoing a match puts the receipt and the entry back as they were, and disturbs no other match.
 3. No driver is flagged for a receipt that they could have driven to in the gap at the stated top speed, or for one from on-duty time.
 4. No receipt from off-duty time goes unmentioned: it's flagged if it's out of reach, and is otherwise a note, whatever it's matched to.
-5. Every finding names its receipt and its entry, and both exist when the report is printed.
+5. Every finding names its receipt and its entry, and both exist when the report is printed. A receipt has at most one finding, whose miles and gap are those between the two.
+6. No entry fits a receipt better than the one that's proposed.
+7. The report's pairs, answers to flags and remarks are the ones that the auditor gave.
 
 ## Other rules
 - Distances are straight lines, rounded down to whole miles, so a receipt from less than a mile away is never flagged. There's no other allowance for a wrong clock or position.
