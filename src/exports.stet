@@ -134,6 +134,8 @@ fn entries_from(rows: [(Int, EntryRow)], driver: Str) -> List<Entry> {
     invariant entries.size == at
     invariant every done in 0..at { rows[done].1.describes(entries[done]) }
     invariant every done in 0..at { names.has(replace_control_chars(rows[done].1.entry)) }
+
+    // check_row refuses a name that it has seen, so the names so far all differ.
     invariant every done in 0..at {
       every earlier in 0..done { rows[earlier].1.entry != rows[done].1.entry }
     }
@@ -181,6 +183,8 @@ fn receipts_from(rows: [(Int, ReceiptRow)], driver: Str) -> List<Receipt> {
     invariant receipts.size == at
     invariant every done in 0..at { rows[done].1.describes(receipts[done]) }
     invariant every done in 0..at { names.has(replace_control_chars(rows[done].1.receipt)) }
+
+    // check_row refuses a name that it has seen, so the names so far all differ.
     invariant every done in 0..at {
       every earlier in 0..done { rows[earlier].1.receipt != rows[done].1.receipt }
     }
