@@ -73,6 +73,21 @@ fn row_names(lines: [Str]) -> List<Text> {
   lines.filter(line => line.starts_with("Dana Ruiz,")).map(line => line[10..12])
 }
 
+// Adds a column to an export, with a cell for each of its lines.
+fn with_column(export: Str, at: Size, cell: fn(Int) -> Text) -> List<List<Text>> {
+  var rows = csv.rows(export, ',') catch e { panic("the sample is valid: {e}") }
+  for line in 0..rows.size { rows[line].insert(at, cell(line)) }
+  rows
+}
+
+fn unquoted(rows: [List<Text>]) -> Text { rows.map(cells => cells.join(",")).join("\n") }
+
+test "ditto marks in a column that's ignored don't hide a receipt and its flag" {
+  rows = with_column(sample_receipts, 7, line => if line is 4 | 5 { "\"" } else { "memo" })
+  expect refusal(sample_log, unquoted(rows))
+    == "receipts: line 5: a quote joins this line to later rows"
+}
+
 test "a spreadsheet's export, with other columns and another UTC offset" {
   loaded = read_week(
     sample_log,
