@@ -88,6 +88,36 @@ test "ditto marks in a column that's ignored don't hide a receipt and its flag" 
     == "receipts: line 5: a quote joins this line to later rows"
 }
 
+// Returns the first lines of an export, with a memo column. A cell of one line begins with a stray
+// quote, and a cell of a later line ends with one.
+fn with_stray_quotes(export: Str) -> Text {
+  var rows = with_column(export, each(0, 4, 7), _ => "memo")
+  rows.truncate(each(2, 4))
+  opened = each(0..rows.size - 1)
+  closed = each(opened + 1..rows.size)
+  rows[opened][each(0..rows[0].size)].insert(0, "\"")
+  rows[closed][each(0..rows[0].size)].add("\"")
+  unquoted(rows)
+}
+
+test "wherever two stray quotes fall, the export is refused or every line is still a row" {
+  (log, receipts) = if each(true, false) {
+    (with_stray_quotes(sample_log), sample_receipts.trim())
+  } else {
+    (sample_log.trim(), with_stray_quotes(sample_receipts))
+  }
+
+  loaded = read_week(log, receipts) catch _ { return }
+  expect loaded.entries.size() == log.lines().size - 1
+  expect loaded.receipts.size() == receipts.lines().size - 1
+}
+
+test "a heading or a cell may really have several lines" {
+  (heading, memo) = ("\"Memo,\nif any\"", "\"Gate 2, Lot B,\n1 Main St,\n\nDixon, IL, 61021\"")
+  rows = with_column(sample_receipts, each(0..8), line => if line == 0 { heading } else { memo })
+  expect read_week(sample_log, unquoted(rows)).receipts.values == sample_week().receipts.values
+}
+
 test "a spreadsheet's export, with other columns and another UTC offset" {
   loaded = read_week(
     sample_log,
