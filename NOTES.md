@@ -25,6 +25,7 @@
 - Ctrl-D at a yes-or-no question backs out of it, as Ctrl-C does, and the receipt stays open. If piped answers end at the question about a flag, the decision is kept and the flag is marked as not reviewed.
 - A session isn't saved, so it can't be resumed.
 - An export is refused if it has another driver's rows, two names that would be printed the same, entries that overlap or one that has no length. So is a log with no entries, and a file whose first line isn't a full header, even if no rows follow. A log may have holes, and may be longer than a week.
+- A quoted cell may have several lines. But if two lines of a row each have enough commas to be a whole row, stray quotes are taken to have joined them, and the export is refused.
 - All times are shown at the UTC offset of the log's first row. Times and gaps are shown rounded down to the second, and judged to the microsecond.
 - The top speed is a whole number of miles an hour.
 - With no editor set, a remark is typed on one line. An empty remark removes the old one.

@@ -213,13 +213,18 @@ fn read_rows<Row: csv.Csv + Owned>(text: Str) -> List<(Int, Row)> {
     var reader = csv.named_reader(text, ',')
     reader.rename_columns(name => name.trim().lower_ascii())
     while reader.next() {
+      check_not_joined(reader.line, reader.row, reader.names.size)
       rows.push((reader.line, reader.decode<Row>(csv.RecordOptions { trim_cells: true })))
     }
 
     // Only decoding a row checks the header, so a lone receipt could otherwise pass for one.
-    if csv.column_names<Row>().first_where(name => not reader.names.has(name)) is some(missing) {
+    needed = csv.column_names<Row>()
+    if needed.first_where(name => not reader.names.has(name)) is some(missing) {
       fail Mistake { message: "the header has no column called {missing}" }
     }
+
+    // A header that has swallowed every row may be wider than they were.
+    check_not_joined(1, reader.names, if rows.is_empty() { needed.size } else { reader.names.size })
   } catch e {
     fail match e {
       Mistake(own) => own
@@ -232,6 +237,14 @@ fn read_rows<Row: csv.Csv + Owned>(text: Str) -> List<(Int, Row)> {
   }
 
   rows
+}
+
+// Two stray quotes, such as ditto marks, make one valid cell of all the rows between them. What
+// tells that from an address of two lines is that several of its lines are as wide as a whole row.
+fn check_not_joined(line: Int, cells: [Text], width: Size) {
+  if cells.join(",").lines().count(part => part.count(",") >= width - 1) > 1 {
+    fail mistake(line, "a quote joins this line to later rows")
+  }
 }
 
 // Refuses another driver's row, and a name that a finding couldn't tell from an earlier row's.

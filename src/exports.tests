@@ -100,16 +100,12 @@ fn with_stray_quotes(export: Str) -> Text {
   unquoted(rows)
 }
 
-test "wherever two stray quotes fall, the export is refused or every line is still a row" {
-  (log, receipts) = if each(true, false) {
-    (with_stray_quotes(sample_log), sample_receipts.trim())
+test "wherever two stray quotes join lines, the export is refused" {
+  if each(true, false) {
+    expect refusal(with_stray_quotes(sample_log), sample_receipts).starts_with("log: ")
   } else {
-    (sample_log.trim(), with_stray_quotes(sample_receipts))
+    expect refusal(sample_log, with_stray_quotes(sample_receipts)).starts_with("receipts: ")
   }
-
-  loaded = read_week(log, receipts) catch _ { return }
-  expect loaded.entries.size() == log.lines().size - 1
-  expect loaded.receipts.size() == receipts.lines().size - 1
 }
 
 test "a heading or a cell may really have several lines" {
