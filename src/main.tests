@@ -1,4 +1,5 @@
 // These tests run the real main on a simulated machine.
+import exec { Script }
 import extra/tui
 import server/scenarios { CommandResult, HostProcess, becomes_true, run_command, start_command }
 import ./drawn { Sketch }
@@ -254,5 +255,43 @@ test "a signal at the prompt still prints the work so far" with scenarios {
     console.signal(:term)
     expect console.wait_for_exit(10s) == 143
     expect console.stdout() == answer("a").stdout
+  })
+}
+
+// Starts a session at a terminal, with these environment variables.
+fn start_with(variables: Str) -> HostProcess {
+  start_command("{variables} {sample}", has_piped_output: true, has_terminal: true)
+}
+
+// Gives the program time to ask each question before it's answered, and to act on the last answer.
+fn type_lines(console: HostProcess, lines: Str) {
+  for line in lines.split(';') {
+    scenarios.wait(1s)
+    console.type_text("{line}\r")
+  }
+
+  scenarios.wait(1s)
+}
+
+test "closing the terminal while the editor is open still prints the work so far" with scenarios {
+  with_sample(() => {
+    Exec.register("sh", Script { steps: [:sleep(1h)] })
+    console = start_with("EDITOR=vi")
+    type_lines(console, "a;r")
+    console.signal(:hup)
+    expect console.wait_for_exit(10s) == 129
+    expect console.stdout() == answer("a").stdout
+  })
+}
+
+// A terminal that can't draw prompts sends Ctrl-C as a signal, and not as a key.
+test "Ctrl-C backs out of the menu at a plain terminal too" with scenarios {
+  with_sample(() => {
+    console = start_with("TERM=dumb")
+    type_lines(console, "a;p")
+    console.signal(:int)
+    type_lines(console, "a;done;y")
+    expect console.wait_for_exit(10s) == 0
+    expect console.stdout() == answer("a;a").stdout
   })
 }
