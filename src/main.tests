@@ -1,5 +1,6 @@
 // These tests run the real main on a simulated machine.
 import exec { Script }
+import unix { SignalKind }
 import extra/tui
 import server/scenarios { CommandResult, HostProcess, becomes_true, run_command, start_command }
 import ./drawn { Sketch }
@@ -264,10 +265,10 @@ fn start_with(variables: Str) -> HostProcess {
 }
 
 // Gives the program time to ask each question before it's answered, and to act on the last answer.
-fn type_lines(console: HostProcess, lines: Str) {
+fn type_lines(console: HostProcess, lines: Str, enter: Str = "\r") {
   for line in lines.split(';') {
     scenarios.wait(1s)
-    console.type_text("{line}\r")
+    console.type_text("{line}{enter}")
   }
 
   scenarios.wait(1s)
@@ -293,5 +294,51 @@ test "Ctrl-C backs out of the menu at a plain terminal too" with scenarios {
     type_lines(console, "a;done;y")
     expect console.wait_for_exit(10s) == 0
     expect console.stdout() == answer("a;a").stdout
+  })
+}
+
+// Every question that a session can wait at, and what's typed to get there. The first four receipts
+// have been accepted, and the fifth is flagged.
+table Question | lines: Str {
+  command      | "a;a;a;a"
+  menu         | "a;a;a;a;p"
+  flag         | "a;a;a;a;a"
+  finish       | "a;a;a;a;done"
+  remark       | "a;a;a;a;r"
+}
+
+test "wherever a signal finds the session, the report has the work so far" with scenarios {
+  question = each(Question.all)
+  editor = if question is :remark { each("", "EDITOR=vi") } else { "" }
+  (term, has_terminal) = each(("xterm", true), ("dumb", true), ("xterm", false))
+  signal: SignalKind = each(:term, :hup, :int)
+
+  // Ctrl-C belongs to an editor that's open, and only backs out of a plain terminal's question.
+  if signal is :int and (editor != "" or term == "dumb") { return }
+  with_sample(() => {
+    Exec.register("sh", Script { steps: [:sleep(1h)] })
+    arguments = "TERM={term} {editor} {sample}"
+    console = start_command(arguments, has_piped_output: has_terminal, has_terminal: has_terminal)
+    type_lines(console, question.lines, if has_terminal { "\r" } else { "\n" })
+    console.signal(signal)
+    expect console.wait_for_exit(10s) == Int(signal.exit_code())
+    expect console.stdout()
+      == answer(if question is :flag { question.lines } else { "a;a;a;a" }).stdout
+  })
+}
+
+test "at a plain terminal, Ctrl-C backs out of any question, any number of times" with scenarios {
+  (question, presses) = (each(Question.all), each(1, 3))
+  with_sample(() => {
+    console = start_with("TERM=dumb")
+    type_lines(console, question.lines)
+    for _ in 0..presses {
+      console.signal(:int)
+      scenarios.wait(1s)
+    }
+
+    type_lines(console, "x;n;a;done")
+    expect console.wait_for_exit(10s) == 0
+    expect console.stdout() == answer("a;a;a;a;x;n;a").stdout
   })
 }
