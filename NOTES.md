@@ -22,7 +22,8 @@
 - An entry may have several receipts.
 - The proposed entry is the one with the fewest miles off, where time outside the entry counts as the miles that the top speed covers in it. A driving entry runs from its location to the next entry's, and its miles off are half the detour to the receipt. If it ends the log, it's measured from where it began. A tie goes to the entry that covers the receipt's time, and then to the earlier one. The menu is in the same order.
 - A receipt that's still open at the end is listed as unexplained, and marked as not reviewed. `done` asks first, and Ctrl-D or the end of piped answers doesn't.
-- Ctrl-D at a yes-or-no question backs out of it, as Ctrl-C does, and the receipt stays open. If piped answers end at the question about a flag, the decision is kept and the flag is marked as not reviewed.
+- Ctrl-D at a yes-or-no question backs out of it, as Ctrl-C does, and the receipt stays open. But at a terminal that can't draw prompts it ends the answers. If the answers end, or a signal comes, at the question about a flag, the decision is kept and the flag is marked as not reviewed.
+- Ctrl-C ends the session, with its report, if the answers are piped or it falls between two questions.
 - A session isn't saved, so it can't be resumed.
 - An export is refused if it has another driver's rows, two names that would be printed the same, entries that overlap or one that has no length. So is a log with no entries, and a file whose first line isn't a full header, even if no rows follow. A log may have holes, and may be longer than a week.
 - A quoted cell may have several lines. But if two lines of a row each have enough commas to be a whole row, stray quotes are taken to have joined them, and the export is refused.

@@ -3,7 +3,9 @@
 // answer is none if the auditor backs out of it, as with Ctrl-C.
 import io
 import screen_io { Interrupted }
+import sockets
 import system
+import tasks
 import terminal { NoTerminal }
 import extra/prompt
 
@@ -53,7 +55,19 @@ pub fn confirm(question: Str) -> Bool? {
   }
 }
 
-fn plain_line(question: Str) -> Text {
+fn plain_line(question: Str) -> Text? {
+  if not Terminal.is_terminal(:input) { return read_answer(question) }
+
+  // Here Ctrl-C is a signal. It cancels this one read, and is kept from ending the session.
+  sockets.ignore_signals([:int], () => sockets.receive_signals([:int], presses => {
+    some(tasks.cancel_when(() => read_answer(question), () => { _ = presses.next() }))
+  })) catch io.Error(e) {
+    if e.reason is not :canceled or tasks.is_canceled() { fail e }
+    none
+  }
+}
+
+fn read_answer(question: Str) -> Text {
   say("{question}>")
   typed = io.read_stdin_line(system.no_limit) else fail InputEnded {}
   typed.utf8_lossy()
@@ -62,15 +76,16 @@ fn plain_line(question: Str) -> Text {
 fn plain_choose(question: Str, choices: [Text]) -> Size? {
   for at, choice in choices { say("  {at + 1}. {choice}") }
   loop {
-    answer = plain_line("{question} (1 to {choices.size}, or nothing to go back)")
+    answer = try plain_line("{question} (1 to {choices.size}, or nothing to go back)")
     if answer.is_blank() { return none }
     if answer.trim().to_int() is some(number) and 1 <= number <= choices.size { return number - 1 }
   }
 }
 
-fn plain_confirm(question: Str) -> Bool {
+fn plain_confirm(question: Str) -> Bool? {
   loop {
-    match plain_line("{question} [y/n]").trim().lower_ascii() {
+    answer = try plain_line("{question} [y/n]")
+    match answer.trim().lower_ascii() {
       "y" | "yes" => return true
       "n" | "no" => return false
       else => {}

@@ -5,6 +5,7 @@ must only panic explicitly
 
 import cli
 import io
+import sockets
 import system
 import ./audit { Audit }
 import ./exports
@@ -46,8 +47,13 @@ fn main() -> u8 {
   }
 
   // The report is printed even if the session breaks off, so that the auditor's work isn't lost.
-  var progress = Audit.new(loaded, options.top_speed), exit_code: u8 = 0
-  session.run(edit progress) catch e { exit_code = report_error(1, "the session broke off: {e}") }
+  var progress = Audit.new(loaded, options.top_speed)
+  (exit_code, received) = sockets.until_signal([:int, :term, :hup, :quit], 5s, () => {
+    session.run(edit progress) catch e { return report_error(1, "the session broke off: {e}") }
+    0
+  })
+
+  if received is some(signal) { Signals.exit_with_signal(signal) }
   io.write_stdout(report.render(progress)) catch e {
     return report_error(3, "the report is incomplete: {e.text()}")
   }
