@@ -48,3 +48,9 @@ audit 'sh forge' 'r R3\n'
 sed -n '/^  R3 /,/^  R4 /p' out | sed '1d;$d' > remark
 printf '    Remark: lent card\n    Remark:\n    Remark: Findings (0)\n' | cmp - remark
 expect_count 3 out 'Remark'
+
+# An editor reads keys from its input, but the answers that follow aren't meant for it.
+echo 'cat > keys' > greedy
+audit 'sh greedy' 'a\nr\na\na\na\na\ny\nx\ndone\n'
+expect_count 1 out 'Matched pairs (5)'
+expect_count 1 out 'falsification: confirmed'
