@@ -54,3 +54,26 @@ echo 'cat > keys' > greedy
 audit 'sh greedy' 'a\nr\na\na\na\na\ny\nx\ndone\n'
 expect_count 1 out 'Matched pairs (5)'
 expect_count 1 out 'falsification: confirmed'
+
+# Wherever a remark comes, however much the editor reads and however the answers arrive, the editor
+# gets none of them, and the report is the one that there would have been without it.
+printf 'a\np\n2\nx\nundo\na\na\na\ny\ndone\ny\n' > plain
+audit true "$(cat plain)"
+mv out expected
+reconcile() { "$PROGRAM" "$sample/log.csv" "$sample/receipts.csv" --top-speed 65 > out 2> err; }
+export EDITOR='sh reader' TMPDIR="$PWD/drafts"
+for reader in 'dd bs=1 count=1' 'head -n 1' cat; do
+  echo "$reader > keys" > reader
+  for line in 1 2 4 5 8 10; do
+    awk -v at="$line" 'NR == at { print "remark" } { print }' plain > answers
+    for source in file pipe slow_pipe; do
+      rm keys
+      case $source in
+        file) reconcile < answers ;;
+        pipe) cat answers | reconcile ;;
+        slow_pipe) { head -n "$line" answers; sleep 0.1; tail -n "+$((line + 1))" answers; } | reconcile ;;
+      esac
+      cmp /dev/null keys && cmp expected out || { echo "$reader, line $line, $source"; exit 1; }
+    done
+  done
+done
