@@ -29,4 +29,4 @@
 - A quoted cell may have several lines. But if two lines of a row each have enough commas to be a whole row, stray quotes are taken to have joined them, and the export is refused.
 - All times are shown at the UTC offset of the log's first row. Times and gaps are shown rounded down to the second, and judged to the microsecond.
 - The top speed is a whole number of miles an hour.
-- With no editor set, a remark is typed on one line. An empty remark removes the old one.
+- With no editor set, a remark is typed on one line. With one set, a piped `remark` opens it, and it gets none of the piped answers, so the next line is a command again. An empty remark removes the old one.

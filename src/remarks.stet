@@ -1,9 +1,12 @@
 // Has the auditor write a remark in their own editor.
+import exec { Exec }
 import io
+import net { Net }
 import terminal { NoTerminal }
 import unicode
 import user
 import ./ask
+import ./piped { PipedAnswers }
 
 const instructions =
   "# Write your remark above, or leave it empty for none. These two lines are left out."
@@ -31,6 +34,16 @@ pub fn write(about: Str, remark: Str) -> Text? {
       none
     }
   }
+}
+
+// The editor inherits standard input, and would take piped answers for keystrokes. So this moves
+// them to a descriptor of our own. It returns none if the input is a terminal, or isn't a stream.
+pub fn hide_answers_from_editor() -> PipedAnswers? {
+  if Terminal.is_terminal(:input) { return none }
+  :ok(stream) = Exec.standard_stream(:input) else return none
+  :ok(inherited) = Exec.standard_stream(:input) else return none
+  Net.close(inherited)  // This puts /dev/null in standard input's place.
+  PipedAnswers { stream }
 }
 
 // Standard output may be the report's file, and the editor mustn't draw its screen there.

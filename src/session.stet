@@ -22,7 +22,10 @@ pub fn run(edit audit: Audit) {
     "Auditing {replace_control_chars(audit.week.driver)} at a top speed of {audit.top_speed} mph."
   )
   say("Times are {describe_zone(audit.week)}. Type ? for help.")
-  converse(edit audit) catch InputEnded {} {}
+  {
+    answers = remarks.hide_answers_from_editor() else return converse(edit audit)
+    with Stdin = answers { converse(edit audit) }
+  } catch InputEnded {} {}
 }
 
 fn converse(edit audit: Audit) {
