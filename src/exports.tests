@@ -138,6 +138,10 @@ test "two names that would be printed the same are refused" {
   expect refusal(sample_log, twins) == "receipts: line 3: R\u{fffd} is listed twice"
 }
 
+test "a zero-width space doesn't make a second R1" {
+  expect receipts_refusal("R2", "R1\u{200b}") == "receipts: line 3: R1 is listed twice"
+}
+
 test "another driver's rows are refused" {
   expect log_refusal("Dana Ruiz,E2", "Lee Park,E2")
     == "log: line 3: this row is for Lee Park, but the log is for Dana Ruiz"
