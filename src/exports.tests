@@ -1,5 +1,5 @@
 import ./drawn { Sketch }
-import ./fixtures { sample_log, sample_receipts, sample_week }
+import ./fixtures { look_alike, sample_log, sample_receipts, sample_week }
 
 fn refusal(log: Str, receipts: Str) -> Text {
   _ = read_week(log, receipts) catch e { return "{e.export.name}: {e.message}" }
@@ -140,6 +140,23 @@ test "two names that would be printed the same are refused" {
 
 test "a zero-width space doesn't make a second R1" {
   expect receipts_refusal("R2", "R1\u{200b}") == "receipts: line 3: R1 is listed twice"
+}
+
+test "names that look the same are one name, for a receipt, an entry or a driver" {
+  twin = look_alike()
+  (log, receipts) = (sample_log.replace("E1", "Ré 1"), sample_receipts.replace("R1", "Ré 1"))
+  expect refusal(log, receipts.replace("R2", twin)) == "receipts: line 3: Ré 1 is listed twice"
+  expect refusal(log.replace("E2", twin), receipts) == "log: line 3: Ré 1 is listed twice"
+  expect refusal(log.replace("Dana Ruiz", "Ré 1"), receipts.replace("Dana Ruiz", twin))
+    == "accepted"
+}
+
+test "names that look different are both kept, and one that can't be seen is blank" {
+  other = each("Re 1", "ré 1", "Ré1", "Ré ¹")
+  expect refusal(sample_log, sample_receipts.replace("R1", "Ré 1").replace("R2", other))
+    == "accepted"
+  expect receipts_refusal("R2", each("\u{a0}", "\u{200b}"))
+    == "receipts: line 3: receipt: can't be blank"
 }
 
 test "another driver's rows are refused" {

@@ -6,3 +6,10 @@ pub const sample_log: Str = embed "../sample/log.csv"
 pub const sample_receipts: Str = embed "../sample/receipts.csv"
 
 pub fn sample_week() -> Week { exports.read_week(sample_log, sample_receipts) }
+
+// Chooses each way of writing "Ré 1" that looks just like it.
+pub fn look_alike() -> Text {
+  unseen = each("", "\u{a0}", "\u{ad}", "\u{200b}", "\u{2060}", "\u{fe0f}", "\u{feff}")
+  name = "R{each("é", "e\u{301}")}{each(" ", "\u{a0}", "\u{202f}")}1"
+  if each(true, false) { "{unseen}{name}" } else { "{name}{unseen}" }
+}

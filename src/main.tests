@@ -4,7 +4,7 @@ import unix { SignalKind }
 import extra/tui
 import server/scenarios { CommandResult, HostProcess, becomes_true, run_command, start_command }
 import ./drawn { Sketch }
-import ./fixtures { sample_log, sample_receipts }
+import ./fixtures { look_alike, sample_log, sample_receipts }
 import ./model { Action, ctrl_c, ctrl_d }
 
 const sample = "log.csv receipts.csv --top-speed 65"
@@ -134,6 +134,17 @@ test "with no editor, a remark is typed, and it outlasts an undo" with scenarios
     expect result.stdout.contains("Dixon IL (not reviewed)\n    Remark: plate is smudged\n")
     expect result.stdout.contains("65 mph covers 81 miles\n    Remark: card was lent\n")
     expect answer("r;mistake;r;").stdout == answer("").stdout
+  })
+}
+
+test "an entry or a receipt can be named by typing what's shown" with scenarios {
+  name = look_alike()
+  (log, receipts) = (sample_log.replace("E3", name), sample_receipts.replace("R1", name))
+  files: List<(Str, [u8])> = [("log.csv", log), ("receipts.csv", receipts)]
+  scenarios.run(main, autostart: false, files: files, () => {
+    result = answer("pick Ré 1;undo Ré 1")
+    expect result.stderr.contains("{name} is matched to {name}.")
+    expect result.stderr.contains("{name} is open again.")
   })
 }
 
