@@ -26,6 +26,7 @@
 - Ctrl-C ends the session, with its report, if the answers are piped or it falls between two questions.
 - A session isn't saved, so it can't be resumed.
 - An export is refused if it has another driver's rows, two names that would be printed the same, entries that overlap or one that has no length. So is a log with no entries, and a file whose first line isn't a full header, even if no rows follow. A log may have holes, and may be longer than a week.
+- Names are compared as they look, in the exports and at the prompt. Characters that can't be seen, the kind or number of spaces between words, and how an accent is encoded don't count. Case does, except in the driver's name, and so does a look-alike letter from another alphabet.
 - A quoted cell may have several lines. But if two lines of a row each have enough commas to be a whole row, stray quotes are taken to have joined them, and the export is refused.
 - All times are shown at the UTC offset of the log's first row. Times and gaps are shown rounded down to the second, and judged to the microsecond.
 - The top speed is a whole number of miles an hour.

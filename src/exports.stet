@@ -1,15 +1,15 @@
 // Reads a week from the carrier's two CSV exports.
 import csv
-import printf { replace_control_chars }
 import time
 import unicode
+import ./names { as_seen }
 import ./travel { Latitude, Longitude, Position }
 import ./week { Entry, Receipt, ReceiptKind, Status, Week }
 
 pub type Export = log | receipts
 pub data InvalidExport { export: Export, message: Text }
 
-type Name = Text where not it.is_empty(), "can't be blank"
+type Name = Text where not as_seen(it).is_empty(), "can't be blank"
 
 // The times are kept as text, because reading one as a Moment would lose its UTC offset.
 data EntryRow {
@@ -133,7 +133,7 @@ fn entries_from(rows: [(Int, EntryRow)], driver: Str) -> List<Entry> {
   for at, (line, row) in rows {
     invariant entries.size == at
     invariant every done in 0..at { rows[done].1.describes(entries[done]) }
-    invariant every done in 0..at { names.has(replace_control_chars(rows[done].1.entry)) }
+    invariant every done in 0..at { names.has(as_seen(rows[done].1.entry)) }
 
     // check_row refuses a name that it has seen, so the names so far all differ.
     invariant every done in 0..at {
@@ -182,7 +182,7 @@ fn receipts_from(rows: [(Int, ReceiptRow)], driver: Str) -> List<Receipt> {
   for at, (line, row) in rows {
     invariant receipts.size == at
     invariant every done in 0..at { rows[done].1.describes(receipts[done]) }
-    invariant every done in 0..at { names.has(replace_control_chars(rows[done].1.receipt)) }
+    invariant every done in 0..at { names.has(as_seen(rows[done].1.receipt)) }
 
     // check_row refuses a name that it has seen, so the names so far all differ.
     invariant every done in 0..at {
@@ -249,11 +249,11 @@ fn check_not_joined(line: Int, cells: [Text], width: Size) {
 
 // Refuses another driver's row, and a name that a finding couldn't tell from an earlier row's.
 fn check_row(line: Int, driver: Str, expected_driver: Str, name: Str, edit names: Set<Text>) {
-  if unicode.name_key(driver) != unicode.name_key(expected_driver) {
+  if as_seen(unicode.name_key(driver)) != as_seen(unicode.name_key(expected_driver)) {
     fail mistake(line, "this row is for {driver}, but the log is for {expected_driver}")
   }
 
-  shown = replace_control_chars(name)
+  shown = as_seen(name)
   if names.has(shown) { fail mistake(line, "{shown} is listed twice") }
   names.add(shown)
 }

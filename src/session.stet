@@ -6,6 +6,7 @@ import ./audit { Audit, Review }
 import ./commands { Command }
 import ./findings { finding_for }
 import ./fit
+import ./names { as_seen }
 import ./remarks
 import ./week { Entry, Receipt }
 import ./wording { describe_entry, describe_match, describe_reach, describe_receipt, describe_zone }
@@ -109,7 +110,7 @@ fn current_receipt(audit: Audit) -> Id<Receipt> {
 
 fn receipt_named(audit: Audit, name: Str) -> Id<Receipt> {
   receipts = audit.week.receipts
-  receipts.ids().first_where(id => receipts.at(id).name == name)
+  receipts.ids().first_where(id => as_seen(receipts.at(id).name) == as_seen(name))
     else fail Refusal { message: "There's no receipt {name}." }
 }
 
@@ -126,7 +127,7 @@ fn pick_entry(audit: Audit, receipt: Id<Receipt>, name: Text?) -> Id<Entry>? {
 
   entries = fit.ranked_entries(audit.week, audit.week.receipts.at(receipt), audit.top_speed)
   if name is some(wanted) {
-    return entries.first_where(id => audit.week.entries.at(id).name == wanted)
+    return entries.first_where(id => as_seen(audit.week.entries.at(id).name) == as_seen(wanted))
       else fail Refusal { message: "There's no entry {wanted}." }
   }
 
