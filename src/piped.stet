@@ -18,7 +18,7 @@ pub PipedAnswers is Stdin {
 
   fn read_into(self, edit into: [u8]) -> Stdin.read_into {
     match @read(into.size) {
-      :ok(bytes) => {
+      :ok(bytes) if 0 < bytes.size <= into.size => {
         for at, byte in bytes { into[at] = byte }
         :ok(bytes.size)
       }
@@ -26,7 +26,7 @@ pub PipedAnswers is Stdin {
       :failed(reason) => :failed(reason)
       :canceled => :canceled
       :timed_out => :timed_out
-      :malformed => :malformed
+      :ok(_) | :malformed => :malformed
     }
   }
 
