@@ -114,6 +114,12 @@ test "a heading or a cell may really have several lines" {
   expect read_week(sample_log, unquoted(rows)).receipts.values == sample_week().receipts.values
 }
 
+test "two Tax columns are ignored like any others" {
+  receipts =
+    unquoted(with_column(sample_receipts, 7, line => if line == 0 { "Tax,Tax" } else { "1,2" }))
+  expect refusal(sample_log, receipts) == "accepted"
+}
+
 test "a spreadsheet's export, with other columns and another UTC offset" {
   loaded = read_week(
     sample_log,
