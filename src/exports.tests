@@ -120,6 +120,26 @@ test "two Tax columns are ignored like any others" {
   expect refusal(sample_log, receipts) == "accepted"
 }
 
+const other_headings: [Str; 6] = ["", " ", "Tax", " tax ", "Tax 2", "\"Tax,\nif any\""]
+
+test "other columns change nothing, whatever they're called and wherever they are" {
+  headings = List.filled_by(3, _ => other_headings[each(0..6)]).join(",")
+  at = each(0, 3, 7)
+  [log, receipts] = [sample_log, sample_receipts].map(export => {
+    unquoted(with_column(export, at, line => if line == 0 { headings } else { "1,2,3" }))
+  }) else panic("there are two")
+
+  loaded = read_week(log, receipts)
+  expect loaded.entries.values == sample_week().entries.values
+  expect loaded.receipts.values == sample_week().receipts.values
+}
+
+test "a column that's needed can't be there twice, since either could be meant" {
+  heading = each("time", " Time")
+  rows = with_column(sample_receipts, each(0, 7), line => if line == 0 { heading } else { "0" })
+  expect refusal(sample_log, unquoted(rows)) == "receipts: line 1: two columns have the same name"
+}
+
 test "a spreadsheet's export, with other columns and another UTC offset" {
   loaded = read_week(
     sample_log,
