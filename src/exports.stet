@@ -210,15 +210,16 @@ fn read_rows<Row: csv.Csv + Owned>(text: Str) -> List<(Int, Row)> {
   if text.is_blank() { fail Mistake { message: "the file is empty" } }
   var rows = List<(Int, Row)>()
   {
-    var reader = csv.named_reader(text, ',')
-    reader.rename_columns(name => name.trim().lower_ascii())
+    needed = csv.column_names<Row>()
+    renamed = with_repeats_numbered(text, needed)
+    var reader = csv.named_reader(renamed, ',')
+    reader.rename_columns(column_name)
     while reader.next() {
       check_not_joined(reader.line, reader.row, reader.names.size)
       rows.push((reader.line, reader.decode<Row>(csv.RecordOptions { trim_cells: true })))
     }
 
     // Only decoding a row checks the header, so a lone receipt could otherwise pass for one.
-    needed = csv.column_names<Row>()
     if needed.first_where(name => not reader.names.has(name)) is some(missing) {
       fail Mistake { message: "the header has no column called {missing}" }
     }
@@ -237,6 +238,26 @@ fn read_rows<Row: csv.Csv + Owned>(text: Str) -> List<(Int, Row)> {
   }
 
   rows
+}
+
+fn column_name(heading: Str) -> Text { heading.trim().lower_ascii() }
+
+// The reader refuses any heading that's repeated, so this numbers the ones that aren't needed.
+fn with_repeats_numbered(text: Str, needed: [Text]) -> Text {
+  var header = csv.reader(text, ','), seen = Set<Text>(), changes = List<csv.Change>()
+  _ = header.next()
+  for at, heading in header.row {
+    name = column_name(heading)
+    if seen.has(name) and not needed.has(name) {
+      changes.push(:set(header.row_number, at, "{heading} (column {at + 1})"))
+    }
+
+    seen.add(name)
+  }
+
+  csv.with_changes(text, csv.Writer.for_programs(','), changes) catch csv.MissingRow(_) {
+    panic("the header was read from that row")
+  }
 }
 
 // Two stray quotes, such as ditto marks, make one valid cell of all the rows between them. What
