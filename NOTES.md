@@ -1,9 +1,14 @@
 # Notes
 
 ## Open questions about the spec
-- **What is "the gap"?** It's taken as the time from the start of the off-duty entry, when its location was logged, to the receipt. The other reading, the time to the nearest on-duty entry, is never longer, so it would flag more drivers. Under this one, a receipt 300 miles away late in a ten-hour break is only a note.
+- **What is "the gap"?** It's taken as the time from the start of the off-duty entry, when its location was logged, to the receipt. The other reading, the time to the nearest on-duty entry, is never longer, so it would flag more drivers. Under this one, a receipt 300 miles away late in a ten-hour break is only a note, even if the next entry has the truck back where it was a minute later.
 - **Should a far-off receipt from on-duty time, or one from a hole in the log, be a finding?** The spec gives findings only for logged off-duty time, so neither is.
 - **What do the carrier's exports look like?** The spec doesn't say. They're taken to be CSV files with coordinates, and times with UTC offsets.
+- **Should an export have to end with a line break?** CSV doesn't ask for one, so it doesn't. But then a file that's cut short in its last cell is accepted, and a longitude of -99.084 that's cut to -9 flags the driver at 4,325 miles. One that's cut between rows can't be noticed without a count of them.
+- **Do the exports write 0,0 for an unknown position?** It's taken as a real place, so an off-duty receipt from there is flagged. It could be refused instead.
+- **Can a receipt be listed twice under two numbers, or two vendors use one number?** The first counts as two receipts, with two findings, and the second is refused.
+- **Should receipts from another week be refused?** They aren't. The prompt says that the log has no entry at that time, but the report just has no findings for them.
+- **Should a piped command that's refused stop the run?** It doesn't. After a `pick E99`, each later answer goes to the receipt before the one that it was meant for, and the exit code is 0.
 
 ## Rules that must always hold
 1. No receipt is lost or counted twice: each row of an accepted export is one receipt or entry, and the report has each receipt matched to exactly one log entry, or lists it as unexplained.
