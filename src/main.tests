@@ -353,3 +353,99 @@ test "at a plain terminal, Ctrl-C backs out of any question, any number of times
     expect console.stdout() == answer("a;a;a;a;x;n;a").stdout
   })
 }
+
+// ## Whole reports on small weeks
+
+const night_in_omaha = """
+  Dana Ruiz,E1,driving,2027-01-04T15:00:00-06:00,2027-01-04T21:00:00-06:00,Walcott IA,41.618,-90.781
+  Dana Ruiz,E2,sleeper,2027-01-04T21:00:00-06:00,2027-01-05T05:00:00-06:00,Omaha NE,41.257,-95.935
+  Dana Ruiz,E3,driving,2027-01-05T05:00:00-06:00,2027-01-05T10:00:00-06:00,Omaha NE,41.257,-95.935
+  Dana Ruiz,E4,on_duty,2027-01-05T10:00:00-06:00,2027-01-05T10:30:00-06:00,North Platte NE,41.124,-100.765
+  """
+
+// Puts these rows under the sample's headers.
+fn with_rows(entries: Str, receipts: Str, scene: fn()) {
+  log = "{sample_log.lines()[0]}\n{entries}\n"
+  listed = "{sample_receipts.lines()[0]}\n{receipts}\n"
+  files: List<(Str, [u8])> = [("log.csv", log), ("receipts.csv", listed)]
+  scenarios.run(main, autostart: false, files: files, scene)
+}
+
+test "a receipt that the truck couldn't get back from is flagged" with scenarios {
+  receipts = """
+    Dana Ruiz,R1,fuel,2027-01-05T04:59:00-06:00,Ogallala NE,41.128,-101.72
+    """
+  with_rows(night_in_omaha, receipts, () => {
+    result =
+      run_command("log.csv receipts.csv --top-speed 65", input: "r\nCard was lent.\nx\ny\ndone\n")
+    expect result.exit_code == 0
+    expect result.stdout == """
+      Receipt audit for Dana Ruiz
+      Top speed 65 mph. Times are UTC-06:00.
+
+      Matched pairs (0)
+
+      Unexplained receipts (1)
+        R1 fuel, Tue 2027-01-05 04:59, Ogallala NE
+          Remark: Card was lent.
+
+      Findings (1)
+        Possible falsification: confirmed by the auditor
+          Receipt R1 fuel, Tue 2027-01-05 04:59, Ogallala NE
+          Entry E2 sleeper, Mon 2027-01-04 21:00 to Tue 2027-01-05 05:00, Omaha NE
+          300 miles from the logged location, 7 h 59 min after it was logged; 65 mph covers 518 miles
+          300 miles from where E3 began, 1 min before it was logged; 65 mph covers 1 mile
+          Remark: Card was lent.
+
+      """
+  })
+}
+
+test "the second gap has a line exactly when it's out of reach" with scenarios {
+  receipts = """
+    Dana Ruiz,R1,fuel,2027-01-05T04:40:00-06:00,Gretna NE,41.09,-96.25
+    Dana Ruiz,R2,toll,2027-01-05T04:40:01-06:00,Gretna NE,41.09,-96.25
+    Dana Ruiz,R3,fuel,2027-01-05T01:00:00-06:00,Ogallala NE,41.128,-101.72
+    Dana Ruiz,R4,weigh,2027-01-05T04:59:59-06:00,Omaha NE,41.26,-95.935
+    """
+  with_rows(night_in_omaha, receipts, () => {
+    result = run_command("log.csv receipts.csv --top-speed 60", input: "x\nn\na\na\ny\na\ndone\n")
+    expect result.exit_code == 0
+    expect result.stdout == """
+      Receipt audit for Dana Ruiz
+      Top speed 60 mph. Times are UTC-06:00.
+
+      Matched pairs (3)
+        R1 fuel, Tue 2027-01-05 04:40, Gretna NE
+          -> E2 sleeper, Mon 2027-01-04 21:00 to Tue 2027-01-05 05:00, Omaha NE (20 miles off)
+        R2 toll, Tue 2027-01-05 04:40:01, Gretna NE
+          -> E2 sleeper, Mon 2027-01-04 21:00 to Tue 2027-01-05 05:00, Omaha NE (20 miles off)
+        R4 weigh, Tue 2027-01-05 04:59:59, Omaha NE
+          -> E2 sleeper, Mon 2027-01-04 21:00 to Tue 2027-01-05 05:00, Omaha NE (fits)
+
+      Unexplained receipts (1)
+        R3 fuel, Tue 2027-01-05 01:00, Ogallala NE
+
+      Findings (4)
+        Possible falsification: dismissed by the auditor
+          Receipt R3 fuel, Tue 2027-01-05 01:00, Ogallala NE
+          Entry E2 sleeper, Mon 2027-01-04 21:00 to Tue 2027-01-05 05:00, Omaha NE
+          300 miles from the logged location, 4 h after it was logged; 60 mph covers 240 miles
+          300 miles from where E3 began, 4 h before it was logged; 60 mph covers 240 miles
+        Possible falsification: confirmed by the auditor
+          Receipt R2 toll, Tue 2027-01-05 04:40:01, Gretna NE
+          Entry E2 sleeper, Mon 2027-01-04 21:00 to Tue 2027-01-05 05:00, Omaha NE
+          20 miles from the logged location, 7 h 40 min 1 s after it was logged; 60 mph covers 460 miles
+          20 miles from where E3 began, 19 min 59 s before it was logged; 60 mph covers 19 miles
+        Note: off duty, but within reach
+          Receipt R1 fuel, Tue 2027-01-05 04:40, Gretna NE
+          Entry E2 sleeper, Mon 2027-01-04 21:00 to Tue 2027-01-05 05:00, Omaha NE
+          20 miles from the logged location, 7 h 40 min after it was logged; 60 mph covers 460 miles
+        Note: off duty, but within reach
+          Receipt R4 weigh, Tue 2027-01-05 04:59:59, Omaha NE
+          Entry E2 sleeper, Mon 2027-01-04 21:00 to Tue 2027-01-05 05:00, Omaha NE
+          0 miles from the logged location, 7 h 59 min 59 s after it was logged; 60 mph covers 479 miles
+
+      """
+  })
+}
