@@ -23,9 +23,30 @@ spec fn is_during(entry: Entry, receipt: Receipt) -> Bool {
 
 spec fn is_resting(entry: Entry) -> Bool { entry.status is :off_duty | :sleeper }
 
-spec fn is_out_of_reach(entry: Entry, receipt: Receipt, top_speed: Mph) -> Bool {
+// No other entry starts between these two, though there may be a hole.
+spec fn comes_next(next: Entry, entry: Entry, week: Week) -> Bool {
+  entry.start < next.start and every id: Id<Entry> {
+    if week.entries.get(id) is some(other) { not (entry.start < other.start < next.start) }
+  }
+}
+
+// The time between the receipt and the entry's start, whichever came first.
+spec fn micros_apart(entry: Entry, receipt: Receipt) -> Int {
+  (start, at) = (entry.start.micros(), receipt.time.micros())
+  if start <= at { at - start } else { start - at }
+}
+
+spec fn is_too_far(entry: Entry, receipt: Receipt, top_speed: Mph) -> Bool {
   miles = travel.miles_between(entry.position, receipt.position)
-  miles * 3_600_000_000 > top_speed * (receipt.time.micros() - entry.start.micros())
+  miles * 3_600_000_000 > top_speed * micros_apart(entry, receipt)
+}
+
+spec fn is_out_of_reach(rest: Entry, receipt: Receipt, week: Week, top_speed: Mph) -> Bool {
+  is_too_far(rest, receipt, top_speed) or any id: Id<Entry> {
+    week.entries.get(id) is some(next)
+      and comes_next(next, rest, week)
+      and is_too_far(next, receipt, top_speed)
+  }
 }
 
 // The miles and the gap are the ones between this entry and this receipt, and the drivable miles
@@ -38,14 +59,14 @@ spec fn has_true_figures(finding: Finding, entry: Entry, receipt: Receipt, top_s
 }
 
 // The finding's receipt and entry exist, the receipt is from that entry's off-duty time, its
-// figures are true, and it's flagged exactly if it's out of reach.
+// figures are true, and it's flagged exactly if it's out of reach in one of its gaps.
 pub spec fn is_justified(finding: Finding, week: Week, top_speed: Mph) -> Bool {
   week.receipts.get(finding.receipt) is some(receipt)
     and week.entries.get(finding.entry) is some(entry)
     and is_resting(entry)
     and is_during(entry, receipt)
     and has_true_figures(finding, entry, receipt, top_speed)
-    and finding.is_flagged() == is_out_of_reach(entry, receipt, top_speed)
+    and finding.is_flagged() == is_out_of_reach(entry, receipt, week, top_speed)
 }
 
 pub spec fn is_from_off_duty_time(receipt: Receipt, week: Week) -> Bool {

@@ -240,6 +240,15 @@ fn Model.is_flagged(self, receipt: Receipt) -> Bool {
   rest = @rest_at(receipt) else return false
   miles = miles_between(rest.position, receipt.position)
   i128(miles) * 3_600_000 > i128(@top_speed) * (receipt.time - rest.start).ms()
+    or @missed_entry(rest, receipt) is not none
+}
+
+// Returns the entry after this rest, if the truck couldn't have got to its start from the receipt.
+fn Model.missed_entry(self, rest: Entry, receipt: Receipt) -> Entry? {
+  at = try @entries.find_where(entry => entry.name == rest.name)
+  next = try @entries.get(at + 1)
+  miles = miles_between(next.position, receipt.position)
+  if i128(miles) * 3_600_000 > i128(@top_speed) * (next.start - receipt.time).ms() { next } else { none }
 }
 
 // ## The words
@@ -295,9 +304,16 @@ fn Model.match_text(self, entry: Entry, receipt: Receipt) -> Text {
 
 fn Model.reach_text(self, rest: Entry, receipt: Receipt) -> Text {
   gap = receipt.time - rest.start
-  "{miles(miles_between(rest.position, receipt.position))} from the logged location, "
-    + "{length(gap)} after it was logged; "
-    + "{@top_speed} mph covers {miles(i128(@top_speed) * gap.ms() / 3_600_000)}"
+  first = "{miles(miles_between(rest.position, receipt.position))} from the logged location, "
+    + "{length(gap)} after it was logged; {@covers_text(gap)}"
+  next = @missed_entry(rest, receipt) else return first
+  left = next.start - receipt.time
+  "{first}\n    {miles(miles_between(next.position, receipt.position))} from where {next.name} began, "
+    + "{length(left)} before it was logged; {@covers_text(left)}"
+}
+
+fn Model.covers_text(self, gap: Duration) -> Text {
+  "{@top_speed} mph covers {miles(i128(@top_speed) * gap.ms() / 3_600_000)}"
 }
 
 fn Model.remark_line(self, indent: Str, receipt: Receipt) -> Text {
