@@ -1,7 +1,6 @@
 # Notes
 
 ## Open questions about the spec
-- **What is "the gap"?** It's taken as the time from the start of the off-duty entry, when its location was logged, to the receipt. The other reading, the time to the nearest on-duty entry, is never longer, so it would flag more drivers. Under this one, a receipt 300 miles away late in a ten-hour break is only a note, even if the next entry has the truck back where it was a minute later.
 - **Should a far-off receipt from on-duty time, or one from a hole in the log, be a finding?** The spec gives findings only for logged off-duty time, so neither is.
 - **What do the carrier's exports look like?** The spec doesn't say. They're taken to be CSV files with coordinates, and times with UTC offsets.
 - **Should an export have to end with a line break?** CSV doesn't ask for one, so it doesn't. But then a file that's cut short in its last cell is accepted, and a longitude of -99.084 that's cut to -9 flags the driver at 4,325 miles. One that's cut between rows can't be noticed without a count of them.
@@ -13,13 +12,14 @@
 ## Rules that must always hold
 1. No receipt is lost or counted twice: each row of an accepted export is one receipt or entry, and the report has each receipt matched to exactly one log entry, or lists it as unexplained.
 2. Undoing a match puts the receipt and the entry back as they were, and disturbs no other match.
-3. No driver is flagged for a receipt that they could have driven to in the gap at the stated top speed, or for one from on-duty time.
-4. No receipt from off-duty time goes unmentioned: it's flagged if it's out of reach, and is otherwise a note, whatever it's matched to.
-5. Every finding names its receipt and its entry, and both exist when the report is printed. A receipt has at most one finding, whose miles and gap are those between the two.
+3. No driver is flagged for a receipt that's within reach in each of its gaps at the stated top speed, or for one from on-duty time.
+4. No receipt from off-duty time goes unmentioned: it's flagged if it's out of reach in one of its gaps, and is otherwise a note, whatever it's matched to.
+5. Every finding names its receipt and its entry, and both exist when the report is printed. A receipt has at most one finding, whose figures are those between the receipt and the starts of that entry and the next.
 6. No entry fits a receipt better than the one that's proposed.
 7. The report's pairs, answers to flags and remarks are the ones that the auditor gave.
 
 ## Other rules
+- A finding's second gap has a line of figures, at the prompt and in the report, exactly if it's out of reach.
 - Distances are straight lines, rounded down to whole miles, so a receipt from less than a mile away is never flagged. There's no other allowance for a wrong clock or position.
 - The instant at which the status changes belongs to the new entry.
 - A finding always names the entry that covers the receipt's time, even if the auditor matches the receipt to another.

@@ -4,18 +4,19 @@ import idmap { Id }
 import ./travel { Miles, Mph }
 import ./week { Entry, Receipt, Week }
 
-// `entry` is the off-duty entry that the receipt's time falls in, and `miles` is the distance
-// between them. `gap` runs from the entry's start, when its location was logged, to the receipt.
-pub data Finding {
-  receipt: Id<Receipt>,
-  entry: Id<Entry>,
-  miles: Miles,
-  gap: Duration,
-  drivable_miles: i128,
-}
+// The time and the distance between a receipt and an entry's start, when its location was logged.
+pub data Gap { length: Duration, miles: Miles, drivable_miles: i128 }
+
+pub fn Gap.is_out_of_reach(self) -> Bool { @miles > @drivable_miles }
+
+// `entry` is the off-duty entry that the receipt's time falls in, and `gap` runs from its start to
+// the receipt. `next` is the log's next entry, if there is one, with the gap up to its start.
+pub data Finding { receipt: Id<Receipt>, entry: Id<Entry>, gap: Gap, next: (Id<Entry>, Gap)? }
 
 // A flagged finding is a possible falsification, and any other is a note.
-pub fn Finding.is_flagged(self) -> Bool { @miles > @drivable_miles }
+pub fn Finding.is_flagged(self) -> Bool {
+  @gap.is_out_of_reach() or @next is some((_, gap)) and gap.is_out_of_reach()
+}
 
 spec fn is_during(entry: Entry, receipt: Receipt) -> Bool {
   entry.start <= receipt.time < entry.end
@@ -49,24 +50,36 @@ spec fn is_out_of_reach(rest: Entry, receipt: Receipt, week: Week, top_speed: Mp
   }
 }
 
-// The miles and the gap are the ones between this entry and this receipt, and the drivable miles
-// are the whole miles that the top speed covers in that gap.
-spec fn has_true_figures(finding: Finding, entry: Entry, receipt: Receipt, top_speed: Mph) -> Bool {
-  gap = receipt.time.micros() - entry.start.micros()
-  finding.miles == travel.miles_between(entry.position, receipt.position)
-    and finding.gap.micros() == gap
-    and finding.drivable_miles == top_speed * gap / 3_600_000_000
+// The length and the miles are the ones between this entry and this receipt, and the drivable miles
+// are the whole miles that the top speed covers in that time.
+spec fn has_true_figures(gap: Gap, entry: Entry, receipt: Receipt, top_speed: Mph) -> Bool {
+  gap.length.micros() == micros_apart(entry, receipt)
+    and gap.miles == travel.miles_between(entry.position, receipt.position)
+    and gap.drivable_miles == top_speed * micros_apart(entry, receipt) / 3_600_000_000
+    and gap.is_out_of_reach() == is_too_far(entry, receipt, top_speed)
 }
 
-// The finding's receipt and entry exist, the receipt is from that entry's off-duty time, its
+spec fn ends_the_log(entry: Entry, week: Week) -> Bool {
+  every id: Id<Entry> {
+    if week.entries.get(id) is some(other) { other.start <= entry.start }
+  }
+}
+
+// The finding's receipt and entries exist, the receipt is from its entry's off-duty time, its
 // figures are true, and it's flagged exactly if it's out of reach in one of its gaps.
 pub spec fn is_justified(finding: Finding, week: Week, top_speed: Mph) -> Bool {
   week.receipts.get(finding.receipt) is some(receipt)
     and week.entries.get(finding.entry) is some(entry)
     and is_resting(entry)
     and is_during(entry, receipt)
-    and has_true_figures(finding, entry, receipt, top_speed)
+    and has_true_figures(finding.gap, entry, receipt, top_speed)
     and finding.is_flagged() == is_out_of_reach(entry, receipt, week, top_speed)
+    and match finding.next {
+      some((id, gap)) => week.entries.get(id) is some(next)
+        and comes_next(next, entry, week)
+        and has_true_figures(gap, next, receipt, top_speed)
+      none => ends_the_log(entry, week)
+    }
 }
 
 pub spec fn is_from_off_duty_time(receipt: Receipt, week: Week) -> Bool {
@@ -91,13 +104,19 @@ pub fn finding_for(week: Week, id: Id<Receipt>, top_speed: Mph) -> Finding? {
   entry_id = try week.entry_at(receipt.time)
   entry = week.entries.at(entry_id)
   if not entry.status.is_off_duty { return none }
-  gap = receipt.time - entry.start
-  Finding {
-    receipt: id,
-    entry: entry_id,
+  next = week.entry_after(receipt.time)
+    .map(next_id => (next_id, gap_between(week.entries.at(next_id), receipt, top_speed)))
+  Finding { receipt: id, entry: entry_id, gap: gap_between(entry, receipt, top_speed), next }
+}
+
+fn gap_between(entry: Entry, receipt: Receipt, top_speed: Mph) -> Gap {
+  claim has_true_figures(result, entry, receipt, top_speed)
+
+  length = max(receipt.time - entry.start, entry.start - receipt.time)
+  Gap {
+    length,
     miles: travel.miles_between(entry.position, receipt.position),
-    gap,
-    drivable_miles: travel.drivable_miles(top_speed, gap),
+    drivable_miles: travel.drivable_miles(top_speed, length),
   }
 }
 

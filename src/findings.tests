@@ -20,9 +20,20 @@ test "a receipt is flagged only beyond the drivable distance" {
   expect verdict("2027-01-04T15:59:59", 1.0, 69) == "flag on E5"
 }
 
-test "the gap runs from when the location was logged" {
-  expect verdict("2027-01-04T20:59:00", 4.0, 65) == "note on E5"
+test "the first gap runs from when the location was logged" {
+  expect verdict("2027-01-04T18:00:00", 2.0, 65) == "note on E5"
   expect verdict("2027-01-04T21:01:00", 4.0, 65) == "flag on E6"
+}
+
+test "the second gap runs to the next entry's start, even if that's another rest" {
+  expect verdict("2027-01-04T20:00:00", 1.0, 69) == "note on E5"
+  expect verdict("2027-01-04T20:00:01", 1.0, 69) == "flag on E5"
+  expect verdict("2027-01-04T20:59:00", 4.0, 65) == "flag on E5"
+  expect verdict("2027-01-05T04:59:00", 4.0, 65) == "flag on E6"
+}
+
+test "a rest that ends the log has only the first gap" {
+  expect verdict("2027-01-10T22:59:59", 20.0, 65) == "note on E8"
 }
 
 test "paying at the same truck stop, in the minute of going off duty, is only a note" {

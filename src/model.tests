@@ -248,7 +248,11 @@ fn Model.missed_entry(self, rest: Entry, receipt: Receipt) -> Entry? {
   at = try @entries.find_where(entry => entry.name == rest.name)
   next = try @entries.get(at + 1)
   miles = miles_between(next.position, receipt.position)
-  if i128(miles) * 3_600_000 > i128(@top_speed) * (next.start - receipt.time).ms() { next } else { none }
+  if i128(miles) * 3_600_000 > i128(@top_speed) * (next.start - receipt.time).ms() {
+    next
+  } else {
+    none
+  }
 }
 
 // ## The words

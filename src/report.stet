@@ -4,7 +4,7 @@ import printf { replace_control_chars }
 import ./audit { Audit }
 import ./findings { Finding, finding_for, is_from_off_duty_time, is_justified }
 import ./week { Entry, Receipt, Week }
-import ./wording { describe_entry, describe_match, describe_reach, describe_receipt, describe_zone }
+import ./wording { describe_entry, describe_match, describe_receipt, describe_zone }
 
 data Pair { receipt: Id<Receipt>, entry: Id<Entry> }
 data Report { matched: List<Pair>, unexplained: List<Id<Receipt>>, findings: List<Finding> }
@@ -53,6 +53,10 @@ fn compile(audit: Audit) -> Report {
         == if receipts[..at].has(id) and needs_finding(audit.week, id) { 1 } else { 0 }
     }
 
+    invariant every finding in report.findings {
+      is_justified(finding, audit.week, audit.top_speed)
+    }
+
     if audit.matches.owner_of(receipt) is some(entry) {
       report.matched.push(Pair { receipt, entry })
     } else {
@@ -96,6 +100,7 @@ fn unexplained_lines(audit: Audit, receipt: Id<Receipt>) -> Text {
 
 fn finding_lines(audit: Audit, finding: Finding) -> Text {
   require audit.week.receipts.has(finding.receipt), audit.week.entries.has(finding.entry)
+  require if finding.next is some((id, _)) { audit.week.entries.has(id) }
 
   heading = if not finding.is_flagged() {
     "Note: off duty, but within reach"
@@ -110,10 +115,12 @@ fn finding_lines(audit: Audit, finding: Finding) -> Text {
   "  {heading}\n"
     + "    Receipt {describe_receipt(audit.week, finding.receipt)}\n"
     + "    Entry {describe_entry(audit.week, finding.entry)}\n"
-    + "    {describe_reach(finding, audit.top_speed)}\n"
+    + indented(wording.reach_lines(audit.week, finding, audit.top_speed))
     + remark_on(audit, finding.receipt)
 }
 
 fn remark_on(audit: Audit, receipt: Id<Receipt>) -> Text {
-  wording.remark_lines(audit.remarks.get(receipt)).map(line => "    {line}\n").join("")
+  indented(wording.remark_lines(audit.remarks.get(receipt)))
 }
+
+fn indented(lines: [Text]) -> Text { lines.map(line => "    {line}\n").join("") }

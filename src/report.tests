@@ -1,5 +1,6 @@
 import ./audit { Review }
-import ./fixtures { sample_week }
+import ./exports
+import ./fixtures { sample_log, sample_receipts, sample_week }
 
 test "a report on a week that was partly reviewed" {
   var partial = Audit.new(sample_week(), 65)
@@ -48,5 +49,13 @@ test "no decision hides a flag, or moves it to another entry" {
   expect render(hiding).contains(
     "Possible falsification: {answer}\n"
       + "    Receipt R5 fuel, Mon 2027-01-04 22:15, Kearney NE\n    Entry E6 sleeper"
+  )
+}
+
+test "the next entry's name can't break the second gap's line" {
+  log = sample_log.replace("E7", "\"E\n7\"")
+  receipts = sample_receipts.replace("2027-01-04T22:15", "2027-01-05T04:59")
+  expect render(Audit.new(exports.read_week(log, receipts), 65)).contains(
+    "\n    169 miles from where E\u{fffd}7 began, 1 min before it was logged; 65 mph covers 1 mile\n"
   )
 }

@@ -9,7 +9,7 @@ import ./fit
 import ./names { as_seen }
 import ./remarks
 import ./week { Entry, Receipt }
-import ./wording { describe_entry, describe_match, describe_reach, describe_receipt, describe_zone }
+import ./wording { describe_entry, describe_match, describe_receipt, describe_zone }
 
 // A command that can't be carried out, which leaves the audit as it was.
 data Refusal { message: Text }
@@ -73,7 +73,7 @@ fn show(audit: Audit, receipt: Id<Receipt>) {
     }
 
     say("  {verdict} {describe_entry(audit.week, finding.entry)}")
-    say("    {describe_reach(finding, audit.top_speed)}")
+    for line in wording.reach_lines(audit.week, finding, audit.top_speed) { say("    {line}") }
   }
 
   for line in wording.remark_lines(audit.remarks.get(receipt)) { say("  {line}") }

@@ -70,3 +70,15 @@ pub fn Week.entry_at(self, at: Moment) -> Id<Entry>? {
 
   @entries.ids().first_where(id => @entries.at(id).covers(at))
 }
+
+// Returns the first entry that starts after this time, or none if the log has no more.
+pub fn Week.entry_after(self, at: Moment) -> Id<Entry>? {
+  claim if result is some(id) { @entries.has(id) and @entries.at(id).start > at }
+  claim every other: Id<Entry> {
+    if @entries.has(other) and @entries.at(other).start > at {
+      result is some(id) and @entries.at(id).start <= @entries.at(other).start
+    }
+  }
+
+  @entries.ids().filter(id => @entries.at(id).start > at).min_by(id => @entries.at(id).start)
+}

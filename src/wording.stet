@@ -3,7 +3,7 @@
 import idmap { Id }
 import printf { replace_control_chars }
 import time
-import ./findings { Finding }
+import ./findings { Finding, Gap }
 import ./fit
 import ./week { Entry, Receipt, Week }
 
@@ -81,10 +81,23 @@ pub fn describe_match(week: Week, entry: Id<Entry>, receipt: Id<Receipt>) -> Tex
   "{describe_entry(week, entry)} ({remark})"
 }
 
-// Gives the figures that make a finding a flag or a note.
-pub fn describe_reach(finding: Finding, top_speed: Int) -> Text {
-  "{miles(finding.miles)} from the logged location, {length(finding.gap)} after it was logged; "
-    + "{top_speed} mph covers {miles(finding.drivable_miles)}"
+// Gives the figures that make a finding a flag or a note. The second gap only has a line if it's
+// out of reach.
+pub fn reach_lines(week: Week, finding: Finding, top_speed: Int) -> List<Text> {
+  require if finding.next is some((id, _)) { week.entries.has(id) }
+
+  var lines: List<Text> = [describe_gap(finding.gap, "the logged location", "after", top_speed)]
+  if finding.next is some((id, gap)) and gap.is_out_of_reach() {
+    name = replace_control_chars(week.entries.at(id).name)
+    lines.push(describe_gap(gap, "where {name} began", "before", top_speed))
+  }
+
+  lines
+}
+
+fn describe_gap(gap: Gap, place: Str, before_or_after: Str, top_speed: Int) -> Text {
+  "{miles(gap.miles)} from {place}, {length(gap.length)} {before_or_after} it was logged; "
+    + "{top_speed} mph covers {miles(gap.drivable_miles)}"
 }
 
 // Every line is marked, so that a remark can't pass for part of the report.
