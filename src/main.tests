@@ -449,3 +449,107 @@ test "the second gap has a line exactly when it's out of reach" with scenarios {
       """
   })
 }
+
+const three_receipts = """
+  Dana Ruiz,R1,fuel,2027-01-04T21:10:00-06:00,Omaha NE,41.257,-95.935
+  Dana Ruiz,R2,fuel,2027-01-04T22:15:00-06:00,Kearney NE,40.67,-99.084
+  Dana Ruiz,R3,weigh,2027-01-05T10:05:00-06:00,North Platte NE,41.124,-100.765
+  """
+
+test "a refused piped command ends the session before a later answer is misplaced" with scenarios {
+  with_rows(night_in_omaha, three_receipts, () => {
+    result = run_command("log.csv receipts.csv --top-speed 65", input: "a\np E99\np E4\ny\ndone\n")
+    expect result.exit_code == 1
+    expect result.stderr.contains("line 2:")
+    expect result.stdout == """
+      Receipt audit for Dana Ruiz
+      Top speed 65 mph. Times are UTC-06:00.
+
+      Matched pairs (1)
+        R1 fuel, Mon 2027-01-04 21:10, Omaha NE
+          -> E2 sleeper, Mon 2027-01-04 21:00 to Tue 2027-01-05 05:00, Omaha NE (fits)
+
+      Unexplained receipts (2)
+        R2 fuel, Mon 2027-01-04 22:15, Kearney NE (not reviewed)
+        R3 weigh, Tue 2027-01-05 10:05, North Platte NE (not reviewed)
+
+      Findings (2)
+        Possible falsification: not reviewed
+          Receipt R2 fuel, Mon 2027-01-04 22:15, Kearney NE
+          Entry E2 sleeper, Mon 2027-01-04 21:00 to Tue 2027-01-05 05:00, Omaha NE
+          169 miles from the logged location, 1 h 15 min after it was logged; 65 mph covers 81 miles
+        Note: off duty, but within reach
+          Receipt R1 fuel, Mon 2027-01-04 21:10, Omaha NE
+          Entry E2 sleeper, Mon 2027-01-04 21:00 to Tue 2027-01-05 05:00, Omaha NE
+          0 miles from the logged location, 10 min after it was logged; 65 mph covers 10 miles
+
+      """
+  })
+}
+
+test "so does a piped answer that's neither yes nor no, and its receipt stays decided"
+    with scenarios {
+  with_rows(night_in_omaha, three_receipts, () => {
+    result = run_command(
+      "log.csv receipts.csv --top-speed 65",
+      input: "\nr\nPump 4\na\nx\n\na\ny\na\ndone\n",
+    )
+    expect result.exit_code == 1
+    expect result.stderr.contains("line 7:")
+    expect result.stdout == """
+      Receipt audit for Dana Ruiz
+      Top speed 65 mph. Times are UTC-06:00.
+
+      Matched pairs (1)
+        R1 fuel, Mon 2027-01-04 21:10, Omaha NE
+          -> E2 sleeper, Mon 2027-01-04 21:00 to Tue 2027-01-05 05:00, Omaha NE (fits)
+          Remark: Pump 4
+
+      Unexplained receipts (2)
+        R2 fuel, Mon 2027-01-04 22:15, Kearney NE
+        R3 weigh, Tue 2027-01-05 10:05, North Platte NE (not reviewed)
+
+      Findings (2)
+        Possible falsification: not reviewed
+          Receipt R2 fuel, Mon 2027-01-04 22:15, Kearney NE
+          Entry E2 sleeper, Mon 2027-01-04 21:00 to Tue 2027-01-05 05:00, Omaha NE
+          169 miles from the logged location, 1 h 15 min after it was logged; 65 mph covers 81 miles
+        Note: off duty, but within reach
+          Receipt R1 fuel, Mon 2027-01-04 21:10, Omaha NE
+          Entry E2 sleeper, Mon 2027-01-04 21:00 to Tue 2027-01-05 05:00, Omaha NE
+          0 miles from the logged location, 10 min after it was logged; 65 mph covers 10 miles
+          Remark: Pump 4
+
+      """
+  })
+}
+
+test "so does a piped number that isn't on the menu" with scenarios {
+  with_rows(night_in_omaha, three_receipts, () => {
+    result = run_command("log.csv receipts.csv --top-speed 65", input: "p\n\np\n5\n1\ndone\n")
+    expect result.exit_code == 1
+    expect result.stderr.contains("line 4:")
+    expect result.stdout == """
+      Receipt audit for Dana Ruiz
+      Top speed 65 mph. Times are UTC-06:00.
+
+      Matched pairs (0)
+
+      Unexplained receipts (3)
+        R1 fuel, Mon 2027-01-04 21:10, Omaha NE (not reviewed)
+        R2 fuel, Mon 2027-01-04 22:15, Kearney NE (not reviewed)
+        R3 weigh, Tue 2027-01-05 10:05, North Platte NE (not reviewed)
+
+      Findings (2)
+        Possible falsification: not reviewed
+          Receipt R2 fuel, Mon 2027-01-04 22:15, Kearney NE
+          Entry E2 sleeper, Mon 2027-01-04 21:00 to Tue 2027-01-05 05:00, Omaha NE
+          169 miles from the logged location, 1 h 15 min after it was logged; 65 mph covers 81 miles
+        Note: off duty, but within reach
+          Receipt R1 fuel, Mon 2027-01-04 21:10, Omaha NE
+          Entry E2 sleeper, Mon 2027-01-04 21:00 to Tue 2027-01-05 05:00, Omaha NE
+          0 miles from the logged location, 10 min after it was logged; 65 mph covers 10 miles
+
+      """
+  })
+}
