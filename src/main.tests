@@ -5,7 +5,7 @@ import extra/tui
 import server/scenarios { CommandResult, HostProcess, becomes_true, run_command, start_command }
 import ./drawn { Sketch }
 import ./fixtures { look_alike, sample_log, sample_receipts }
-import ./model { Action, ctrl_c, ctrl_d }
+import ./model { Action, Source, ctrl_c, ctrl_d }
 
 const sample = "log.csv receipts.csv --top-speed 65"
 
@@ -48,6 +48,21 @@ fn answer(lines: Str) -> CommandResult {
   result
 }
 
+// A real plain terminal turns Ctrl-D into the end of the input, but the simulated one doesn't.
+fn send(console: HostProcess, term: Str, keys: Str) {
+  if term == "dumb" and keys == ctrl_d { console.close_input() } else { console.type_text(keys) }
+}
+
+// Gives the answers at a terminal of this kind, and then ends them. What was shown there stands for
+// standard error.
+fn answer_at(term: Str, lines: Str) -> CommandResult {
+  console = start_with("TERM={term}")
+  type_lines(console, lines)
+  send(console, term, ctrl_d)
+  expect console.wait_for_exit(10s) == 0
+  CommandResult { exit_code: 0, stdout: console.stdout(), stderr: console.terminal_output() }
+}
+
 // Reads the report back in brief: "R1=E2" for a matched pair, and "R1" for an unexplained receipt.
 fn outcome(result: CommandResult) -> Text {
   var listed = List<Text>()
@@ -75,14 +90,16 @@ test "accepting every proposal" with scenarios {
 
 test "picking an entry from the menu or by name, and backing out" with scenarios {
   with_sample(() => {
-    expect outcome(answer("a;pick;0;9;two;2;p E8")) == "R1=E2 R2=E2 R3=E8 R4 R5 R6"
+    expect outcome(answer("a;pick;2;p E8")) == "R1=E2 R2=E2 R3=E8 R4 R5 R6"
+    expect outcome(answer_at("dumb", "a;pick;0;9;two;2;p E8")) == "R1=E2 R2=E2 R3=E8 R4 R5 R6"
     expect outcome(answer("pick;;x;a")) == "R2=E3 R1 R3 R4 R5 R6"
   })
 }
 
 test "a flag needs a yes or a no, and is asked about again after an undo" with scenarios {
   with_sample(() => {
-    expect answer("a;a;a;a;x;;a;no").stdout.contains("falsification: dismissed")
+    expect answer("a;a;a;a;x;;no").stdout.contains("falsification: dismissed")
+    expect answer_at("dumb", "a;a;a;a;x;;a;no").stdout.contains("falsification: dismissed")
     expect answer("a;a;a;a;a;y;undo").stdout.contains("falsification: not reviewed")
     expect answer("a;a;a;a;a;n;undo;a;y").stdout.contains("falsification: confirmed")
   })
@@ -119,11 +136,22 @@ test "a command that can't be carried out says why, and changes nothing" with sc
     ("undo R9", "There's no receipt R9."),
     ("pick E9", "There's no entry E9."),
     ("yes", "That isn't a command."),
-    ("?", "x  unexplained"),
   )
+  term = each("xterm", "dumb")
   with_sample(() => {
-    result = answer(command)
-    expect result.stderr.contains(message) and result.stdout == answer("").stdout
+    typed = answer_at(term, "{command};a")
+    expect typed.stderr.contains(message) and typed.stdout == answer("a").stdout
+
+    piped = run_command(sample, input: "{command}\na\n")
+    expect piped.exit_code == 1 and piped.stdout == answer("").stdout
+    expect piped.stderr.contains("line 1: {message}")
+  })
+}
+
+test "asking for help changes nothing" with scenarios {
+  with_sample(() => {
+    result = answer("?")
+    expect result.stderr.contains("x  unexplained") and result.stdout == answer("").stdout
   })
 }
 
@@ -163,10 +191,30 @@ table Typed   | text: Str {
   blank       | ""
 }
 
+fn as_input(typed: [Typed]) -> Text { typed.map(line => "{line.text}\n").join("") }
+
+// Returns the number of the piped line that standard error blames.
+fn blamed_line(result: CommandResult) -> Int? {
+  rest = try result.stderr.cut_text("reconcile: the session broke off: line ").1
+  rest.cut(':').0.to_int()
+}
+
+test "whatever is piped, it's used up to the line that's blamed, and no further" (
+  typed: List<Typed>,
+) with scenarios {
+  with_sample(() => {
+    result = run_command(sample, input: as_input(typed))
+    blamed = blamed_line(result)
+    expect result.exit_code == if blamed is none { 0 } else { 1 }
+    usable = if blamed is some(line) { typed[..line - 1] } else { typed[..] }
+    expect result.stdout == answer(usable.map(line => line.text).join(";")).stdout
+  })
+}
+
 test "whatever is typed, each receipt and both findings are printed once" (typed: List<Typed>)
     with scenarios {
   with_sample(() => {
-    result = answer(typed.map(line => line.text).join(";"))
+    result = answer_at("dumb", typed.map(line => line.text).join(";"))
     expect outcome(result).words().map(word => word[..2]).sorted().join(" ") == "R1 R2 R3 R4 R5 R6"
     expect result.stdout.count("Possible falsification") == 1 and result.stdout.count("Note:") == 1
   })
@@ -181,13 +229,18 @@ fn with_week(sketch: Sketch, scene: fn()) {
 test "for any week and any answers, the dialogue and the report are the model's" (
   sketch: Sketch,
   top_speed: Mph,
-  actions: List<Action>,
+  careful: List<Action>,
+  careless: List<Action>,
+  unread: List<Typed>,
 ) with scenarios {
-  expected = model.play(sketch, top_speed, actions)
+  actions = model.without_mistakes(sketch, top_speed, careful) + careless
+  expected = model.play(sketch, top_speed, actions, :pipe)
+  is_cut_short = expected.unusable_line is not none
+  input = expected.typed.join("") + if is_cut_short { as_input(unread) } else { "" }
   with_week(sketch, () => {
-    result =
-      run_command("log.csv receipts.csv --top-speed {top_speed}", input: expected.typed.join(""))
-    expect result.exit_code == 0
+    result = run_command("log.csv receipts.csv --top-speed {top_speed}", input: input)
+    expect result.exit_code == if is_cut_short { 1 } else { 0 }
+    expect blamed_line(result) == expected.unusable_line
     expect model.about_the_week(result.stderr) == expected.shown
     expect result.stdout == expected.report()
   })
@@ -233,13 +286,14 @@ test "for any week and any keys at a terminal, the report is the model's" (
   top_speed: Mph,
   actions: List<Action>,
 ) with scenarios {
-  expected = model.play(sketch, top_speed, actions, at_terminal: true)
+  (term, source) = each(("xterm", Source.terminal), ("dumb", Source.plain_terminal))
+  expected = model.play(sketch, top_speed, actions, source)
   with_week(sketch, () => {
-    arguments = "log.csv receipts.csv --top-speed {top_speed}"
+    arguments = "TERM={term} log.csv receipts.csv --top-speed {top_speed}"
     console = start_command(arguments, has_piped_output: true, has_terminal: true)
     for keys in expected.typed {
       scenarios.wait(1s)
-      console.type_text(keys)
+      send(console, term, keys)
     }
 
     expect console.wait_for_exit(1s) == 0

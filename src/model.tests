@@ -12,9 +12,14 @@ pub const ctrl_d = "\u{4}"
 const backspace = "\u{7f}"
 const down_arrow = "\u{1b}[B"
 
-// The answer to a question, if one is asked. A stray line has to be asked about again. Piped input
-// can end there, but Ctrl-D at a terminal only backs out of the question.
-type Answer = yes | no | stray_then_yes | stray_then_no | input_ends
+// Where the answers come from. A plain terminal can't draw prompts, so it's asked as a pipe is.
+pub type Source = pipe | plain_terminal | terminal
+
+// The answer to a question, if one is asked. Plain lines can end there, but Ctrl-D at a drawn
+// prompt only backs out of the question.
+type Answer = yes | no | blank_then_yes | stray_then_yes | stray_then_no | input_ends
+
+type OffMenu = zero | past_the_end | word
 
 table Remark | typed: Str         | printed: Str {
   plain      | "plate is smudged" | "plate is smudged"
@@ -30,10 +35,11 @@ pub type Action =
   | pick_from_menu(u8, Answer)
   | pick_by_name(u8, Answer)
   | unexplained(Answer)
-  | leave_menu
+  | leave_menu(OffMenu?)
   | remark(u8?, Remark)
   | undo(u8?)
   | done(Answer)
+  | blank
   | nonsense
 
 data Decision { receipt: Text, entry: Entry?, verdict: Text }
@@ -43,21 +49,22 @@ pub type Model {
   receipts: List<Receipt>,
   zone: time.Offset,
   top_speed: Mph,
-  at_terminal: Bool,
+  source: Source,
   decisions: List<Decision> = [],
   remarks: Map<Text, Remark> = Map(),
   is_over: Bool = false,
+  pub readonly unusable_line: Size? = none,  // the piped line that ended the session
   pub readonly typed: List<Text> = [],
   pub readonly shown: Text = "",  // the lines of the dialogue that are about a receipt or an entry
 }
 
-pub fn play(sketch: Sketch, top_speed: Mph, actions: [Action], at_terminal: Bool = false) -> Model {
+pub fn play(sketch: Sketch, top_speed: Mph, actions: [Action], source: Source) -> Model {
   var model = Model {
     entries: sketch.true_entries(),
     receipts: sketch.true_receipts(),
     zone: sketch.zone(),
     top_speed,
-    at_terminal,
+    source,
   }
 
   for action in actions {
@@ -72,52 +79,82 @@ pub fn play(sketch: Sketch, top_speed: Mph, actions: [Action], at_terminal: Bool
   model
 }
 
+// Leaves out the actions that would end a piped session early, so that it can be a long one.
+pub fn without_mistakes(sketch: Sketch, top_speed: Mph, actions: [Action]) -> List<Action> {
+  var kept = List<Action>()
+  for action in actions {
+    kept.push(action)
+    if play(sketch, top_speed, kept, :pipe).unusable_line is not none { _ = kept.pop() }
+  }
+
+  kept
+}
+
 fn Model.act(edit self, action: Action) {
   match action {
-    :accept(answer) => if @command("accept") is some(receipt) {
+    :accept(answer) => if @on_open("accept") is some(receipt) {
       @decide(receipt, @ranking(receipt)[0], answer)
     }
-    :pick_from_menu(number, answer) => if @command("pick") is some(receipt) {
+    :pick_from_menu(number, answer) => if @on_open("pick") is some(receipt) {
       at = Int(number) % @entries.size
       @show_menu(receipt)
-      @type_line(if @at_terminal { down_arrow.repeat(at) } else { "{at + 1}" })
+      @type_line(if @source is :terminal { down_arrow.repeat(at) } else { "{at + 1}" })
       @decide(receipt, @ranking(receipt)[at], answer)
     }
     :pick_by_name(number, answer) => {
-      entry = @entries[Int(number) % @entries.size]
-      if @command("p {entry.name}") is some(receipt) { @decide(receipt, entry, answer) }
+      name = "E{(Int(number) + 1) % (@entries.size + 1)}"  // E0 is nobody's name.
+      receipt = @on_open("p {name}") else return
+      entry = @entries.first_where(known => known.name == name) else return @reject()
+      @decide(receipt, entry, answer)
     }
-    :unexplained(answer) => if @command("x") is some(receipt) { @decide(receipt, none, answer) }
-    :leave_menu => if @command("p") is some(receipt) {
+    :unexplained(answer) => if @on_open("x") is some(receipt) { @decide(receipt, none, answer) }
+    :leave_menu(stray) => if @on_open("p") is some(receipt) {
       @show_menu(receipt)
-      @typed.push(if @at_terminal { ctrl_c } else { "\n" })
+      if @source is not :terminal and stray is some(off) {
+        @type_line(match off { :zero => "0"; :past_the_end => "{@entries.size + 1}"; :word => "a" })
+        @reject()
+      }
+
+      if @source is :terminal { @typed.push(ctrl_c) } else { @type_line("") }
     }
-    :remark(none, remark) => if @command("r") is some(receipt) { @write(receipt.name, remark) }
+    :remark(none, remark) => if @on_open("r") is some(receipt) { @write(receipt.name, remark) }
     :remark(some(number), remark) => {
       name = @receipt_name(number)
       _ = @command("remark {name}")
-      if @receipts.any(receipt => receipt.name == name) { @write(name, remark) }
+      if @receipts.any(receipt => receipt.name == name) { @write(name, remark) } else { @reject() }
     }
     :undo(none) => {
       _ = @command("undo")
-      if @decisions.last() is some(made) { @undo(made.receipt) }
+      if @decisions.last() is some(made) { @undo(made.receipt) } else { @reject() }
     }
     :undo(some(number)) => {
       name = @receipt_name(number)
       _ = @command("u {name}")
-      if @receipts.any(receipt => receipt.name == name) { @undo(name) }
+      @undo(name)
     }
     :done(answer) => if @command("done") is none or @reply(answer) == true { @is_over = true }
-    :nonsense => _ = @command("yes")
+    :blank => _ = @command("")
+    :nonsense => {
+      _ = @command("yes")
+      @reject()
+    }
+  }
+}
+
+// The line that was just typed can't be used. That ends a piped session, and a terminal asks again.
+fn Model.reject(edit self) {
+  if @source is :pipe {
+    @unusable_line = @typed.size
+    @is_over = true
   }
 }
 
 fn Model.type_line(edit self, line: Str) {
-  @typed.push(if @at_terminal { "{line}\r" } else { "{line}\n" })
+  @typed.push(if @source is :pipe { "{line}\n" } else { "{line}\r" })
 }
 
 fn Model.end_input(edit self) {
-  if @at_terminal { @typed.push(ctrl_d) }
+  if @source is not :pipe { @typed.push(ctrl_d) }
 }
 
 // R0 is nobody's name.
@@ -131,6 +168,13 @@ fn Model.decision_on(self, receipt: Receipt) -> Decision? {
 fn Model.command(edit self, line: Str) -> Receipt? {
   @type_line(line)
   @show_open()
+}
+
+// The same, for a command that's refused if no receipt is open.
+fn Model.on_open(edit self, line: Str) -> Receipt? {
+  receipt = @command(line)
+  if receipt is none { @reject() }
+  receipt
 }
 
 fn Model.show_open(edit self) -> Receipt? {
@@ -168,23 +212,25 @@ pub fn about_the_week(dialogue: Str) -> Text {
 fn Model.reply(edit self, answer: Answer) -> Bool? {
   if answer is :input_ends {
     @end_input()
-    @is_over = not @at_terminal
+    @is_over = @source is not :terminal
     return none
   }
 
+  if answer is :blank_then_yes { @type_line("") }
   if answer is :stray_then_yes | :stray_then_no {
     @type_line("a")
-    if @at_terminal { @typed.push(backspace) }  // The line is kept there, to be corrected.
+    @reject()
+    if @source is :terminal { @typed.push(backspace) }  // The line is kept there, to be corrected.
   }
 
-  is_yes = answer is :yes | :stray_then_yes
+  is_yes = answer is :yes | :blank_then_yes | :stray_then_yes
   @type_line(if is_yes { "y" } else { "n" })
-  is_yes
+  if @is_over { none } else { is_yes }
 }
 
 fn Model.decide(edit self, receipt: Receipt, entry: Entry?, answer: Answer) {
   said = if @is_flagged(receipt) { @reply(answer) } else { none }
-  if @at_terminal and @is_flagged(receipt) and said is none { return }
+  if @source is :terminal and @is_flagged(receipt) and said is none { return }
   verdict = match said {
     some(true) => "confirmed by the auditor"
     some(false) => "dismissed by the auditor"
@@ -197,14 +243,14 @@ fn Model.decide(edit self, receipt: Receipt, entry: Entry?, answer: Answer) {
 }
 
 fn Model.undo(edit self, take receipt: Text) {
-  was_decided = @decisions.any(made => made.receipt == receipt)
+  if not @decisions.any(made => made.receipt == receipt) { return @reject() }
   @decisions.retain(made => made.receipt != receipt)
-  @shown += "{receipt} is {if was_decided { "open again" } else { "still open" }}.\n"
+  @shown += "{receipt} is open again.\n"
 }
 
 fn Model.write(edit self, receipt: Str, remark: Remark) {
   // At a terminal, a tab or an escape is a key for the line editor, and isn't text.
-  written = if @at_terminal and remark is :padded | :an_escape { Remark.plain } else { remark }
+  written = if @source is :terminal and remark is :padded | :an_escape { Remark.plain } else { remark }
   @type_line(written.typed)
   @remarks[receipt] = written
 }
