@@ -7,7 +7,6 @@
 - **Do the exports write 0,0 for an unknown position?** It's taken as a real place, so an off-duty receipt from there is flagged. It could be refused instead.
 - **Can a receipt be listed twice under two numbers, or two vendors use one number?** The first counts as two receipts, with two findings, and the second is refused.
 - **Should receipts from another week be refused?** They aren't. The prompt says that the log has no entry at that time, but the report just has no findings for them.
-- **Should a piped command that's refused stop the run?** It doesn't. After a `pick E99`, each later answer goes to the receipt before the one that it was meant for, and the exit code is 0.
 
 ## Rules that must always hold
 1. No receipt is lost or counted twice: each row of an accepted export is one receipt or entry, and the report has each receipt matched to exactly one log entry, or lists it as unexplained.
@@ -17,6 +16,7 @@
 5. Every finding names its receipt and its entry, and both exist when the report is printed. A receipt has at most one finding, whose figures are those between the receipt and the starts of that entry and the next.
 6. No entry fits a receipt better than the one that's proposed.
 7. The report's pairs, answers to flags and remarks are the ones that the auditor gave.
+8. Nothing that's piped after a line that can't be used changes the report.
 
 ## Other rules
 - A finding's second gap has a line of figures, at the prompt and in the report, exactly if it's out of reach.
@@ -27,7 +27,8 @@
 - An entry may have several receipts.
 - The proposed entry is the one with the fewest miles off, where time outside the entry counts as the miles that the top speed covers in it. A driving entry runs from its location to the next entry's, and its miles off are half the detour to the receipt. If it ends the log, it's measured from where it began. A tie goes to the entry that covers the receipt's time, and then to the earlier one. The menu is in the same order.
 - A receipt that's still open at the end is listed as unexplained, and marked as not reviewed. `done` asks first, and Ctrl-D or the end of piped answers doesn't.
-- Ctrl-D at a yes-or-no question backs out of it, as Ctrl-C does, and the receipt stays open. But at a terminal that can't draw prompts it ends the answers. If the answers end, or a signal comes, at the question about a flag, the decision is kept and the flag is marked as not reviewed.
+- Ctrl-D at a yes-or-no question backs out of it, as Ctrl-C does, and the receipt stays open. But at a terminal that can't draw prompts it ends the answers. If the answers end, a piped one can't be used, or a signal comes, at the question about a flag, the decision is kept and the flag is marked as not reviewed.
+- A blank line can always be used: it leaves the menu, and a command or a yes or no is asked for again. An editor that fails doesn't end a piped session either, since it shifts no answer.
 - Ctrl-C ends the session, with its report, if the answers are piped or it falls between two questions.
 - A session isn't saved, so it can't be resumed.
 - An export is refused if it has another driver's rows, two names that would be printed the same, entries that overlap or one that has no length. So is a log with no entries, and a file whose first line isn't a full header, even if no rows follow. A log may have holes, and may be longer than a week.

@@ -12,7 +12,35 @@ import extra/prompt
 // The failure when no more answers can come.
 pub data InputEnded {}
 
+// The failure when a piped line can't be used. Lines are numbered from 1.
+pub data UnusableLine { number: Int, problem: Text }
+
+UnusableLine is Shown {
+  fn text(self) -> LogLine { "line {@number}: {system.unquoted_line(@problem)}" }
+}
+
+// Counts the piped lines that have been read, for any kind of question.
+port PipedLines {
+  add_one()
+  count() -> Int
+}
+
+type LineCounter { lines: Int = 0 }
+
+LineCounter is PipedLines {
+  fn add_one(edit self) { @lines += 1 }
+  fn count(self) -> Int { @lines }
+}
+
+default PipedLines = LineCounter {}
+
 pub fn say(text: Str) { io.print_error(text) }
+
+// Call this when the last answer can't be used. Only a terminal can be asked again, since the next
+// piped line was meant for another question.
+pub fn stop_if_piped(problem: Str) {
+  if not Terminal.is_terminal(:input) { fail UnusableLine { number: PipedLines.count(), problem } }
+}
 
 // Fails with Interrupted only at a signal, so `question` has to catch the one for Ctrl-C itself.
 fn at_terminal<R: Owned, E>(question: fn(terminal.PromptIo) -> R fails E) -> R {
@@ -56,7 +84,11 @@ pub fn confirm(question: Str) -> Bool? {
 }
 
 fn plain_line(question: Str) -> Text? {
-  if not Terminal.is_terminal(:input) { return read_answer(question) }
+  if not Terminal.is_terminal(:input) {
+    answer = read_answer(question)
+    PipedLines.add_one()
+    return answer
+  }
 
   // Here Ctrl-C is a signal. It cancels this one read, and is kept from ending the session.
   sockets.ignore_signals([:int], () => sockets.receive_signals([:int], presses => {
@@ -79,6 +111,7 @@ fn plain_choose(question: Str, choices: [Text]) -> Size? {
     answer = try plain_line("{question} (1 to {choices.size}, or nothing to go back)")
     if answer.is_blank() { return none }
     if answer.trim().to_int() is some(number) and 1 <= number <= choices.size { return number - 1 }
+    stop_if_piped("That isn't a number from 1 to {choices.size}.")
   }
 }
 
@@ -88,7 +121,7 @@ fn plain_confirm(question: Str) -> Bool? {
     match answer.trim().lower_ascii() {
       "y" | "yes" => return true
       "n" | "no" => return false
-      else => {}
+      else => if not answer.is_blank() { stop_if_piped("That's neither yes nor no.") }
     }
   }
 }

@@ -111,7 +111,12 @@ fn Model.act(edit self, action: Action) {
     :leave_menu(stray) => if @on_open("p") is some(receipt) {
       @show_menu(receipt)
       if @source is not :terminal and stray is some(off) {
-        @type_line(match off { :zero => "0"; :past_the_end => "{@entries.size + 1}"; :word => "a" })
+        @type_line(match off {
+          :zero => "0"
+          :past_the_end => "{@entries.size + 1}"
+          :word => "a"
+        })
+
         @reject()
       }
 
@@ -250,7 +255,12 @@ fn Model.undo(edit self, take receipt: Text) {
 
 fn Model.write(edit self, receipt: Str, remark: Remark) {
   // At a terminal, a tab or an escape is a key for the line editor, and isn't text.
-  written = if @source is :terminal and remark is :padded | :an_escape { Remark.plain } else { remark }
+  written = if @source is :terminal and remark is :padded | :an_escape {
+    Remark.plain
+  } else {
+    remark
+  }
+
   @type_line(written.typed)
   @remarks[receipt] = written
 }

@@ -1,5 +1,6 @@
 // Steps the auditor through the receipts, in order of time.
 import idmap { Id }
+import io
 import printf { replace_control_chars }
 import ./ask { InputEnded, say }
 import ./audit { Audit, Review }
@@ -14,10 +15,13 @@ import ./wording { describe_entry, describe_match, describe_receipt, describe_zo
 // A command that can't be carried out, which leaves the audit as it was.
 data Refusal { message: Text }
 
-// Returns when the auditor is done, or their input ends.
+// Returns when the auditor is done, or their input ends. Fails at a piped line that can't be used.
 pub fn run(edit audit: Audit) {
   // So no command can get around the question about a flag.
   claim never uses Audit.decide except [decide]
+
+  // Whatever is piped after a line that can't be used is never read, so it can't change the report.
+  claim before io.read_stdin_line(_) { ask.stop_if_piped never failed }
 
   say(
     "Auditing {replace_control_chars(audit.week.driver)} at a top speed of {audit.top_speed} mph."
@@ -31,6 +35,8 @@ pub fn run(edit audit: Audit) {
 
 fn converse(edit audit: Audit) {
   loop {
+    invariant ask.stop_if_piped never failed
+
     choices = if audit.next_receipt() is some(receipt) {
       show(audit, receipt)
       "accept, pick, unexplained, remark, undo, done"
@@ -41,12 +47,8 @@ fn converse(edit audit: Audit) {
 
     typed = ask.line(choices) else continue
     if typed.is_blank() { continue }
-    command = commands.parse(typed) else {
-      say("That isn't a command. Type ? for help.")
-      continue
-    }
-
-    is_done = carry_out(edit audit, command) catch Refusal { message } {
+    is_done = carry_out(edit audit, command_in(typed)) catch Refusal { message } {
+      ask.stop_if_piped(message)
       say(replace_control_chars(message))
       false
     }
@@ -78,6 +80,10 @@ fn show(audit: Audit, receipt: Id<Receipt>) {
 
   for line in wording.remark_lines(audit.remarks.get(receipt)) { say("  {line}") }
   say("  Proposed: {describe_match(audit.week, proposal(audit, receipt), receipt)}")
+}
+
+fn command_in(line: Str) -> Command {
+  commands.parse(line) else fail Refusal { message: "That isn't a command. Type ? for help." }
 }
 
 // Returns true if the session is over.
