@@ -607,3 +607,86 @@ test "so does a piped number that isn't on the menu" with scenarios {
       """
   })
 }
+
+test "another week's receipts don't look like a clean audit" with scenarios {
+  receipts = """
+    Dana Ruiz,R1,fuel,2027-01-18T22:15:00-06:00,Kearney NE,40.67,-99.084
+    Dana Ruiz,R2,toll,2027-01-18T16:30:00-06:00,,41.09,-96.25
+    """
+  with_rows(night_in_omaha, receipts, () => {
+    result = run_command("log.csv receipts.csv --top-speed 65", input: "x\n")
+    expect result.exit_code == 0
+    expect result.stdout == """
+      Receipt audit for Dana Ruiz
+      Top speed 65 mph. Times are UTC-06:00.
+
+      Matched pairs (0)
+
+      Unexplained receipts (2)
+        R2 toll, Mon 2027-01-18 16:30
+        R1 fuel, Mon 2027-01-18 22:15, Kearney NE (not reviewed)
+
+      Findings (0)
+
+      Not covered by the log (2)
+        R2 toll, Mon 2027-01-18 16:30
+        R1 fuel, Mon 2027-01-18 22:15, Kearney NE
+
+      """
+  })
+}
+
+test "a hole in the log covers no receipt, and a second gap runs across it" with scenarios {
+  entries = """
+    Dana Ruiz,E1,off_duty,2027-01-04T18:00:00-06:00,2027-01-05T04:00:00-06:00,Omaha NE,41.257,-95.935
+    Dana Ruiz,E2,sleeper,2027-01-05T06:00:00-06:00,2027-01-05T16:00:00-06:00,North Platte NE,41.124,-100.765
+    """
+  receipts = """
+    Dana Ruiz,R1,fuel,2027-01-05T02:00:00-06:00,Omaha NE,41.257,-95.935
+    Dana Ruiz,R2,fuel,2027-01-05T03:00:00-06:00,Omaha NE,41.257,-95.935
+    Dana Ruiz,R3,toll,2027-01-05T04:00:00-06:00,York NE,40.868,-97.592
+    Dana Ruiz,R4,fuel,2027-01-05T15:59:00-06:00,Omaha NE,41.257,-95.935
+    """
+  with_rows(entries, receipts, () => {
+    result = run_command(
+      "log.csv receipts.csv --top-speed 65",
+      input: "a\na\ny\nr\nNot logged.\np E1\nx\n",
+    )
+    expect result.exit_code == 0
+    expect result.stdout == """
+      Receipt audit for Dana Ruiz
+      Top speed 65 mph. Times are UTC-06:00.
+
+      Matched pairs (3)
+        R1 fuel, Tue 2027-01-05 02:00, Omaha NE
+          -> E1 off duty, Mon 2027-01-04 18:00 to Tue 2027-01-05 04:00, Omaha NE (fits)
+        R2 fuel, Tue 2027-01-05 03:00, Omaha NE
+          -> E1 off duty, Mon 2027-01-04 18:00 to Tue 2027-01-05 04:00, Omaha NE (fits)
+        R3 toll, Tue 2027-01-05 04:00, York NE
+          -> E1 off duty, Mon 2027-01-04 18:00 to Tue 2027-01-05 04:00, Omaha NE (90 miles off)
+          Remark: Not logged.
+
+      Unexplained receipts (1)
+        R4 fuel, Tue 2027-01-05 15:59, Omaha NE
+
+      Findings (3)
+        Possible falsification: confirmed by the auditor
+          Receipt R2 fuel, Tue 2027-01-05 03:00, Omaha NE
+          Entry E1 off duty, Mon 2027-01-04 18:00 to Tue 2027-01-05 04:00, Omaha NE
+          0 miles from the logged location, 9 h after it was logged; 65 mph covers 585 miles
+          251 miles from where E2 began, 3 h before it was logged; 65 mph covers 195 miles
+        Note: off duty, but within reach
+          Receipt R1 fuel, Tue 2027-01-05 02:00, Omaha NE
+          Entry E1 off duty, Mon 2027-01-04 18:00 to Tue 2027-01-05 04:00, Omaha NE
+          0 miles from the logged location, 8 h after it was logged; 65 mph covers 520 miles
+        Note: off duty, but within reach
+          Receipt R4 fuel, Tue 2027-01-05 15:59, Omaha NE
+          Entry E2 sleeper, Tue 2027-01-05 06:00 to 16:00, North Platte NE
+          251 miles from the logged location, 9 h 59 min after it was logged; 65 mph covers 648 miles
+
+      Not covered by the log (1)
+        R3 toll, Tue 2027-01-05 04:00, York NE
+
+      """
+  })
+}
