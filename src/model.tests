@@ -404,9 +404,14 @@ pub fn Model.report(self) -> Text {
     }
   }
 
+  uncovered = @receipts
+    .filter(receipt => not @entries.any(entry => is_during(entry, receipt)))
+    .map(receipt => "  {@receipt_text(receipt)}\n")
+  ending = "\nNot covered by the log ({uncovered.size})\n{uncovered.join("")}"
   offset = drawn.stamp(Moment.epoch(), @zone)[19..].replace("Z", "+00:00")
   "Receipt audit for {drawn.driver}\nTop speed {@top_speed} mph. Times are UTC{offset}.\n"
     + "\nMatched pairs ({matched.size})\n{matched.join("")}"
     + "\nUnexplained receipts ({unexplained.size})\n{unexplained.join("")}"
     + "\nFindings ({flags.size + notes.size})\n{flags.join("")}{notes.join("")}"
+    + if uncovered.is_empty() { "" } else { ending }
 }

@@ -37,6 +37,9 @@ test "a report on a week that was partly reviewed" {
         Entry E5 off duty, Mon 2027-01-04 15:00 to 21:00, Omaha NE
         20 miles from the logged location, 1 h 30 min after it was logged; 65 mph covers 97 miles
 
+    Not covered by the log (1)
+      R6 toll, Mon 2027-01-11 03:00, Topeka KS
+
     """
 }
 
