@@ -6,7 +6,6 @@
 - **Should an export have to end with a line break?** CSV doesn't ask for one, so it doesn't. But then a file that's cut short in its last cell is accepted, and a longitude of -99.084 that's cut to -9 flags the driver at 4,325 miles. One that's cut between rows can't be noticed without a count of them.
 - **Do the exports write 0,0 for an unknown position?** It's taken as a real place, so an off-duty receipt from there is flagged. It could be refused instead.
 - **Can a receipt be listed twice under two numbers, or two vendors use one number?** The first counts as two receipts, with two findings, and the second is refused.
-- **Should receipts from another week be refused?** They aren't. The prompt says that the log has no entry at that time, but the report just has no findings for them.
 
 ## Rules that must always hold
 1. No receipt is lost or counted twice: each row of an accepted export is one receipt or entry, and the report has each receipt matched to exactly one log entry, or lists it as unexplained.
@@ -17,6 +16,7 @@
 6. No entry fits a receipt better than the one that's proposed.
 7. The report's pairs, answers to flags and remarks are the ones that the auditor gave.
 8. Nothing that's piped after a line that can't be used changes the report.
+9. The report names every receipt that the log doesn't cover as not covered, and no other.
 
 ## Other rules
 - A finding's second gap has a line of figures, at the prompt and in the report, exactly if it's out of reach.

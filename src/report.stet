@@ -1,4 +1,5 @@
-// The report that ends an audit: the matched pairs, the unexplained receipts and the findings.
+// The report that ends an audit: the matched pairs, the unexplained receipts, the findings and any
+// receipts that the log doesn't cover.
 import idmap { Id }
 import printf { replace_control_chars }
 import ./audit { Audit }
@@ -72,6 +73,26 @@ fn compile(audit: Audit) -> Report {
   report
 }
 
+spec fn is_covered(receipt: Receipt, week: Week) -> Bool {
+  any id: Id<Entry> {
+    week.entries.get(id) is some(entry) and entry.start <= receipt.time < entry.end
+  }
+}
+
+// Returns the receipts that couldn't be checked, because the log has no entry at their time.
+fn uncovered_receipts(week: Week) -> List<Id<Receipt>> {
+  claim every id: Id<Receipt> {
+    result.count(listed => listed == id)
+      == if week.receipts.get(id) is some(receipt) and not is_covered(receipt, week) {
+        1
+      } else {
+        0
+      }
+  }
+
+  week.receipts.ids().filter(id => week.entry_at(week.receipts.at(id).time) is none)
+}
+
 pub fn render(audit: Audit) -> Text {
   report = compile(audit)
   "Receipt audit for {replace_control_chars(audit.week.driver)}\n"
@@ -79,9 +100,15 @@ pub fn render(audit: Audit) -> Text {
     + section("Matched pairs", report.matched.map(pair => pair_lines(audit, pair)))
     + section("Unexplained receipts", report.unexplained.map(id => unexplained_lines(audit, id)))
     + section("Findings", report.findings.map(finding => finding_lines(audit, finding)))
+    + uncovered_section(audit.week)
 }
 
 fn section(title: Str, items: [Text]) -> Text { "\n{title} ({items.size})\n{items.join("")}" }
+
+fn uncovered_section(week: Week) -> Text {
+  lines = uncovered_receipts(week).map(id => "  {describe_receipt(week, id)}\n")
+  if lines.is_empty() { "" } else { section("Not covered by the log", lines) }
+}
 
 fn pair_lines(audit: Audit, pair: Pair) -> Text {
   require audit.week.receipts.has(pair.receipt), audit.week.entries.has(pair.entry)
