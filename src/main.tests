@@ -690,3 +690,16 @@ test "a hole in the log covers no receipt, and a second gap runs across it" with
       """
   })
 }
+
+test "an unknown position is refused, and doesn't accuse the driver" with scenarios {
+  receipts = """
+    Dana Ruiz,R1,fuel,2027-01-04T21:10:00-06:00,Greenwich,51.477,0
+    Dana Ruiz,R2,fuel,2027-01-04T22:15:00-06:00,Kearney NE,0.000,-0
+    """
+  with_rows(night_in_omaha, receipts, () => {
+    result = run_command("log.csv receipts.csv --top-speed 65", input: "")
+    expect result.exit_code == 2
+    expect result.stderr.starts_with("reconcile: receipts.csv: line 3: the position is missing")
+    expect result.stdout == ""
+  })
+}
