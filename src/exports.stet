@@ -77,6 +77,11 @@ spec fn has_receipt_per_row(receipts: [Receipt], rows: [(Int, ReceiptRow)]) -> B
   }
 }
 
+// The exports write 0,0 for a position that isn't known.
+spec fn is_known(position: Position) -> Bool {
+  position.latitude != 0.0 or position.longitude != 0.0
+}
+
 // Returns the week with its entries and its receipts each in order of time.
 pub fn read_week(log: Str, receipts: Str) -> Week {
   claim if succeeds {
@@ -86,6 +91,15 @@ pub fn read_week(log: Str, receipts: Str) -> Week {
   claim if succeeds {
     read_rows<ReceiptRow>(receipts) returns rows
       and has_receipt_per_row(result.receipts.values, rows)
+  }
+
+  // No driver is judged by a distance to nowhere.
+  claim if succeeds {
+    every entry in result.entries.values { is_known(entry.position) }
+  }
+
+  claim if succeeds {
+    every receipt in result.receipts.values { is_known(receipt.position) }
   }
 
   var loaded = week_from(read_rows<EntryRow>(log)) catch e {

@@ -203,6 +203,34 @@ test "a bad cell is refused, by its line and column" {
   expect receipts_refusal("Dixon IL", "Dixon, IL").starts_with("receipts: line 2: ")
 }
 
+// Moves the row on this line. The sample's exports both end with the latitude and the longitude.
+fn with_position(export: Str, line: Int, position: Str) -> Text {
+  var rows: List<Text> = export.lines().map(row => row)
+  rows[line - 1] = "{rows[line - 1].cut_last(',').0.cut_last(',').0},{position}"
+  rows.join("\n")
+}
+
+fn zero() -> Str {
+  each("0", "-0", "+0", "0.000", "-0.0", "0e5", " 0 ", "\"0\"")
+}
+
+test "a row at 0,0 is refused, in either export and however that's written" {
+  (line, position) = (each(2, 5, 7), "{zero()},{zero()}")
+  message = "line {line}: the position is missing (its latitude and longitude are both 0)"
+  expect refusal(with_position(sample_log, line, position), sample_receipts) == "log: {message}"
+  expect refusal(sample_log, with_position(sample_receipts, line, position))
+    == "receipts: {message}"
+}
+
+test "one zero alone is a real place" {
+  other = each("51.477", "-78.5", "0.000001", "-1e-300")
+  position = each("{zero()},{other}", "{other},{zero()}")
+  expect refusal(
+    with_position(sample_log, 3, position),
+    with_position(sample_receipts, 3, position),
+  ) == "accepted"
+}
+
 test "a week needs a log, but may have no receipts" {
   expect refusal(sample_log.lines()[0], sample_receipts) == "log: the log has no entries"
   expect refusal(sample_log, sample_receipts.lines()[0]) == "accepted"
