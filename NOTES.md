@@ -4,7 +4,6 @@
 - **Should a far-off receipt from on-duty time, or one from a hole in the log, be a finding?** The spec gives findings only for logged off-duty time, so neither is.
 - **What do the carrier's exports look like?** The spec doesn't say. They're taken to be CSV files with coordinates, and times with UTC offsets.
 - **Should an export have to end with a line break?** CSV doesn't ask for one, so it doesn't. But then a file that's cut short in its last cell is accepted, and a longitude of -99.084 that's cut to -9 flags the driver at 4,325 miles. One that's cut between rows can't be noticed without a count of them.
-- **Do the exports write 0,0 for an unknown position?** It's taken as a real place, so an off-duty receipt from there is flagged. It could be refused instead.
 - **Can a receipt be listed twice under two numbers, or two vendors use one number?** The first counts as two receipts, with two findings, and the second is refused.
 
 ## Rules that must always hold

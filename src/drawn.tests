@@ -21,8 +21,11 @@ fn Span.duration(self) -> Duration {
   }
 }
 
+// An export with a row at 0,0 is refused.
+type KnownPosition = Position where it.latitude != 0.0 or it.longitude != 0.0
+
 // The pump is under a mile from the yard, the town is 6 miles north and the city is 69.
-type Site = yard | pump | town | city | other(Text, Position)
+type Site = yard | pump | town | city | other(Text, KnownPosition)
 
 fn Site.place(self) -> Text {
   match self {

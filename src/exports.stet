@@ -122,6 +122,10 @@ pub fn read_week(log: Str, receipts: Str) -> Week {
 // Returns a week that has no receipts yet.
 fn week_from(rows: [(Int, EntryRow)]) -> Week {
   claim if succeeds { has_entry_per_row(result.entries.values, rows) }
+  claim if succeeds {
+    every entry in result.entries.values { is_known(entry.position) }
+  }
+
   claim if succeeds { result.entries.size() > 0 and result.receipts.size() == 0 }
 
   (first_line, first) = rows.first() else fail Mistake { message: "the log has no entries" }
@@ -142,6 +146,9 @@ fn week_from(rows: [(Int, EntryRow)]) -> Week {
 
 fn entries_from(rows: [(Int, EntryRow)], driver: Str) -> List<Entry> {
   claim if succeeds { has_entry_per_row(result, rows) }
+  claim if succeeds {
+    every entry in result { is_known(entry.position) }
+  }
 
   var entries = List<Entry>(), names = Set<Text>()
   for at, (line, row) in rows {
@@ -161,7 +168,7 @@ fn entries_from(rows: [(Int, EntryRow)], driver: Str) -> List<Entry> {
       fail mistake(line, "{row.entry} doesn't end after it starts")
     }
 
-    position = Position { latitude: row.latitude, longitude: row.longitude }
+    position = read_position(line, row.latitude, row.longitude)
     entries.push(Entry {
       name: row.entry,
       status: row.status,
@@ -191,6 +198,9 @@ fn add_destinations(edit entries: List<Entry>) {
 
 fn receipts_from(rows: [(Int, ReceiptRow)], driver: Str) -> List<Receipt> {
   claim if succeeds { has_receipt_per_row(result, rows) }
+  claim if succeeds {
+    every receipt in result { is_known(receipt.position) }
+  }
 
   var receipts = List<Receipt>(), names = Set<Text>()
   for at, (line, row) in rows {
@@ -205,7 +215,7 @@ fn receipts_from(rows: [(Int, ReceiptRow)], driver: Str) -> List<Receipt> {
 
     check_row(line, row.driver, driver, row.receipt, edit names)
     (paid_at, _) = read_time(line, "time", row.time)
-    position = Position { latitude: row.latitude, longitude: row.longitude }
+    position = read_position(line, row.latitude, row.longitude)
     receipts.push(Receipt {
       name: row.receipt,
       kind: row.kind,
@@ -304,6 +314,14 @@ fn read_time(line: Int, column: Str, text: Str) -> (Moment, time.Offset) {
   }
 
   (timestamp.moment(), utc_offset)
+}
+
+fn read_position(line: Int, latitude: Latitude, longitude: Longitude) -> Position {
+  if latitude == 0.0 and longitude == 0.0 {
+    fail mistake(line, "the position is missing (its latitude and longitude are both 0)")
+  }
+
+  Position { latitude, longitude }
 }
 
 fn mistake(line: Int, message: Str) -> Mistake { Mistake { message: "line {line}: {message}" } }
