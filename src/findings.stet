@@ -100,6 +100,14 @@ pub fn finding_for(week: Week, id: Id<Receipt>, top_speed: Mph) -> Finding? {
     }
   }
 
+  // Nor is a driver flagged if the truck could have been at the receipt and at every logged place.
+  claim if result is some(found) and found.is_flagged() {
+    any other: Id<Entry> {
+      week.entries.get(other) is some(logged)
+        and is_too_far(logged, week.receipts.at(id), top_speed)
+    }
+  }
+
   receipt = week.receipts.at(id)
   entry_id = try week.entry_at(receipt.time)
   entry = week.entries.at(entry_id)
