@@ -28,3 +28,16 @@ grep -qx 'Unexplained receipts (0)' out
 
 # Each receipt is with the entry of its own minute, which has the same number.
 [ "$(awk '/^  R/ { number = substr($1, 2) } /^    -> / && $2 == "E" number' out | wc -l)" -eq 504 ]
+
+# Each far receipt is out of reach of the next entry too.
+[ "$(grep -c '^    6 miles from where E[0-9]* began, 30 s before it was logged' out)" = 252 ]
+
+# With the receipts a month late, none is covered or flagged, so the first yes isn't a command.
+sed 's/2027-01-/2027-02-/' receipts.csv > late.csv
+code=0
+{ yes unexplained | head -n 500; cat answers; } |
+  "$PROGRAM" log.csv late.csv --top-speed 65 > out 2> err || code=$?
+[ "$code" = 1 ]
+grep -q "line 502: That isn't a command" err
+grep -qx 'Matched pairs (1)' out
+grep -qx 'Not covered by the log (504)' out
