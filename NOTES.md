@@ -1,10 +1,7 @@
 # Notes
 
 ## Open questions about the spec
-- **Should a far-off receipt from on-duty time, or one from a hole in the log, be a finding?** The spec gives findings only for logged off-duty time, so neither is.
-- **What do the carrier's exports look like?** The spec doesn't say. They're taken to be CSV files with coordinates, and times with UTC offsets.
-- **Should an export have to end with a line break?** CSV doesn't ask for one, so it doesn't. But then a file that's cut short in its last cell is accepted, and a longitude of -99.084 that's cut to -9 flags the driver at 4,325 miles. One that's cut between rows can't be noticed without a count of them.
-- **Can a receipt be listed twice under two numbers, or two vendors use one number?** The first counts as two receipts, with two findings, and the second is refused.
+None.
 
 ## Rules that must always hold
 1. No receipt is lost or counted twice: each row of an accepted export is one receipt or entry, and the report has each receipt matched to exactly one log entry, or lists it as unexplained.
@@ -20,6 +17,7 @@
 ## Other rules
 - A finding's second gap has a line of figures, at the prompt and in the report, exactly if it's out of reach.
 - Distances are straight lines, rounded down to whole miles, so a receipt from less than a mile away is never flagged. There's no other allowance for a wrong clock or position.
+- A receipt from on-duty time, or from a hole in the log, isn't a finding, however far off it is.
 - The instant at which the status changes belongs to the new entry.
 - A finding always names the entry that covers the receipt's time, even if the auditor matches the receipt to another.
 - A flag that the auditor dismisses stays in the report, marked as dismissed. An undo takes back the answer to a flag, and keeps the remark.
@@ -31,6 +29,7 @@
 - Ctrl-C ends the session, with its report, if the answers are piped or it falls between two questions.
 - A session isn't saved, so it can't be resumed.
 - An export is refused if it has another driver's rows, two names that would be printed the same, entries that overlap or one that has no length. So is a log with no entries, and a file whose first line isn't a full header, even if no rows follow. A log may have holes, and may be longer than a week.
+- Receipts are told apart by number alone, so two vendors' receipts with one number are refused.
 - Names are compared as they look, in the exports and at the prompt. Characters that can't be seen, the kind or number of spaces between words, and how an accent is encoded don't count. Case does, except in the driver's name, and so does a look-alike letter from another alphabet.
 - A quoted cell may have several lines. But if two lines of a row each have enough commas to be a whole row, stray quotes are taken to have joined them, and the export is refused.
 - All times are shown at the UTC offset of the log's first row. Times and gaps are shown rounded down to the second, and judged to the microsecond.
