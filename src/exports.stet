@@ -153,6 +153,8 @@ fn entries_from(rows: [(Int, EntryRow)], driver: Str) -> List<Entry> {
   var entries = List<Entry>(), names = Set<Text>()
   for at, (line, row) in rows {
     invariant entries.size == at
+
+    // Until the sort, each entry is at the position of the row that it came from.
     invariant every done in 0..at { rows[done].1.describes(entries[done]) }
     invariant every done in 0..at { names.has(as_seen(rows[done].1.entry)) }
 
@@ -205,6 +207,8 @@ fn receipts_from(rows: [(Int, ReceiptRow)], driver: Str) -> List<Receipt> {
   var receipts = List<Receipt>(), names = Set<Text>()
   for at, (line, row) in rows {
     invariant receipts.size == at
+
+    // Until the sort, each receipt is at the position of the row that it came from.
     invariant every done in 0..at { rows[done].1.describes(receipts[done]) }
     invariant every done in 0..at { names.has(as_seen(rows[done].1.receipt)) }
 
