@@ -13,6 +13,10 @@ None.
 7. The report's pairs, answers to flags and remarks are the ones that the auditor gave.
 8. Nothing that's piped after a line that can't be used changes the report.
 9. The report names every receipt that the log doesn't cover as not covered, and no other.
+10. With a work file, and the same exports and top speed, whole commands split over several sittings give the same report as in one.
+11. A saved decision counts exactly if none of the four reasons applies: its receipt is gone, its receipt has changed, the log has changed, or its flag has changed. Otherwise the report lists it as set aside, with the first that does, until its receipt is decided again. Nothing else takes it out of the work file.
+12. However a session is stopped, even by a kill, its work file opens again, and lacks at most the command that was in hand.
+13. A work file that's refused is left untouched, and a refused option or export neither creates nor changes one.
 
 ## Other rules
 - A finding's second gap has a line of figures, at the prompt and in the report, exactly if it's out of reach.
@@ -27,7 +31,14 @@ None.
 - Ctrl-D at a yes-or-no question backs out of it, as Ctrl-C does, and the receipt stays open. But at a terminal that can't draw prompts it ends the answers. If the answers end, a piped one can't be used, or a signal comes, at the question about a flag, the decision is kept and the flag is marked as not reviewed.
 - A blank line can always be used: it leaves the menu, and a command or a yes or no is asked for again. An editor that fails doesn't end a piped session either, since it shifts no answer.
 - Ctrl-C ends the session, with its report, if the answers are piped or it falls between two questions.
-- A session isn't saved, so it can't be resumed.
+- A session is only saved with `--work FILE`. Each decision, undo and remark is in FILE before the next command is read or the report is printed. So is a decision whose flag was left unanswered, and the flag isn't asked about again unless it's undone.
+- A save that fails breaks off the session, and the report has that last command. It also fails if FILE has been removed, replaced or written over since the session began.
+- A work file is refused if it isn't one, is empty, cut short or damaged, is another driver's, is in use under any name, or can't be read, written or created. Drivers' names are compared as in the exports.
+- A row is unchanged if its kind or status, times, place and position mean the same. Times are compared as instants, and positions as numbers. Places are compared as drivers' names are, so case doesn't count, and a line break or a tab counts as a space. Where a drive ends isn't part of its row.
+- The log has changed for a decision if the entry that it's matched to, or that covered its time, is gone or changed, or an entry now covers its time where none did.
+- A flag has changed if it's gained or lost, or its lines of figures read differently, top speed included. A note's figures don't count.
+- While a decision is set aside, its receipt is open, so `undo` with that receipt's name is refused. It stands again, in its old place in the order, once no reason applies. Deciding the receipt again replaces it for good, even if that's undone.
+- A remark stays with the receipt's number whatever changes. It isn't printed while the receipt is gone.
 - An export is refused if it has another driver's rows, two names that would be printed the same, entries that overlap or one that has no length. So is a log with no entries, and a file whose first line isn't a full header, even if no rows follow. A log may have holes, and may be longer than a week.
 - Receipts are told apart by number alone, so two vendors' receipts with one number are refused.
 - Names are compared as they look, in the exports and at the prompt. Characters that can't be seen, the kind or number of spaces between words, and how an accent is encoded don't count. Case does, except in the driver's name, and so does a look-alike letter from another alphabet.
