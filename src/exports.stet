@@ -1,8 +1,7 @@
 // Reads a week from the carrier's two CSV exports.
 import csv
 import time
-import unicode
-import ./names { as_seen }
+import ./names { as_seen, driver_key }
 import ./travel { Latitude, Longitude, Position }
 import ./week { Entry, Receipt, ReceiptKind, Status, Week }
 
@@ -298,7 +297,7 @@ fn check_not_joined(line: Int, cells: [Text], width: Size) {
 
 // Refuses another driver's row, and a name that a finding couldn't tell from an earlier row's.
 fn check_row(line: Int, driver: Str, expected_driver: Str, name: Str, edit names: Set<Text>) {
-  if as_seen(unicode.name_key(driver)) != as_seen(unicode.name_key(expected_driver)) {
+  if driver_key(driver) != driver_key(expected_driver) {
     fail mistake(line, "this row is for {driver}, but the log is for {expected_driver}")
   }
 

@@ -1,4 +1,4 @@
-// The names of drivers, entries and receipts, which are compared as the auditor sees them.
+// The names of drivers, entries, receipts and places, which are compared as the auditor sees them.
 import printf { replace_control_chars }
 import unicode
 
@@ -12,3 +12,9 @@ pub fn as_seen(name: Str) -> Text {
 
   unicode.nfc(unicode.words(visible).join(" "))
 }
+
+// Two spellings of a driver's name are the same if their keys are. Case doesn't count.
+pub fn driver_key(name: Str) -> Text { as_seen(unicode.name_key(name)) }
+
+// The same for a place, which may also have been wrapped onto several lines.
+pub fn place_key(place: Str) -> Text { driver_key(unicode.words(place).join(" ")) }
