@@ -1,5 +1,7 @@
 // What the auditor has decided so far.
 import idmap { Groups, Id }
+import ./decisions { SetAside }
+import ./names { as_seen }
 import ./travel { Mph }
 import ./week { Entry, Receipt, Week }
 
@@ -7,13 +9,15 @@ import ./week { Entry, Receipt, Week }
 pub type Review = unreviewed | confirmed | dismissed
 
 // A receipt is open until it's in `decided`, which is in the order that the decisions were made.
-// An entry may have several receipts, as a drive has several tolls.
+// An entry may have several receipts, as a drive has several tolls. `set_aside` has the earlier
+// sittings' decisions that don't count, in order too, by their receipts' names as they're seen.
 pub type Audit {
   pub readonly week: Week,
   pub readonly top_speed: Mph,
   pub readonly matches: Groups<Entry, Receipt> = Groups.new(),
   pub readonly decided: Map<Id<Receipt>, Review> = Map(),
   pub readonly remarks: Map<Id<Receipt>, Text> = Map(),
+  pub readonly set_aside: Map<Text, SetAside> = Map(),
 }
   claim @matches.joins(@week.entries, @week.receipts)
   claim every id: Id<Receipt> {
@@ -26,7 +30,13 @@ pub type Audit {
   // The evidence never changes, so whatever a finding names is still there for the report.
   claim every method { identical(@week, old @week) and @top_speed == old @top_speed }
 
-pub fn Audit.new(take week: Week, top_speed: Mph) -> Audit { Audit { week, top_speed } }
+pub fn Audit.new(
+  take week: Week,
+  top_speed: Mph,
+  take set_aside: Map<Text, SetAside> = Map(),
+) -> Audit {
+  Audit { week, top_speed, set_aside }
+}
 
 // Returns the earliest receipt that's still open.
 pub fn Audit.next_receipt(self) -> Id<Receipt>? {
@@ -48,7 +58,8 @@ spec fn Audit.agrees_on(self, other: Audit, id: Id<Receipt>) -> Bool {
   @matches.owner_of(id) == other.matches.owner_of(id) and @decided.get(id) == other.decided.get(id)
 }
 
-// Matches an open receipt to the entry, or leaves it unexplained if that's none.
+// Matches an open receipt to the entry, or leaves it unexplained if that's none. This replaces
+// any decision on it that was set aside.
 pub fn Audit.decide(edit self, receipt: Id<Receipt>, entry: Id<Entry>?, review: Review) {
   require @week.receipts.has(receipt), not @decided.has(receipt)
   require if entry is some(id) { @week.entries.has(id) }
@@ -58,6 +69,8 @@ pub fn Audit.decide(edit self, receipt: Id<Receipt>, entry: Id<Entry>?, review: 
 
   @decided[receipt] = review
   if entry is some(id) { @matches.put(id, receipt) }
+  name = as_seen(@week.receipts.at(receipt).name)
+  if @set_aside.has(name) { @set_aside.retain((other, _) => other != name) }
 }
 
 // Opens a receipt again, and takes it off its entry. Its remark is kept.

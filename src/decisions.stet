@@ -25,6 +25,8 @@ pub table Reason  | message: Str {
   flag_changed    | "its flag has changed"
 }
 
+pub data SetAside { decision: Decision, reason: Reason }
+
 // A decision that stands has this week's ids for its receipt and its entry.
 pub type Verdict = stands(receipt: Id<Receipt>, entry: Id<Entry>?) | set_aside(Reason)
 

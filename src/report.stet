@@ -1,5 +1,5 @@
-// The report that ends an audit: the matched pairs, the unexplained receipts, the findings and any
-// receipts that the log doesn't cover.
+// The report that ends an audit: the matched pairs, the unexplained receipts, the findings, any
+// receipts that the log doesn't cover and any decisions that are set aside.
 import idmap { Id }
 import printf { replace_control_chars }
 import ./audit { Audit }
@@ -101,6 +101,7 @@ pub fn render(audit: Audit) -> Text {
     + section("Unexplained receipts", report.unexplained.map(id => unexplained_lines(audit, id)))
     + section("Findings", report.findings.map(finding => finding_lines(audit, finding)))
     + uncovered_section(audit.week)
+    + set_aside_section(audit)
 }
 
 fn section(title: Str, items: [Text]) -> Text { "\n{title} ({items.size})\n{items.join("")}" }
@@ -108,6 +109,11 @@ fn section(title: Str, items: [Text]) -> Text { "\n{title} ({items.size})\n{item
 fn uncovered_section(week: Week) -> Text {
   lines = uncovered_receipts(week).map(id => "  {describe_receipt(week, id)}\n")
   if lines.is_empty() { "" } else { section("Not covered by the log", lines) }
+}
+
+fn set_aside_section(audit: Audit) -> Text {
+  lines = audit.set_aside.values().map(aside => "  {wording.describe_set_aside(aside)}\n")
+  if lines.is_empty() { "" } else { section("Decisions set aside", lines) }
 }
 
 fn pair_lines(audit: Audit, pair: Pair) -> Text {

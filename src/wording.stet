@@ -3,6 +3,7 @@
 import idmap { Id }
 import printf { replace_control_chars }
 import time
+import ./decisions { SetAside }
 import ./findings { Finding, Gap }
 import ./fit
 import ./week { Entry, Receipt, Week }
@@ -98,6 +99,18 @@ pub fn reach_lines(week: Week, finding: Finding, top_speed: Int) -> List<Text> {
 fn describe_gap(gap: Gap, place: Str, before_or_after: Str, top_speed: Int) -> Text {
   "{miles(gap.miles)} from {place}, {length(gap.length)} {before_or_after} it was logged; "
     + "{top_speed} mph covers {miles(gap.drivable_miles)}"
+}
+
+pub fn describe_set_aside(aside: SetAside) -> Text {
+  made = aside.decision
+  outcome = if made.matched is some(entry) { "matched to {entry.name}" } else { "unexplained" }
+  answer = match made.review {
+    :confirmed => ", with its flag confirmed"
+    :dismissed => ", with its flag dismissed"
+    :unreviewed => ""
+  }
+
+  replace_control_chars("{made.receipt.name} was {outcome}{answer}: {aside.reason.message}")
 }
 
 // Every line is marked, so that a remark can't pass for part of the report.
