@@ -1,5 +1,6 @@
 // What's kept from one sitting to the next. It knows receipts by their names as they're seen, and
 // doesn't depend on which exports are open.
+import bytes { Bytes }
 import idmap { Id }
 import ./audit { Audit, Review }
 import ./decisions { Decision, Index, SetAside, judge }
@@ -9,6 +10,7 @@ import ./week { Entry, Receipt, Week }
 
 // What one command did. An empty remark removes the one that was there.
 pub type Change = decided(Decision) | undone(receipt: Text) | remarked(receipt: Text, remark: Text)
+pub Change is Bytes { is_saved = true }
 
 // The decisions are in the order that they were made.
 pub type Work {

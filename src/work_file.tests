@@ -1,0 +1,112 @@
+import system { FakeDisk }
+import ./decisions
+import ./fixtures { sample_log, sample_week }
+
+with Fs, Disk, FileInfo, FileControl = FakeDisk.new()
+
+fn keep(changes: [Change]) {
+  var file = open("week.work", "Dana Ruiz").0
+  for change in changes { file.add(change) }
+}
+
+fn kept() -> Work { open("week.work", "Dana Ruiz").1 }
+
+// Returns a file with a confirmed flag and a remark in it, which is left as week.work.
+fn sample_file() -> List<u8> {
+  sample = sample_week()
+  flagged = sample.receipts.id_at(4)
+  decision = decisions.record(sample, 65, flagged, sample.entries.id_at(5), :confirmed)
+  keep([:decided(decision), :remarked("R5", "Card was lent.")])
+  io.read("week.work")
+}
+
+// Returns why a file with these contents is refused, and expects it to be left untouched.
+fn refusal(contents: [u8], driver: Str = "Dana Ruiz") -> Text {
+  Fs.files["given"] = copy contents
+  changes = Fs.changes_tried
+  _ = open("given", driver) catch Refused { why } {
+    expect Fs.changes_tried == changes and io.read("given") == contents
+    return why
+  }
+
+  "accepted"
+}
+
+test "any changes are read back, however they're split between sittings" (
+  sittings: List<List<Change>>,
+) {
+  var expected = Work.new()
+  for changes in sittings {
+    keep(changes)
+    for change in changes { expected.apply(change) }
+    expect kept() == expected and kept().decisions.keys() == expected.decisions.keys()
+  }
+}
+
+test "a file that's empty, or cut short anywhere, is refused" {
+  whole = sample_file()
+  expect refusal([]) == "it's empty"
+  for size in 1..whole.size { expect refusal(whole[..size]) == "it's cut short" }
+  expect refusal(whole) == "accepted"
+}
+
+test "so is one with any byte changed" {
+  (whole, flipped) = (sample_file(), each(u8(1), 0x80))
+  for at in 0..whole.size {
+    var damaged = copy whole
+    damaged[at] ^= flipped
+    expect refusal(damaged) != "accepted"
+  }
+}
+
+test "so is any other kind of file" {
+  expect refusal(each("x", "\n", sample_log)) == "it isn't a work file"
+}
+
+test "so is another driver's, with names compared as in the exports" {
+  whole = sample_file()
+  expect refusal(whole, "Lee Park") == "it's for Dana Ruiz, but the log is for Lee Park"
+  expect refusal(whole, "DANA\u{a0} ruiz") == "accepted"
+}
+
+test "a file is in use until its session lets go of it, whatever is saved meanwhile" {
+  var file = open("week.work", "Dana Ruiz").0
+  if each(true, false) { file.add(:remarked("R1", "seen")) }
+  expect kept() fails Refused { why: "it's in use by another session" }
+  _ = take file
+  _ = kept()
+}
+
+test "a file that can't be opened or created is refused" {
+  _ = sample_file()
+  Fs.denied = ["week.work"]
+  expect kept() fails Refused { why: "it can't be opened to read and write: access is denied" }
+  expect open("nowhere/week.work", "Dana Ruiz") fails Refused {
+    why: "it can't be created: no such file or folder",
+  }
+}
+
+test "a save that fills the disk loses only its own change" {
+  keep([:remarked("R1", "first")])
+  Fs.free_bytes = each(0, 5)
+  expect keep([:remarked("R2", "long ".repeat(2000))]) fails NotSaved { .. }
+  Fs.free_bytes = 1_000_000
+  keep([:remarked("R3", "third")])
+  expect kept().remarks.values() == ["first", "third"]
+}
+
+test "a save fails if another program has taken the file away, or written over it" {
+  backup = sample_file()
+  var file = open("week.work", "Dana Ruiz").0
+  file.add(:undone("R5"))
+  match each(0..4) {
+    0 => io.remove("week.work")
+    1 => io.save("week.work", io.read("week.work"))
+    2 => io.open_to_write("week.work").write_at(0, backup)
+    else => io.open_to_write("week.work").resize(backup.size)
+  }
+
+  before = copy Fs.files
+  expect file.add(:remarked("R1", "lost")) fails NotSaved { .. }
+  expect Fs.files == before
+}
