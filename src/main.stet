@@ -1,6 +1,6 @@
-// reconcile LOG RECEIPTS --top-speed MPH
+// reconcile LOG RECEIPTS --top-speed MPH [--work FILE]
 
-// A session isn't saved, so a crash would lose all of the auditor's work.
+// Without a work file, a crash would lose all of the auditor's work.
 must only panic explicitly
 
 import cli
@@ -13,16 +13,18 @@ import ./report
 import ./session
 import ./travel { Mph }
 import ./week { Week }
+import ./work_file { WorkFile }
 
 // Checks a driver's duty log against the week's fuel, toll and weigh receipts.
 data Options {
   log: cli.File,       // the duty log, as CSV
   receipts: cli.File,  // the receipt list, as CSV
   top_speed: Mph,      // the fastest that the truck could have been driven
+  work: cli.File?,     // keep the audit in this file, and go on from what's there
 }
 
 Options is cli.Cli {
-  log as "LOG", receipts as "RECEIPTS", top_speed as "--top-speed MPH"
+  log as "LOG", receipts as "RECEIPTS", top_speed as "--top-speed MPH", work as "--work FILE"
 }
 
 fn load(options: Options) -> Week {
@@ -46,10 +48,24 @@ fn main() -> u8 {
     }
   }
 
+  var file: WorkFile? = none
+  var progress = if options.work is some(named) {
+    (opened, saved) = work_file.open(named.path(), loaded.driver) catch e {
+      return report_error(2, "{named.text()}: {e.why}")
+    }
+
+    file = opened
+    saved.resume(loaded, options.top_speed)
+  } else {
+    Audit.new(loaded, options.top_speed)
+  }
+
   // The report is printed even if the session breaks off, so that the auditor's work isn't lost.
-  var progress = Audit.new(loaded, options.top_speed)
   (exit_code, received) = sockets.until_signal([:int, :term, :hup, :quit], 5s, () => {
-    session.run(edit progress) catch e { return report_error(1, "the session broke off: {e}") }
+    session.run(edit progress, edit file) catch e {
+      return report_error(1, "the session broke off: {e}")
+    }
+
     0
   })
 

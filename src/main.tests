@@ -2,7 +2,10 @@
 import exec { Script }
 import unix { SignalKind }
 import extra/tui
-import server/scenarios { CommandResult, HostProcess, becomes_true, run_command, start_command }
+import server/scenarios {
+  CommandResult, HostProcess, becomes_true, read_file, read_file_bytes, run_command, start_command,
+  write_file,
+}
 import ./drawn { Sketch }
 import ./fixtures { look_alike, sample_log, sample_receipts }
 import ./model { Action, Source, ctrl_c, ctrl_d }
@@ -701,5 +704,316 @@ test "an unknown position is refused, and doesn't accuse the driver" with scenar
     expect result.exit_code == 2
     expect result.stderr.starts_with("reconcile: receipts.csv: line 3: the position is missing")
     expect result.stdout == ""
+  })
+}
+
+// ## Several sittings
+
+const corrected_log = """
+  driver,entry,status,start,end,place,latitude,longitude
+  Dana Ruiz,E1,on_duty,2027-01-04T06:00:00-06:00,2027-01-04T06:30:00-06:00,Joliet IL,41.525,-88.082
+  Dana Ruiz,E3,on_duty,2027-01-04T15:15:00+00:00,2027-01-04T15:45:00+00:00,Walcott IA,41.6180,-90.7810
+  Dana Ruiz,E2,driving,2027-01-04T06:30:00-06:00,2027-01-04T09:15:00-06:00,Joliet IL,41.525,-88.082
+  Dana Ruiz,E4,driving,2027-01-04T09:45:00-06:00,2027-01-04T15:00:00-06:00,Walcott IA,41.618,-90.781
+  Dana Ruiz,E5,off_duty,2027-01-04T15:00:00-06:00,2027-01-04T21:00:00-06:00,Omaha NE,41.257,-95.935
+  Dana Ruiz,E6,driving,2027-01-04T21:00:00-06:00,2027-01-05T05:00:00-06:00,Omaha NE,41.257,-95.935
+  Dana Ruiz,E7,sleeper,2027-01-05T05:00:00-06:00,2027-01-05T10:00:00-06:00,North Platte NE,41.124,-100.765
+  Dana Ruiz,E8,off_duty,2027-01-05T10:00:00-06:00,2027-01-10T23:00:00-06:00,North Platte NE,41.124,-100.765
+  Dana Ruiz,E9,driving,2027-01-10T23:00:00-06:00,2027-01-11T05:00:00-06:00,North Platte NE,41.124,-100.765
+
+  """
+
+const corrected_receipts = """
+  driver,receipt,kind,time,place,latitude,longitude
+  Dana Ruiz,R7,toll,2027-01-04T07:05:00-06:00,Aurora IL,41.800,-88.330
+  Dana Ruiz,R2,fuel,2027-01-04T15:25:00+00:00,Walcott IA,41.6210,-90.7760
+  Dana Ruiz,R3,weigh,2027-01-04T14:20:00-06:00,Avoca IA,41.497,-95.340
+  Dana Ruiz,R4,fuel,2027-01-04T16:30:00-06:00,Gretna NE,41.090,-96.250
+  Dana Ruiz,R5,fuel,2027-01-04T22:15:00-06:00,Kearney NE,40.670,-99.084
+  Dana Ruiz,R6,toll,2027-01-11T03:00:00-06:00,Topeka KS,39.030,-95.620
+
+  """
+
+const kept_sample = "{sample} --work week.work"
+
+test "an audit goes on through corrected exports and another top speed" with scenarios {
+  with_sample(() => {
+    write_file("log2.csv", corrected_log)
+    write_file("receipts2.csv", corrected_receipts)
+
+    first = run_command(
+      kept_sample,
+      input: "r\nBilled by plate.\na\na\np E5\nr R5\nDriver asked to explain.\ndone\ny\n",
+    )
+    expect first.exit_code == 0
+    expect first.stdout == """
+      Receipt audit for Dana Ruiz
+      Top speed 65 mph. Times are UTC-06:00.
+
+      Matched pairs (3)
+        R1 toll, Mon 2027-01-04 07:40, Dixon IL
+          -> E2 driving, Mon 2027-01-04 06:30 to 09:15, Joliet IL (1 mile off)
+          Remark: Billed by plate.
+        R2 fuel, Mon 2027-01-04 09:25, Walcott IA
+          -> E3 on duty, Mon 2027-01-04 09:15 to 09:45, Walcott IA (fits)
+        R3 weigh, Mon 2027-01-04 14:10, Avoca IA
+          -> E5 off duty, Mon 2027-01-04 15:00 to 21:00, Omaha NE (50 min and 35 miles off)
+
+      Unexplained receipts (3)
+        R4 fuel, Mon 2027-01-04 16:30, Gretna NE (not reviewed)
+        R5 fuel, Mon 2027-01-04 22:15, Kearney NE (not reviewed)
+          Remark: Driver asked to explain.
+        R6 toll, Mon 2027-01-11 03:00, Topeka KS (not reviewed)
+
+      Findings (2)
+        Possible falsification: not reviewed
+          Receipt R5 fuel, Mon 2027-01-04 22:15, Kearney NE
+          Entry E6 sleeper, Mon 2027-01-04 21:00 to Tue 2027-01-05 05:00, Omaha NE
+          169 miles from the logged location, 1 h 15 min after it was logged; 65 mph covers 81 miles
+          Remark: Driver asked to explain.
+        Note: off duty, but within reach
+          Receipt R4 fuel, Mon 2027-01-04 16:30, Gretna NE
+          Entry E5 off duty, Mon 2027-01-04 15:00 to 21:00, Omaha NE
+          20 miles from the logged location, 1 h 30 min after it was logged; 65 mph covers 97 miles
+
+      Not covered by the log (1)
+        R6 toll, Mon 2027-01-11 03:00, Topeka KS
+
+      """
+
+    // The undo reaches into the first sitting, and the bad line keeps the last one from being read.
+    broken_off = run_command(kept_sample, input: "u\na\na\na\ny\nx\noops\nu\n")
+    expect broken_off.exit_code == 1 and broken_off.stderr.contains("line 7")
+    expect broken_off.stdout == """
+      Receipt audit for Dana Ruiz
+      Top speed 65 mph. Times are UTC-06:00.
+
+      Matched pairs (5)
+        R1 toll, Mon 2027-01-04 07:40, Dixon IL
+          -> E2 driving, Mon 2027-01-04 06:30 to 09:15, Joliet IL (1 mile off)
+          Remark: Billed by plate.
+        R2 fuel, Mon 2027-01-04 09:25, Walcott IA
+          -> E3 on duty, Mon 2027-01-04 09:15 to 09:45, Walcott IA (fits)
+        R3 weigh, Mon 2027-01-04 14:10, Avoca IA
+          -> E4 driving, Mon 2027-01-04 09:45 to 15:00, Walcott IA (1 mile off)
+        R4 fuel, Mon 2027-01-04 16:30, Gretna NE
+          -> E5 off duty, Mon 2027-01-04 15:00 to 21:00, Omaha NE (20 miles off)
+        R5 fuel, Mon 2027-01-04 22:15, Kearney NE
+          -> E6 sleeper, Mon 2027-01-04 21:00 to Tue 2027-01-05 05:00, Omaha NE (169 miles off)
+          Remark: Driver asked to explain.
+
+      Unexplained receipts (1)
+        R6 toll, Mon 2027-01-11 03:00, Topeka KS
+
+      Findings (2)
+        Possible falsification: confirmed by the auditor
+          Receipt R5 fuel, Mon 2027-01-04 22:15, Kearney NE
+          Entry E6 sleeper, Mon 2027-01-04 21:00 to Tue 2027-01-05 05:00, Omaha NE
+          169 miles from the logged location, 1 h 15 min after it was logged; 65 mph covers 81 miles
+          Remark: Driver asked to explain.
+        Note: off duty, but within reach
+          Receipt R4 fuel, Mon 2027-01-04 16:30, Gretna NE
+          Entry E5 off duty, Mon 2027-01-04 15:00 to 21:00, Omaha NE
+          20 miles from the logged location, 1 h 30 min after it was logged; 65 mph covers 97 miles
+
+      Not covered by the log (1)
+        R6 toll, Mon 2027-01-11 03:00, Topeka KS
+
+      """
+
+    // Only R2's and R4's decisions still stand, so the undo takes back R4's.
+    corrected =
+      run_command("log2.csv receipts2.csv --top-speed 65 --work week.work", input: "u\na\n")
+    expect corrected.exit_code == 0
+    expect corrected.stderr.contains("Avoca IA\n  R3 was matched to E4: the receipt has changed\n")
+    expect corrected.stdout == """
+      Receipt audit for Dana Ruiz
+      Top speed 65 mph. Times are UTC-06:00.
+
+      Matched pairs (2)
+        R7 toll, Mon 2027-01-04 07:05, Aurora IL
+          -> E2 driving, Mon 2027-01-04 06:30 to 09:15, Joliet IL (5 miles off)
+        R2 fuel, Mon 2027-01-04 09:25, Walcott IA
+          -> E3 on duty, Mon 2027-01-04 09:15 to 09:45, Walcott IA (fits)
+
+      Unexplained receipts (4)
+        R3 weigh, Mon 2027-01-04 14:20, Avoca IA (not reviewed)
+        R4 fuel, Mon 2027-01-04 16:30, Gretna NE (not reviewed)
+        R5 fuel, Mon 2027-01-04 22:15, Kearney NE (not reviewed)
+          Remark: Driver asked to explain.
+        R6 toll, Mon 2027-01-11 03:00, Topeka KS (not reviewed)
+
+      Findings (1)
+        Note: off duty, but within reach
+          Receipt R4 fuel, Mon 2027-01-04 16:30, Gretna NE
+          Entry E5 off duty, Mon 2027-01-04 15:00 to 21:00, Omaha NE
+          20 miles from the logged location, 1 h 30 min after it was logged; 65 mph covers 97 miles
+
+      Decisions set aside (4)
+        R1 was matched to E2: the receipt is gone
+        R3 was matched to E4: the receipt has changed
+        R5 was matched to E6, with its flag confirmed: the log has changed
+        R6 was unexplained: the log has changed
+
+      """
+
+    // The old exports bring back what was set aside. The undo takes back R6's, which was the
+    // latest.
+    restored = run_command(kept_sample, input: "u\na\n")
+    expect restored.exit_code == 0
+    expect restored.stdout == """
+      Receipt audit for Dana Ruiz
+      Top speed 65 mph. Times are UTC-06:00.
+
+      Matched pairs (5)
+        R1 toll, Mon 2027-01-04 07:40, Dixon IL
+          -> E2 driving, Mon 2027-01-04 06:30 to 09:15, Joliet IL (1 mile off)
+          Remark: Billed by plate.
+        R2 fuel, Mon 2027-01-04 09:25, Walcott IA
+          -> E3 on duty, Mon 2027-01-04 09:15 to 09:45, Walcott IA (fits)
+        R3 weigh, Mon 2027-01-04 14:10, Avoca IA
+          -> E4 driving, Mon 2027-01-04 09:45 to 15:00, Walcott IA (1 mile off)
+        R4 fuel, Mon 2027-01-04 16:30, Gretna NE
+          -> E5 off duty, Mon 2027-01-04 15:00 to 21:00, Omaha NE (20 miles off)
+        R5 fuel, Mon 2027-01-04 22:15, Kearney NE
+          -> E6 sleeper, Mon 2027-01-04 21:00 to Tue 2027-01-05 05:00, Omaha NE (169 miles off)
+          Remark: Driver asked to explain.
+
+      Unexplained receipts (1)
+        R6 toll, Mon 2027-01-11 03:00, Topeka KS (not reviewed)
+
+      Findings (2)
+        Possible falsification: confirmed by the auditor
+          Receipt R5 fuel, Mon 2027-01-04 22:15, Kearney NE
+          Entry E6 sleeper, Mon 2027-01-04 21:00 to Tue 2027-01-05 05:00, Omaha NE
+          169 miles from the logged location, 1 h 15 min after it was logged; 65 mph covers 81 miles
+          Remark: Driver asked to explain.
+        Note: off duty, but within reach
+          Receipt R4 fuel, Mon 2027-01-04 16:30, Gretna NE
+          Entry E5 off duty, Mon 2027-01-04 15:00 to 21:00, Omaha NE
+          20 miles from the logged location, 1 h 30 min after it was logged; 65 mph covers 97 miles
+
+      Not covered by the log (1)
+        R6 toll, Mon 2027-01-11 03:00, Topeka KS
+
+      Decisions set aside (1)
+        R7 was matched to E2: the receipt is gone
+
+      """
+
+    // R5's old decision is replaced, though the new one is undone.
+    slower =
+      run_command("log.csv receipts.csv --top-speed 10 --work week.work", input: "a\nn\nx\nn\nu\n")
+    expect slower.exit_code == 0
+    expect slower.stdout == """
+      Receipt audit for Dana Ruiz
+      Top speed 10 mph. Times are UTC-06:00.
+
+      Matched pairs (4)
+        R1 toll, Mon 2027-01-04 07:40, Dixon IL
+          -> E2 driving, Mon 2027-01-04 06:30 to 09:15, Joliet IL (1 mile off)
+          Remark: Billed by plate.
+        R2 fuel, Mon 2027-01-04 09:25, Walcott IA
+          -> E3 on duty, Mon 2027-01-04 09:15 to 09:45, Walcott IA (fits)
+        R3 weigh, Mon 2027-01-04 14:10, Avoca IA
+          -> E4 driving, Mon 2027-01-04 09:45 to 15:00, Walcott IA (1 mile off)
+        R4 fuel, Mon 2027-01-04 16:30, Gretna NE
+          -> E5 off duty, Mon 2027-01-04 15:00 to 21:00, Omaha NE (20 miles off)
+
+      Unexplained receipts (2)
+        R5 fuel, Mon 2027-01-04 22:15, Kearney NE (not reviewed)
+          Remark: Driver asked to explain.
+        R6 toll, Mon 2027-01-11 03:00, Topeka KS (not reviewed)
+
+      Findings (2)
+        Possible falsification: dismissed by the auditor
+          Receipt R4 fuel, Mon 2027-01-04 16:30, Gretna NE
+          Entry E5 off duty, Mon 2027-01-04 15:00 to 21:00, Omaha NE
+          20 miles from the logged location, 1 h 30 min after it was logged; 10 mph covers 15 miles
+        Possible falsification: not reviewed
+          Receipt R5 fuel, Mon 2027-01-04 22:15, Kearney NE
+          Entry E6 sleeper, Mon 2027-01-04 21:00 to Tue 2027-01-05 05:00, Omaha NE
+          169 miles from the logged location, 1 h 15 min after it was logged; 10 mph covers 12 miles
+          169 miles from where E7 began, 6 h 45 min before it was logged; 10 mph covers 67 miles
+          Remark: Driver asked to explain.
+
+      Not covered by the log (1)
+        R6 toll, Mon 2027-01-11 03:00, Topeka KS
+
+      Decisions set aside (1)
+        R7 was matched to E2: the receipt is gone
+
+      """
+
+    last = run_command(kept_sample)
+    expect last.exit_code == 0
+    expect last.stdout == """
+      Receipt audit for Dana Ruiz
+      Top speed 65 mph. Times are UTC-06:00.
+
+      Matched pairs (3)
+        R1 toll, Mon 2027-01-04 07:40, Dixon IL
+          -> E2 driving, Mon 2027-01-04 06:30 to 09:15, Joliet IL (1 mile off)
+          Remark: Billed by plate.
+        R2 fuel, Mon 2027-01-04 09:25, Walcott IA
+          -> E3 on duty, Mon 2027-01-04 09:15 to 09:45, Walcott IA (fits)
+        R3 weigh, Mon 2027-01-04 14:10, Avoca IA
+          -> E4 driving, Mon 2027-01-04 09:45 to 15:00, Walcott IA (1 mile off)
+
+      Unexplained receipts (3)
+        R4 fuel, Mon 2027-01-04 16:30, Gretna NE (not reviewed)
+        R5 fuel, Mon 2027-01-04 22:15, Kearney NE (not reviewed)
+          Remark: Driver asked to explain.
+        R6 toll, Mon 2027-01-11 03:00, Topeka KS (not reviewed)
+
+      Findings (2)
+        Possible falsification: not reviewed
+          Receipt R5 fuel, Mon 2027-01-04 22:15, Kearney NE
+          Entry E6 sleeper, Mon 2027-01-04 21:00 to Tue 2027-01-05 05:00, Omaha NE
+          169 miles from the logged location, 1 h 15 min after it was logged; 65 mph covers 81 miles
+          Remark: Driver asked to explain.
+        Note: off duty, but within reach
+          Receipt R4 fuel, Mon 2027-01-04 16:30, Gretna NE
+          Entry E5 off duty, Mon 2027-01-04 15:00 to 21:00, Omaha NE
+          20 miles from the logged location, 1 h 30 min after it was logged; 65 mph covers 97 miles
+
+      Not covered by the log (1)
+        R6 toll, Mon 2027-01-11 03:00, Topeka KS
+
+      Decisions set aside (2)
+        R7 was matched to E2: the receipt is gone
+        R4 was matched to E5, with its flag dismissed: its flag has changed
+
+      """
+  })
+}
+
+test "a file that isn't this driver's work is named, and left untouched" with scenarios {
+  (arguments, message) = each(
+    (
+      "other-log.csv other-receipts.csv --top-speed 65 --work week.work",
+      "week.work: it's for Dana Ruiz, but the log is for Lee Park",
+    ),
+    ("{sample} --work log2.csv", "log2.csv: it isn't a work file"),
+  )
+  with_sample(() => {
+    write_file("log2.csv", corrected_log)
+    write_file("other-log.csv", sample_log.replace("Dana Ruiz", "Lee Park"))
+    write_file("other-receipts.csv", "{sample_receipts.lines()[0]}\n")
+    expect run_command(kept_sample, input: "a\n").exit_code == 0
+    before = read_file_bytes("week.work")
+    expect run_command(arguments, input: "a\n")
+      == CommandResult { exit_code: 2, stderr: "reconcile: {message}\n" }
+    expect read_file_bytes("week.work") == before and read_file("log2.csv") == corrected_log
+  })
+}
+
+test "a refused option or export neither creates nor changes the work file" with scenarios {
+  arguments = each("log.csv x --top-speed 65", "log.csv log.csv --top-speed 65", "{sample} --fast")
+  with_sample(() => {
+    if each(true, false) { expect run_command(kept_sample, input: "a\n").exit_code == 0 }
+    before = read_file_bytes("week.work")
+    expect run_command("--work week.work {arguments}", input: "a\n").exit_code == 2
+    expect read_file_bytes("week.work") == before
   })
 }

@@ -5,18 +5,21 @@ import printf { replace_control_chars }
 import ./ask { InputEnded, say }
 import ./audit { Audit, Review }
 import ./commands { Command }
+import ./decisions
 import ./findings { finding_for }
 import ./fit
 import ./names { as_seen }
 import ./remarks
 import ./week { Entry, Receipt }
 import ./wording { describe_entry, describe_match, describe_receipt, describe_zone }
+import ./work_file { WorkFile }
 
 // A command that can't be carried out, which leaves the audit as it was.
 data Refusal { message: Text }
 
-// Returns when the auditor is done, or their input ends. Fails at a piped line that can't be used.
-pub fn run(edit audit: Audit) {
+// Returns when the auditor is done, or their input ends. Fails at a piped line that can't be used,
+// or a change that can't be saved in the file.
+pub fn run(edit audit: Audit, edit file: WorkFile?) {
   // So no command can get around the question about a flag.
   claim never uses Audit.decide except [decide]
 
@@ -28,12 +31,12 @@ pub fn run(edit audit: Audit) {
   )
   say("Times are {describe_zone(audit.week)}. Type ? for help.")
   {
-    answers = remarks.hide_answers_from_editor() else return converse(edit audit)
-    with Stdin = answers { converse(edit audit) }
+    answers = remarks.hide_answers_from_editor() else return converse(edit audit, edit file)
+    with Stdin = answers { converse(edit audit, edit file) }
   } catch InputEnded {} {}
 }
 
-fn converse(edit audit: Audit) {
+fn converse(edit audit: Audit, edit file: WorkFile?) {
   loop {
     invariant ask.stop_if_piped never failed
 
@@ -47,7 +50,7 @@ fn converse(edit audit: Audit) {
 
     typed = ask.line(choices) else continue
     if typed.is_blank() { continue }
-    is_done = carry_out(edit audit, command_in(typed)) catch Refusal { message } {
+    is_done = carry_out(edit audit, edit file, command_in(typed)) catch Refusal { message } {
       ask.stop_if_piped(message)
       say(replace_control_chars(message))
       false
@@ -63,6 +66,10 @@ fn show(audit: Audit, receipt: Id<Receipt>) {
   receipts = audit.week.receipts
   number = receipts.position_of(receipt) + 1
   say("\nReceipt {number} of {receipts.size()}: {describe_receipt(audit.week, receipt)}")
+  if audit.set_aside.get(as_seen(receipts.at(receipt).name)) is some(aside) {
+    say("  {wording.describe_set_aside(aside)}")
+  }
+
   if audit.week.entry_at(receipts.at(receipt).time) is none {
     say("  The log has no entry at this time.")
   }
@@ -87,22 +94,22 @@ fn command_in(line: Str) -> Command {
 }
 
 // Returns true if the session is over.
-fn carry_out(edit audit: Audit, command: Command) -> Bool {
+fn carry_out(edit audit: Audit, edit file: WorkFile?, command: Command) -> Bool {
   match command.verb {
     :accept => {
       receipt = current_receipt(audit)
       entry = proposal(audit, receipt)
-      decide(edit audit, receipt, entry)
+      decide(edit audit, edit file, receipt, entry)
     }
     :pick => {
       receipt = current_receipt(audit)
       if pick_entry(audit, receipt, command.name) is some(entry) {
-        decide(edit audit, receipt, entry)
+        decide(edit audit, edit file, receipt, entry)
       }
     }
-    :unexplained => decide(edit audit, current_receipt(audit), none)
-    :remark => write_remark(edit audit, command.name)
-    :undo => undo(edit audit, command.name)
+    :unexplained => decide(edit audit, edit file, current_receipt(audit), none)
+    :remark => write_remark(edit audit, edit file, command.name)
+    :undo => undo(edit audit, edit file, command.name)
     :done => return is_ready_to_finish(audit)
     :help => say(commands.help())
   }
@@ -141,7 +148,7 @@ fn pick_entry(audit: Audit, receipt: Id<Receipt>, name: Text?) -> Id<Entry>? {
 }
 
 // The receipt stays open if the auditor backs out of the question about its flag.
-fn decide(edit audit: Audit, receipt: Id<Receipt>, entry: Id<Entry>?) {
+fn decide(edit audit: Audit, edit file: WorkFile?, receipt: Id<Receipt>, entry: Id<Entry>?) {
   require audit.week.receipts.has(receipt), not audit.decided.has(receipt)
   require if entry is some(id) { audit.week.entries.has(id) }
 
@@ -155,12 +162,13 @@ fn decide(edit audit: Audit, receipt: Id<Receipt>, entry: Id<Entry>?) {
   }
 
   answer = review_flag(audit, receipt) catch e {
-    audit.decide(receipt, entry, :unreviewed)  // The decision was made, so the report has it.
+    // The decision was made, so the report and the file have it.
+    keep_decision(edit audit, edit file, receipt, entry, :unreviewed)
     fail e
   }
 
   review = answer else return
-  audit.decide(receipt, entry, review)
+  keep_decision(edit audit, edit file, receipt, entry, review)
   outcome = if entry is some(id) {
     "matched to {audit.week.entries.at(id).name}"
   } else {
@@ -168,6 +176,23 @@ fn decide(edit audit: Audit, receipt: Id<Receipt>, entry: Id<Entry>?) {
   }
 
   say(replace_control_chars("{audit.week.receipts.at(receipt).name} is {outcome}."))
+}
+
+// The audit changes first, so that the report has the decision even if it can't be saved.
+fn keep_decision(
+  edit audit: Audit,
+  edit file: WorkFile?,
+  receipt: Id<Receipt>,
+  entry: Id<Entry>?,
+  review: Review,
+) {
+  require audit.week.receipts.has(receipt), not audit.decided.has(receipt)
+  require if entry is some(id) { audit.week.entries.has(id) }
+
+  audit.decide(receipt, entry, review)
+  if edit file is some(open) {
+    open.add(:decided(decisions.record(audit.week, audit.top_speed, receipt, entry, review)))
+  }
 }
 
 fn review_flag(audit: Audit, receipt: Id<Receipt>) -> Review? {
@@ -182,15 +207,19 @@ fn review_flag(audit: Audit, receipt: Id<Receipt>) -> Review? {
   }
 }
 
-fn write_remark(edit audit: Audit, name: Text?) {
+fn write_remark(edit audit: Audit, edit file: WorkFile?, name: Text?) {
   receipt = if name is some(wanted) { receipt_named(audit, wanted) } else { current_receipt(audit) }
   about = describe_receipt(audit.week, receipt)
   remark = remarks.write(about, audit.remarks.get(receipt) else "") else return
   audit.set_remark(receipt, remark)
+  if edit file is some(open) {
+    open.add(:remarked(audit.week.receipts.at(receipt).name, remark))
+  }
+
   say("{if remark.is_empty() { "There's no remark" } else { "The remark is kept" }} on {about}.")
 }
 
-fn undo(edit audit: Audit, name: Text?) {
+fn undo(edit audit: Audit, edit file: WorkFile?, name: Text?) {
   receipt = if name is some(wanted) {
     receipt_named(audit, wanted)
   } else {
@@ -200,6 +229,7 @@ fn undo(edit audit: Audit, name: Text?) {
   receipt_name = audit.week.receipts.at(receipt).name
   if not audit.decided.has(receipt) { fail Refusal { message: "{receipt_name} is still open." } }
   audit.undo(receipt)
+  if edit file is some(open) { open.add(:undone(receipt_name)) }
   say(replace_control_chars("{receipt_name} is open again."))
 }
 
