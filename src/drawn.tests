@@ -156,4 +156,43 @@ pub fn Sketch.receipts_export(self) -> Text {
   }))
 }
 
+// How a later export of the week differs. A number chooses among the entries or the receipts.
+pub type Correction =
+  | status(u8, Status)
+  | hole(u8, Span?)
+  | length(u8, Span)
+  | entry_site(u8, Site)
+  | kind(u8, ReceiptKind)
+  | timing(u8, Timing)
+  | receipt_site(u8, Site)
+  | late_receipt(ReceiptSketch)
+  | lost_receipt
+  | rewritten(layout: u16, zone: time.Offset)
+
+pub fn Sketch.corrected(self, corrections: [Correction]) -> Sketch {
+  var entries: List<EntrySketch> = @entries, receipts: List<ReceiptSketch> = @receipts
+  var layout = @layout
+  for correction in corrections {
+    match correction {
+      :status(at, status) => entries[Int(at) % entries.size].status = status
+      :hole(at, hole) => entries[Int(at) % entries.size].hole = hole
+      :length(at, length) => entries[Int(at) % entries.size].length = length
+      :entry_site(at, site) => entries[Int(at) % entries.size].site = site
+      :late_receipt(late) => if receipts.size < 8 { receipts.insert(0, late) }
+      :rewritten(other, zone) => {
+        layout = other
+        for edit entry in entries { entry.zone = zone }
+        for edit receipt in receipts { receipt.zone = zone }
+      }
+      _ if receipts.is_empty() => {}
+      :kind(at, kind) => receipts[Int(at) % receipts.size].kind = kind
+      :timing(at, timing) => receipts[Int(at) % receipts.size].timing = timing
+      :receipt_site(at, site) => receipts[Int(at) % receipts.size].site = site
+      :lost_receipt => _ = receipts.remove(0)
+    }
+  }
+
+  Sketch { entries, receipts, layout }
+}
+
 pub fn Sketch.load(self) -> Week { exports.read_week(@log_export(), @receipts_export()) }

@@ -6,7 +6,7 @@ import server/scenarios {
   CommandResult, HostProcess, becomes_true, read_file, read_file_bytes, run_command, start_command,
   write_file,
 }
-import ./drawn { Sketch }
+import ./drawn { Correction, Sketch }
 import ./fixtures { look_alike, sample_log, sample_receipts }
 import ./model { Action, Source, ctrl_c, ctrl_d }
 
@@ -1015,5 +1015,61 @@ test "a refused option or export neither creates nor changes the work file" with
     before = read_file_bytes("week.work")
     expect run_command("--work week.work {arguments}", input: "a\n").exit_code == 2
     expect read_file_bytes("week.work") == before
+  })
+}
+
+type Corrections = List<Correction> where it.size <= 2
+
+// Each sitting's corrections are to the first week, so what's set aside often stands again.
+data Sitting { corrections: Corrections, other_speed: Mph?, actions: List<Action> }
+type Sittings = List<Sitting> where it.size <= 5
+
+test "through any sittings and corrections, the dialogue and the report are the model's" (
+  sketch: Sketch,
+  usual_speed: Mph,
+  first_actions: List<Action>,
+  later: Sittings,
+) with scenarios {
+  first: List<Sitting> = [Sitting { corrections: [], other_speed: none, actions: first_actions }]
+  with_week(sketch, () => {
+    var kept = model.Kept.new()
+    for sitting in first + later {
+      (week, top_speed) =
+        (sketch.corrected(sitting.corrections), sitting.other_speed else usual_speed)
+      write_file("log.csv", week.log_export())
+      write_file("receipts.csv", week.receipts_export())
+      actions = model.without_mistakes(week, top_speed, sitting.actions, kept)
+      expected = model.play(week, top_speed, actions, :pipe, kept)
+      arguments = "log.csv receipts.csv --top-speed {top_speed} --work week.work"
+      result = run_command(arguments, input: expected.typed.join(""))
+      expect result.exit_code == 0
+      expect model.about_the_week(result.stderr) == expected.shown
+      expect result.stdout == expected.report()
+      kept = expected.kept
+    }
+  })
+}
+
+test "whole commands split over sittings give the same report as in one" (
+  sketch: Sketch,
+  top_speed: Mph,
+  actions: List<Action>,
+  breaks: Set<u8>,
+) with scenarios {
+  commands = model.whole_commands(sketch, top_speed, actions)
+  arguments = "log.csv receipts.csv --top-speed {top_speed}"
+  with_week(sketch, () => {
+    var input = ""
+    for at, command in commands {
+      if breaks.any(number => Int(number) % commands.size == at) {
+        expect run_command("{arguments} --work week.work", input: replace(edit input, "")).exit_code
+          == 0
+      }
+
+      input += command
+    }
+
+    expect run_command("{arguments} --work week.work", input: input).stdout
+      == run_command(arguments, input: commands.join("")).stdout
   })
 }

@@ -1,9 +1,11 @@
 // A slow, plain model of a whole audit, written from SPEC.md and NOTES.md. Given a drawn week and
 // an auditor's actions, it says what they'd type and what has to be printed. The only logic that it
-// shares with the program is miles_between, which travel.tests checks against another formula.
+// shares with the program is miles_between, which travel.tests checks against another formula, and
+// place_key, which decisions.tests tries.
 import printf { replace_control_chars }
 import time
 import ./drawn { Sketch }
+import ./names { place_key }
 import ./travel { Mph, miles_between }
 import ./week { Entry, Receipt }
 
@@ -42,7 +44,13 @@ pub type Action =
   | blank
   | nonsense
 
-data Decision { receipt: Text, entry: Entry?, verdict: Text }
+// `covering` and `flag` are as they were when the decision was made.
+data Decision { receipt: Receipt, entry: Entry?, verdict: Text, covering: Entry?, flag: Text? }
+
+// All that outlasts a sitting. The decisions include any that are set aside.
+pub type Kept { decisions: List<Decision> = [], remarks: Map<Text, Remark> = Map() }
+
+pub fn Kept.new() -> Kept { Kept {} }
 
 pub type Model {
   entries: List<Entry>,
@@ -50,21 +58,27 @@ pub type Model {
   zone: time.Offset,
   top_speed: Mph,
   source: Source,
-  decisions: List<Decision> = [],
-  remarks: Map<Text, Remark> = Map(),
+  pub readonly kept: Kept,
   is_over: Bool = false,
   pub readonly unusable_line: Size? = none,  // the piped line that ended the session
   pub readonly typed: List<Text> = [],
   pub readonly shown: Text = "",  // the lines of the dialogue that are about a receipt or an entry
 }
 
-pub fn play(sketch: Sketch, top_speed: Mph, actions: [Action], source: Source) -> Model {
+pub fn play(
+  sketch: Sketch,
+  top_speed: Mph,
+  actions: [Action],
+  source: Source,
+  kept: Kept = Kept {},
+) -> Model {
   var model = Model {
     entries: sketch.true_entries(),
     receipts: sketch.true_receipts(),
     zone: sketch.zone(),
     top_speed,
     source,
+    kept,
   }
 
   for action in actions {
@@ -80,14 +94,32 @@ pub fn play(sketch: Sketch, top_speed: Mph, actions: [Action], source: Source) -
 }
 
 // Leaves out the actions that would end a piped session early, so that it can be a long one.
-pub fn without_mistakes(sketch: Sketch, top_speed: Mph, actions: [Action]) -> List<Action> {
+pub fn without_mistakes(
+  sketch: Sketch,
+  top_speed: Mph,
+  actions: [Action],
+  earlier: Kept = Kept {},
+) -> List<Action> {
   var kept = List<Action>()
   for action in actions {
     kept.push(action)
-    if play(sketch, top_speed, kept, :pipe).unusable_line is not none { _ = kept.pop() }
+    if play(sketch, top_speed, kept, :pipe, earlier).unusable_line is not none { _ = kept.pop() }
   }
 
   kept
+}
+
+// Returns what's piped for each action, leaving out those that would end the session.
+pub fn whole_commands(sketch: Sketch, top_speed: Mph, actions: [Action]) -> List<Text> {
+  var commands = List<Text>(), kept = Kept {}
+  for action in actions {
+    played = play(sketch, top_speed, [action], :pipe, kept)
+    if played.is_over { continue }
+    commands.push(played.typed.join(""))
+    kept = played.kept
+  }
+
+  commands
 }
 
 fn Model.act(edit self, action: Action) {
@@ -130,7 +162,7 @@ fn Model.act(edit self, action: Action) {
     }
     :undo(none) => {
       _ = @command("undo")
-      if @decisions.last() is some(made) { @undo(made.receipt) } else { @reject() }
+      if @standing().last() is some(made) { @undo(made.receipt.name) } else { @reject() }
     }
     :undo(some(number)) => {
       name = @receipt_name(number)
@@ -166,8 +198,10 @@ fn Model.end_input(edit self) {
 fn Model.receipt_name(self, number: u8) -> Text { "R{(Int(number) + 1) % (@receipts.size + 1)}" }
 
 fn Model.decision_on(self, receipt: Receipt) -> Decision? {
-  @decisions.first_where(made => made.receipt == receipt.name)
+  @standing().first_where(made => made.receipt.name == receipt.name)
 }
+
+fn Model.standing(self) -> List<Decision> { @kept.decisions.filter(made => @reason(made) is none) }
 
 // Types a command, and returns the earliest open receipt.
 fn Model.command(edit self, line: Str) -> Receipt? {
@@ -186,6 +220,10 @@ fn Model.show_open(edit self) -> Receipt? {
   at = try @receipts.find_where(receipt => @decision_on(receipt) is none)
   receipt = @receipts[at]
   @shown += "Receipt {at + 1} of {@receipts.size}: {@receipt_text(receipt)}\n"
+  for made in @kept.decisions {
+    if made.receipt.name == receipt.name { @shown += @set_aside_line(made) else "" }
+  }
+
   if not @entries.any(entry => is_during(entry, receipt)) {
     @shown += "  The log has no entry at this time.\n"
   }
@@ -242,14 +280,16 @@ fn Model.decide(edit self, receipt: Receipt, entry: Entry?, answer: Answer) {
     none => "not reviewed"
   }
 
-  @decisions.push(Decision { receipt: receipt.name, entry, verdict })
+  (covering, flag) = (@covering(receipt), @flag_text(receipt))
+  @kept.decisions.retain(made => made.receipt.name != receipt.name)
+  @kept.decisions.push(Decision { receipt, entry, verdict, covering, flag })
   outcome = if entry is some(matched) { "matched to {matched.name}" } else { "unexplained" }
   if not @is_over { @shown += "{receipt.name} is {outcome}.\n" }
 }
 
 fn Model.undo(edit self, take receipt: Text) {
-  if not @decisions.any(made => made.receipt == receipt) { return @reject() }
-  @decisions.retain(made => made.receipt != receipt)
+  if not @standing().any(made => made.receipt.name == receipt) { return @reject() }
+  @kept.decisions.retain(made => made.receipt.name != receipt)
   @shown += "{receipt} is open again.\n"
 }
 
@@ -262,7 +302,7 @@ fn Model.write(edit self, receipt: Str, remark: Remark) {
   }
 
   @type_line(written.typed)
-  @remarks[receipt] = written
+  @kept.remarks[receipt] = written
 }
 
 // ## The rules
@@ -309,6 +349,33 @@ fn Model.missed_entry(self, rest: Entry, receipt: Receipt) -> Entry? {
   } else {
     none
   }
+}
+
+fn Model.covering(self, receipt: Receipt) -> Entry? {
+  @entries.first_where(entry => is_during(entry, receipt))
+}
+
+fn Model.has_row(self, was: Entry) -> Bool {
+  @entries.any(now => {
+    now == Entry { ..was, place: now.place, destination: now.destination }
+      and place_key(now.place) == place_key(was.place)
+  })
+}
+
+// Returns why the decision is set aside, if it is.
+fn Model.reason(self, made: Decision) -> Text? {
+  was = made.receipt
+  now = @receipts.first_where(receipt => receipt.name == was.name) else return "the receipt is gone"
+  if now != Receipt { ..was, place: now.place } or place_key(now.place) != place_key(was.place) {
+    return "the receipt has changed"
+  }
+
+  if [made.entry, made.covering].any(entry => entry is some(row) and not @has_row(row))
+      or made.covering is none and @covering(now) is not none {
+    return "the log has changed"
+  }
+
+  if made.flag != @flag_text(now) { "its flag has changed" } else { none }
 }
 
 // ## The words
@@ -372,12 +439,22 @@ fn Model.reach_text(self, rest: Entry, receipt: Receipt) -> Text {
     + "{length(left)} before it was logged; {@covers_text(left)}"
 }
 
+fn Model.flag_text(self, receipt: Receipt) -> Text? {
+  if @is_flagged(receipt) { @reach_text(try @rest_at(receipt), receipt) } else { none }
+}
+
+fn Model.set_aside_line(self, made: Decision) -> Text? {
+  outcome = if made.entry is some(entry) { "matched to {entry.name}" } else { "unexplained" }
+  answer = made.verdict.strip_suffix(" by the auditor").map(word => ", with its flag {word}")
+  "  {made.receipt.name} was {outcome}{answer else ""}: {try @reason(made)}\n"
+}
+
 fn Model.covers_text(self, gap: Duration) -> Text {
   "{@top_speed} mph covers {miles(i128(@top_speed) * gap.ms() / 3_600_000)}"
 }
 
 fn Model.remark_line(self, indent: Str, receipt: Receipt) -> Text {
-  remark = @remarks.get(receipt.name) else :empty
+  remark = @kept.remarks.get(receipt.name) else :empty
   if remark is :empty { "" } else { "{indent}Remark: {remark.printed}\n" }
 }
 
@@ -408,10 +485,12 @@ pub fn Model.report(self) -> Text {
     .filter(receipt => not @entries.any(entry => is_during(entry, receipt)))
     .map(receipt => "  {@receipt_text(receipt)}\n")
   ending = "\nNot covered by the log ({uncovered.size})\n{uncovered.join("")}"
+  aside = @kept.decisions.filter_map(made => @set_aside_line(made))
   offset = drawn.stamp(Moment.epoch(), @zone)[19..].replace("Z", "+00:00")
   "Receipt audit for {drawn.driver}\nTop speed {@top_speed} mph. Times are UTC{offset}.\n"
     + "\nMatched pairs ({matched.size})\n{matched.join("")}"
     + "\nUnexplained receipts ({unexplained.size})\n{unexplained.join("")}"
     + "\nFindings ({flags.size + notes.size})\n{flags.join("")}{notes.join("")}"
-    + if uncovered.is_empty() { "" } else { ending }
+    + (if uncovered.is_empty() { "" } else { ending })
+    + if aside.is_empty() { "" } else { "\nDecisions set aside ({aside.size})\n{aside.join("")}" }
 }
