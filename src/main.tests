@@ -3,8 +3,8 @@ import exec { Script }
 import unix { SignalKind }
 import extra/tui
 import server/scenarios {
-  CommandResult, HostProcess, becomes_true, read_file, read_file_bytes, run_command, start_command,
-  write_file,
+  CommandResult, HostProcess, becomes_true, read_file, read_file_bytes, set_disk_fault, run_command,
+  start_command, write_file,
 }
 import ./drawn { Correction, Sketch }
 import ./fixtures { look_alike, sample_log, sample_receipts }
@@ -1071,5 +1071,117 @@ test "whole commands split over sittings give the same report as in one" (
 
     expect run_command("{arguments} --work week.work", input: input).stdout
       == run_command(arguments, input: commands.join("")).stdout
+  })
+}
+
+// ## Sittings that are stopped
+
+// Returns the report on what's in the work file.
+fn kept_report() -> Text {
+  result = run_command(kept_sample)
+  expect result.exit_code == 0
+  result.stdout
+}
+
+test "wherever a signal or a kill finds the session, the file has the work so far" with scenarios {
+  (question, has_terminal) = (each(Question.all), each(true, false))
+  signal: SignalKind = each(:term, :kill)
+  with_sample(() => {
+    console = start_command(kept_sample, has_piped_output: has_terminal, has_terminal: has_terminal)
+    type_lines(console, question.lines, if has_terminal { "\r" } else { "\n" })
+    console.signal(signal)
+    expect console.wait_for_exit(10s) is not none
+
+    // Only a kill loses the decision whose flag was being asked about.
+    is_kept = question is :flag and signal is :term
+    expect kept_report() == answer(if is_kept { question.lines } else { "a;a;a;a" }).stdout
+  })
+}
+
+test "a signal in the middle of a save doesn't stop it" with scenarios {
+  with_sample(() => {
+    console = start_command(kept_sample)
+    type_lines(console, "a", "\n")
+    set_disk_fault(:slow(1500ms))
+    type_lines(console, "x", "\n")
+    console.signal(:term)
+    expect console.wait_for_exit(10s) == 143
+    set_disk_fault(:ok)
+    expect console.stdout() == answer("a;x").stdout and kept_report() == console.stdout()
+  })
+}
+
+test "a decision is saved even if the answer to its flag never comes" with scenarios {
+  (ending, exit_code) = each(("", 0), ("maybe\n", 1))
+  with_sample(() => {
+    expect run_command(kept_sample, input: "a\na\na\na\na\n{ending}").exit_code == exit_code
+    expect kept_report() == answer("a;a;a;a;a").stdout
+  })
+}
+
+test "a save that fails breaks off the session, and the report has that last command"
+    with scenarios {
+  (last, fault) =
+    (each("a;y", "x;n", "u", "r;Card was lent."), each<scenarios.DiskFault>(:full, :error))
+  with_sample(() => {
+    console = start_command(kept_sample)
+    type_lines(console, "a;a;a;a", "\n")
+    set_disk_fault(fault)
+    console.type_text("{last.replace(";", "\n")}\nx\n")
+    expect console.wait_for_exit(10s) == 1
+    set_disk_fault(:ok)
+    expect console.stderr().contains("the session broke off: the work wasn't saved: week.work: ")
+    expect console.stdout() == answer("a;a;a;a;{last}").stdout
+    expect kept_report() == answer("a;a;a;a").stdout
+  })
+}
+
+test "after a kill, a power cut or a failing disk, at most the command in hand is lost"
+    with scenarios {
+  commands: List<Text> = ["a", "r;{"long ".repeat(1000)}", "x", "u R1"]
+  with_sample(() => {
+    reports = List.filled_by(commands.size + 1, count => answer(commands[..count].join(";")).stdout)
+    input = "{commands.join(";").replace(";", "\n")}\n"
+    result = simulate(() => run_command(kept_sample, input: input))
+
+    // Each prompt after the first shows that one more command was carried out. A fault may lose a
+    // prompt, so the file can have more.
+    finished = max(result.stderr.count("undo, done>") - 1, 0)
+    found = reports.find(kept_report()) else panic("that's no command's report")
+    expect found >= finished
+    expect result.exit_code != 0 or found == commands.size
+
+    // What's added after the fault lasts too.
+    next = run_command(kept_sample, input: "a\n")
+    scenarios.power_loss()
+    expect next.exit_code == 0 and kept_report() == next.stdout
+  })
+}
+
+test "a second session is refused while the first is running" with scenarios {
+  with_sample(() => {
+    console = start_command(kept_sample)
+    type_lines(console, each("", "a"), "\n")
+    before = read_file_bytes("week.work")
+    expect run_command(kept_sample, input: "x\n") == CommandResult {
+      exit_code: 2,
+      stderr: "reconcile: week.work: it's in use by another session\n",
+    }
+
+    expect before is not none and read_file_bytes("week.work") == before
+  })
+}
+
+test "two sessions that start at once lose none of each other's work" with scenarios {
+  with_sample(() => {
+    if each(true, false) { _ = kept_report() }
+    scenarios.check_concurrent(
+      kept_sample,
+      kept_sample,
+      reads: [kept_sample],
+      busy: ["in use"],
+      first_input: "a\nr R6\nfirst\n",
+      second_input: "x\n",
+    )
   })
 }

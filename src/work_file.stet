@@ -47,7 +47,9 @@ pub fn open(path: Path, driver: Str) -> (WorkFile, Work) {
     }
 
     (header, body) = read_checked(file)
-    (WorkFile { path, file, header }, replay(body, driver))
+    saved = replay(body, driver)
+    io.sync_parent(path)  // Whoever created it may have been stopped before its name was safe.
+    (WorkFile { path, file, header }, saved)
   } catch io.Error(e) {
     fail Refused { why: "it can't be opened to read and write: {e.reason}" }
   }

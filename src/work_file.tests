@@ -110,3 +110,48 @@ test "a save fails if another program has taken the file away, or written over i
   expect file.add(:remarked("R1", "lost")) fails NotSaved { .. }
   expect Fs.files == before
 }
+
+const remarked_on: List<Text> = ["R1", "R2", "R3"]
+
+// Saves three remarks, of which one takes several sectors, and returns how many saves finished.
+fn save_until_stopped() -> Int {
+  var finished = 0
+  {
+    var file = open("week.work", "Dana Ruiz").0
+    for name in remarked_on {
+      file.add(:remarked(name, if name == "R2" { "long ".repeat(1000) } else { "short" }))
+      finished += 1
+    }
+  } catch _ {}
+
+  finished
+}
+
+fn expect_only_the_last_in_doubt(finished: Int) {
+  found = kept().remarks.keys()
+  expect finished <= found.size <= finished + 1 and found == remarked_on[..found.size]
+
+  keep([:remarked("R4", "later")])
+  Disk.restart(0)
+  expect kept().remarks.keys() == found + ["R4"]
+}
+
+// More than the writes, syncs and other changes that save_until_stopped makes.
+const changes_to_try = 25
+
+test "a power cut at any write or sync loses at most the change in hand" {
+  stop = each(0..changes_to_try)
+  Disk.power_loss_after = stop
+  finished = save_until_stopped()
+  expect stop < changes_to_try - 1 or finished == 3
+  Disk.restart(each(0..10))
+  expect_only_the_last_in_doubt(finished)
+}
+
+test "so does a failure of any one of them" {
+  Fs.failing_changes = [each(0..changes_to_try)]
+  finished = save_until_stopped()
+  Fs.failing_changes = []
+  if each(true, false) { Disk.restart(each(0..10)) }
+  expect_only_the_last_in_doubt(finished)
+}
