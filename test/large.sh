@@ -41,3 +41,18 @@ code=0
 grep -q "line 502: That isn't a command" err
 grep -qx 'Matched pairs (1)' out
 grep -qx 'Not covered by the log (504)' out
+
+# The same answers in two sittings give the same report. The late receipts set every decision aside,
+# and destroy none.
+"$PROGRAM" log.csv receipts.csv --top-speed 65 < answers > expected 2> err
+sitting() { "$PROGRAM" log.csv "$1" --top-speed "$2" --work week.work > out 2> err; }
+head -n 300 answers | sitting receipts.csv 65
+tail -n +301 answers | sitting receipts.csv 65
+cmp expected out
+sitting late.csv 65 < /dev/null
+[ "$(grep -c ': the receipt has changed$' out)" = 504 ]
+sitting receipts.csv 66 < /dev/null
+[ "$(grep -c 'with its flag confirmed: its flag has changed$' out)" = 252 ]
+grep -qx 'Matched pairs (252)' out
+sitting receipts.csv 65 < /dev/null
+cmp expected out
