@@ -33,7 +33,24 @@ pub type Verdict = stands(receipt: Id<Receipt>, entry: Id<Entry>?) | set_aside(R
 // Finds a week's rows by their names as they're seen.
 pub type Index { receipts: Map<Text, Id<Receipt>>, entries: Map<Text, Id<Entry>> }
 
+pub spec fn Index.is_of(self, week: Week) -> Bool {
+  (every name, id in @receipts {
+    week.receipts.has(id) and as_seen(week.receipts.at(id).name) == name
+  })
+    and (every name, id in @entries {
+      week.entries.has(id) and as_seen(week.entries.at(id).name) == name
+    })
+    and (every id: Id<Receipt> {
+      if week.receipts.has(id) { @receipts.has(as_seen(week.receipts.at(id).name)) }
+    })
+    and every id: Id<Entry> {
+      if week.entries.has(id) { @entries.has(as_seen(week.entries.at(id).name)) }
+    }
+}
+
 pub fn Index.new(week: Week) -> Index {
+  claim result.is_of(week)
+
   Index {
     receipts: Map.of(week.receipts.ids(), id => (as_seen(week.receipts.at(id).name), id)),
     entries: Map.of(week.entries.ids(), id => (as_seen(week.entries.at(id).name), id)),
@@ -50,6 +67,11 @@ pub fn record(
   require week.receipts.has(receipt)
   require if entry is some(id) { week.entries.has(id) }
 
+  // No decision is set aside while the exports and the top speed stay the same.
+  claim if has_distinct_names(week) { first_reason(result, week, top_speed) is none }
+  claim still_has_receipt(week, receipt, result.receipt) and is_same_match(week, entry, result)
+  claim result.review == review
+
   Decision {
     receipt: week.receipts.at(receipt),
     matched: entry.map(id => week.entries.at(id)),
@@ -59,23 +81,119 @@ pub fn record(
   }
 }
 
+spec fn is_named(name: Str, was: Str) -> Bool { as_seen(name) == as_seen(was) }
+
+// Loading refuses any other week.
+pub spec fn has_distinct_names(week: Week) -> Bool {
+  every a: Id<Receipt> {
+    every b: Id<Receipt> {
+      if week.receipts.get(a) is some(one) and week.receipts.get(b) is some(other) {
+        a == b or not is_named(one.name, other.name)
+      }
+    }
+  }
+    and every a: Id<Entry> {
+      every b: Id<Entry> {
+        if week.entries.get(a) is some(one) and week.entries.get(b) is some(other) {
+          a == b or not is_named(one.name, other.name)
+        }
+      }
+    }
+}
+
+pub spec fn still_has_receipt(week: Week, id: Id<Receipt>, was: Receipt) -> Bool {
+  week.receipts.get(id) is some(now)
+    and is_named(now.name, was.name)
+    and now.kind == was.kind
+    and now.time == was.time
+    and place_key(now.place) == place_key(was.place)
+    and now.position == was.position
+}
+
+pub spec fn still_has_entry(week: Week, id: Id<Entry>, was: Entry) -> Bool {
+  week.entries.get(id) is some(now)
+    and is_named(now.name, was.name)
+    and now.status == was.status
+    and now.start == was.start
+    and now.end == was.end
+    and place_key(now.place) == place_key(was.place)
+    and now.position == was.position
+}
+
+spec fn is_gone_or_changed(entry: Entry?, week: Week) -> Bool {
+  entry is some(was) and every id: Id<Entry> { not still_has_entry(week, id, was) }
+}
+
+spec fn is_newly_covered(saved: Decision, week: Week) -> Bool {
+  saved.covering is none and any id: Id<Entry> {
+    week.entries.get(id) is some(entry) and entry.start <= saved.receipt.time < entry.end
+  }
+}
+
+// Returns the first of the four reasons that applies.
+pub spec fn first_reason(saved: Decision, week: Week, top_speed: Mph) -> Reason? {
+  if every id: Id<Receipt> {
+    if week.receipts.has(id) { not is_named(week.receipts.at(id).name, saved.receipt.name) }
+  } {
+    :receipt_gone
+  } else if every id: Id<Receipt> { not still_has_receipt(week, id, saved.receipt) } {
+    :receipt_changed
+  } else if is_gone_or_changed(saved.matched, week)
+      or is_gone_or_changed(saved.covering, week)
+      or is_newly_covered(saved, week) {
+    :log_changed
+  } else if any id: Id<Receipt> {
+    still_has_receipt(week, id, saved.receipt) and flag_lines(week, id, top_speed) != saved.flag
+  } {
+    :flag_changed
+  } else {
+    none
+  }
+}
+
+pub spec fn is_same_match(week: Week, entry: Id<Entry>?, saved: Decision) -> Bool {
+  if saved.matched is some(was) {
+    entry is some(id) and still_has_entry(week, id, was)
+  } else {
+    entry is none
+  }
+}
+
 pub fn judge(saved: Decision, week: Week, index: Index, top_speed: Mph) -> Verdict {
+  proved require index.is_of(week)
+  claim if has_distinct_names(week) {
+    match result {
+      :stands(_, _) => first_reason(saved, week, top_speed) is none
+      :set_aside(reason) => first_reason(saved, week, top_speed) == reason
+    }
+  }
+
+  // A decision never lands on a receipt or an entry other than the ones that the auditor saw.
+  claim if result is :stands(receipt, entry) {
+    still_has_receipt(week, receipt, saved.receipt) and is_same_match(week, entry, saved)
+  }
+
+  // Nor is a driver's flag confirmed or dismissed by an answer that was given to other figures.
+  claim if result is :stands(receipt, _) { flag_lines(week, receipt, top_speed) == saved.flag }
+
   receipt = index.receipts.get(as_seen(saved.receipt.name)) else return :set_aside(:receipt_gone)
   if not is_same_receipt(saved.receipt, week.receipts.at(receipt)) {
     return :set_aside(:receipt_changed)
   }
 
-  entry = if saved.matched is some(matched) {
-    index.entries.get(as_seen(matched.name))
+  entry = if saved.matched is some(was) {
+    some(unchanged_entry(was, week, index) else return :set_aside(:log_changed))
   } else {
     none
   }
 
-  covering = week.entry_at(saved.receipt.time)
-  if not is_still(saved.matched, week, entry) or not is_still(saved.covering, week, covering) {
-    return :set_aside(:log_changed)
+  is_covered_as_before = if saved.covering is some(was) {
+    unchanged_entry(was, week, index) is not none
+  } else {
+    week.entry_at(saved.receipt.time) is none
   }
 
+  if not is_covered_as_before { return :set_aside(:log_changed) }
   if saved.flag != flag_lines(week, receipt, top_speed) { return :set_aside(:flag_changed) }
   :stands(receipt, entry)
 }
@@ -87,22 +205,18 @@ fn is_same_receipt(was: Receipt, now: Receipt) -> Bool {
     and was.position == now.position
 }
 
-// A drive's destination is left out, since it comes from the next entry's row.
-fn is_same_entry(was: Entry, now: Entry) -> Bool {
-  as_seen(was.name) == as_seen(now.name)
-    and was.status == now.status
+// A drive's destination doesn't count, since it comes from the next entry's row.
+fn unchanged_entry(was: Entry, week: Week, index: Index) -> Id<Entry>? {
+  proved require index.is_of(week)
+
+  id = try index.entries.get(as_seen(was.name))
+  now = week.entries.at(id)
+  is_same = was.status == now.status
     and was.start == now.start
     and was.end == now.end
     and place_key(was.place) == place_key(now.place)
     and was.position == now.position
-}
-
-// Returns whether there's the same entry as there was, or still none.
-fn is_still(was: Entry?, week: Week, now: Id<Entry>?) -> Bool {
-  require if now is some(id) { week.entries.has(id) }
-
-  id = now else return was is none
-  was is some(entry) and is_same_entry(entry, week.entries.at(id))
+  if is_same { id } else { none }
 }
 
 // The lines are kept as they're seen, since one of them may have an entry's name in it.
