@@ -30,13 +30,7 @@ pub type Audit {
   // The evidence never changes, so whatever a finding names is still there for the report.
   claim every method { identical(@week, old @week) and @top_speed == old @top_speed }
 
-pub fn Audit.new(
-  take week: Week,
-  top_speed: Mph,
-  take set_aside: Map<Text, SetAside> = Map(),
-) -> Audit {
-  Audit { week, top_speed, set_aside }
-}
+pub fn Audit.new(take week: Week, top_speed: Mph) -> Audit { Audit { week, top_speed } }
 
 // Returns the earliest receipt that's still open.
 pub fn Audit.next_receipt(self) -> Id<Receipt>? {
@@ -66,6 +60,13 @@ pub fn Audit.decide(edit self, receipt: Id<Receipt>, entry: Id<Entry>?, review: 
   claim @matches.owner_of(receipt) == entry and @decided.get(receipt) == review
   claim every other: Id<Receipt> { other == receipt or @agrees_on(old self, other) }
   claim identical(@remarks, old @remarks)
+  claim every name: Text {
+    if name == as_seen(@week.receipts.at(receipt).name) {
+      not @set_aside.has(name)
+    } else {
+      identical(@set_aside.get(name), (old @set_aside).get(name))
+    }
+  }
 
   @decided[receipt] = review
   if entry is some(id) { @matches.put(id, receipt) }
@@ -77,7 +78,7 @@ pub fn Audit.decide(edit self, receipt: Id<Receipt>, entry: Id<Entry>?, review: 
 pub fn Audit.undo(edit self, receipt: Id<Receipt>) {
   claim @matches.owner_of(receipt) is none and not @decided.has(receipt)
   claim every other: Id<Receipt> { other == receipt or @agrees_on(old self, other) }
-  claim identical(@remarks, old @remarks)
+  claim identical(@remarks, old @remarks) and identical(@set_aside, old @set_aside)
 
   _ = @matches.remove_member(receipt)
   @decided.retain((id, _) => id != receipt)
@@ -92,8 +93,24 @@ pub fn Audit.set_remark(edit self, receipt: Id<Receipt>, remark: Str) {
   }
 
   claim every id: Id<Receipt> { @agrees_on(old self, id) }
+  claim identical(@set_aside, old @set_aside)
 
   if remark.is_empty() { _ = @remarks.swap_remove(receipt) } else { @remarks[receipt] = remark }
+}
+
+pub fn Audit.put_aside(edit self, take aside: SetAside) {
+  claim every name: Text {
+    if name == as_seen(aside.decision.receipt.name) {
+      @set_aside.get(name) is some(listed) and identical(listed, aside)
+    } else {
+      identical(@set_aside.get(name), (old @set_aside).get(name))
+    }
+  }
+
+  claim identical(self, Audit { ..old self, set_aside: @set_aside })
+
+  name = as_seen(aside.decision.receipt.name)
+  @set_aside[name] = aside
 }
 
 // After a decision and its undo, every receipt has the entry and the review that it had before, and

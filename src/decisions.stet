@@ -101,7 +101,7 @@ pub spec fn has_distinct_names(week: Week) -> Bool {
     }
 }
 
-pub spec fn still_has_receipt(week: Week, id: Id<Receipt>, was: Receipt) -> Bool {
+spec fn still_has_receipt(week: Week, id: Id<Receipt>, was: Receipt) -> Bool {
   week.receipts.get(id) is some(now)
     and is_named(now.name, was.name)
     and now.kind == was.kind
@@ -110,7 +110,7 @@ pub spec fn still_has_receipt(week: Week, id: Id<Receipt>, was: Receipt) -> Bool
     and now.position == was.position
 }
 
-pub spec fn still_has_entry(week: Week, id: Id<Entry>, was: Entry) -> Bool {
+spec fn still_has_entry(week: Week, id: Id<Entry>, was: Entry) -> Bool {
   week.entries.get(id) is some(now)
     and is_named(now.name, was.name)
     and now.status == was.status

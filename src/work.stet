@@ -2,11 +2,13 @@
 // doesn't depend on which exports are open.
 import bytes { Bytes }
 import idmap { Id }
-import ./audit { Audit, Review }
-import ./decisions { Decision, Index, SetAside, judge }
+import ./audit { Audit }
+import ./decisions {
+  Decision, Index, SetAside, first_reason, has_distinct_names, is_same_match, judge,
+}
 import ./names { as_seen }
 import ./travel { Mph }
-import ./week { Entry, Receipt, Week }
+import ./week { Receipt, Week }
 
 // What one command did. An empty remark removes the one that was there.
 pub type Change = decided(Decision) | undone(receipt: Text) | remarked(receipt: Text, remark: Text)
@@ -17,10 +19,30 @@ pub type Work {
   pub readonly decisions: Map<Text, Decision> = Map(),
   pub readonly remarks: Map<Text, Text> = Map(),
 }
+  claim every name, saved in @decisions { name == as_seen(saved.receipt.name) }
 
 pub fn Work.new() -> Work { Work {} }
 
 pub fn Work.apply(edit self, change: Change) {
+  // Only deciding or undoing a receipt touches its decision, so no sitting destroys another's work.
+  claim every name: Text {
+    match change {
+      :decided(made) if as_seen(made.receipt.name) == name => {
+        @decisions.get(name) is some(saved) and identical(saved, made)
+      }
+      :undone(receipt) if as_seen(receipt) == name => not @decisions.has(name)
+      else => identical(@decisions.get(name), (old @decisions).get(name))
+    }
+  }
+
+  claim every name: Text {
+    if change is :remarked(receipt, remark) and as_seen(receipt) == name {
+      @remarks.get(name) == remark
+    } else {
+      @remarks.get(name) == (old @remarks).get(name)
+    }
+  }
+
   match change {
     :decided(decision) => {
       name = as_seen(decision.receipt.name)
@@ -36,21 +58,73 @@ fn Work.forget(edit self, name: Str) {
   if @decisions.has(name) { @decisions.retain((other, _) => other != name) }
 }
 
+// The receipt is decided just as it was saved if no reason applies, and is otherwise open.
+spec fn counts_as_saved(resumed: Audit, id: Id<Receipt>, saved: Decision?) -> Bool {
+  if saved is some(made) and first_reason(made, resumed.week, resumed.top_speed) is none {
+    resumed.decided.get(id) == made.review
+      and is_same_match(resumed.week, resumed.matches.owner_of(id), made)
+  } else {
+    not resumed.decided.has(id)
+  }
+}
+
+// The decision is listed as set aside exactly if a reason applies, and with the first that does.
+spec fn is_listed_as_saved(resumed: Audit, name: Str, saved: Decision?) -> Bool {
+  if saved is some(made) and first_reason(made, resumed.week, resumed.top_speed) is some(reason) {
+    resumed.set_aside.get(name) is some(aside)
+      and aside.reason == reason
+      and identical(aside.decision, made)
+  } else {
+    not resumed.set_aside.has(name)
+  }
+}
+
 // Returns the audit that a sitting on this week starts with.
-pub fn Work.resume(self, take week: Week, top_speed: Mph) -> Audit {
-  index = Index.new(week)
-  var standing = List<(Id<Receipt>, Id<Entry>?, Review)>(), set_aside = Map<Text, SetAside>()
-  for name, decision in @decisions {
-    match judge(decision, week, index, top_speed) {
-      :stands(receipt, entry) => standing.push((receipt, entry, decision.review))
-      :set_aside(reason) => set_aside[name] = SetAside { decision, reason }
+pub fn Work.resume(self, week: Week, top_speed: Mph) -> Audit {
+  claim identical(result.week, week) and result.top_speed == top_speed
+  claim every id: Id<Receipt> {
+    if has_distinct_names(week) and week.receipts.get(id) is some(receipt) {
+      counts_as_saved(result, id, @decisions.get(as_seen(receipt.name)))
     }
   }
 
-  var resumed = Audit.new(week, top_speed, set_aside)
-  for (receipt, entry, review) in standing { resumed.decide(receipt, entry, review) }
-  for receipt in resumed.week.receipts.ids() {
-    name = as_seen(resumed.week.receipts.at(receipt).name)
+  claim every name: Text {
+    if has_distinct_names(week) { is_listed_as_saved(result, name, @decisions.get(name)) }
+  }
+
+  index = Index.new(week)
+  var resumed = Audit.new(week, top_speed)
+  for _, decision in @decisions {
+    invariant identical(resumed.week, week) and resumed.top_speed == top_speed
+    invariant every id: Id<Receipt> {
+      if resumed.decided.has(id) { not _rest.has(as_seen(week.receipts.at(id).name)) }
+    }
+
+    invariant every id: Id<Receipt> {
+      if has_distinct_names(week) and week.receipts.get(id) is some(receipt) {
+        _rest.has(as_seen(receipt.name))
+          or counts_as_saved(resumed, id, @decisions.get(as_seen(receipt.name)))
+      }
+    }
+
+    invariant every name: Text {
+      if resumed.set_aside.has(name) { not _rest.has(name) }
+    }
+
+    invariant every name: Text {
+      if has_distinct_names(week) and not _rest.has(name) {
+        is_listed_as_saved(resumed, name, @decisions.get(name))
+      }
+    }
+
+    match judge(decision, week, index, top_speed) {
+      :stands(receipt, entry) => resumed.decide(receipt, entry, decision.review)
+      :set_aside(reason) => resumed.put_aside(SetAside { decision, reason })
+    }
+  }
+
+  for receipt in week.receipts.ids() {
+    name = as_seen(week.receipts.at(receipt).name)
     if @remarks.get(name) is some(remark) { resumed.set_remark(receipt, remark) }
   }
 

@@ -1,3 +1,4 @@
+import ./audit { Review }
 import ./exports
 import ./fixtures { sample_log, sample_receipts, sample_week }
 import ./report
