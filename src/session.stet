@@ -12,7 +12,7 @@ import ./names { as_seen }
 import ./remarks
 import ./week { Entry, Receipt }
 import ./wording { describe_entry, describe_match, describe_receipt, describe_zone }
-import ./work_file { WorkFile }
+import ./work_file { NotSaved, WorkFile }
 
 // A command that can't be carried out, which leaves the audit as it was.
 data Refusal { message: Text }
@@ -26,6 +26,9 @@ pub fn run(edit audit: Audit, edit file: WorkFile?) {
   // Whatever is piped after a line that can't be used is never read, so it can't change the report.
   claim before io.read_stdin_line(_) { ask.stop_if_piped never failed }
 
+  // A save that fails always breaks off the session.
+  claim WorkFile.add never failed or fails NotSaved
+
   say(
     "Auditing {replace_control_chars(audit.week.driver)} at a top speed of {audit.top_speed} mph."
   )
@@ -37,8 +40,11 @@ pub fn run(edit audit: Audit, edit file: WorkFile?) {
 }
 
 fn converse(edit audit: Audit, edit file: WorkFile?) {
+  claim WorkFile.add never failed or fails NotSaved
+
   loop {
     invariant ask.stop_if_piped never failed
+    invariant WorkFile.add never failed
 
     choices = if audit.next_receipt() is some(receipt) {
       show(audit, receipt)
@@ -95,6 +101,15 @@ fn command_in(line: Str) -> Command {
 
 // Returns true if the session is over.
 fn carry_out(edit audit: Audit, edit file: WorkFile?, command: Command) -> Bool {
+  // With a file, no command ends without a save for what it changed, even if it breaks off.
+  claim (file is none) == (old file is none)
+  claim if file is not none {
+    WorkFile.add.calls.size
+      == Audit.decide.calls.size + Audit.undo.calls.size + Audit.set_remark.calls.size
+  }
+
+  claim WorkFile.add never failed or fails NotSaved
+
   match command.verb {
     :accept => {
       receipt = current_receipt(audit)

@@ -39,6 +39,18 @@ NotSaved is Shown {
 
 // Returns the file, which it creates if need be, and the work that's in it.
 pub fn open(path: Path, driver: Str) -> (WorkFile, Work) {
+  // So a file that's refused is left untouched.
+  claim never uses files except [
+    io.exists,
+    io.save_new,
+    io.open_to_write,
+    io.File.lock,
+    io.File.size,
+    io.File.read_exact,
+    io.sync_parent,
+  ]
+  claim before io.open_to_write(_, may_create, _) { not may_create }
+
   {
     if not io.exists(path) { create(path, driver) }
     file = io.open_to_write(path, create: false)
