@@ -32,7 +32,7 @@ None.
 - A blank line can always be used: it leaves the menu, and a command or a yes or no is asked for again. An editor that fails doesn't end a piped session either, since it shifts no answer.
 - Ctrl-C ends the session, with its report, if the answers are piped or it falls between two questions.
 - A session is only saved with `--work FILE`. Each decision, undo and remark is in FILE before the next command is read or the report is printed. So is a decision whose flag was left unanswered, and the flag isn't asked about again unless it's undone.
-- A save that fails breaks off the session, and the report has that last command. It also fails if FILE has been removed, replaced or written over since the session began.
+- A save that fails breaks off the session, and the report has that last command. It also fails if FILE has been removed, replaced or written over since the session began. If a piped answer to a flag can't be used, and saving its decision fails too, only the save is reported.
 - A work file is refused if it isn't one, is empty, cut short or damaged, is another driver's, is in use under any name, or can't be read, written or created. Drivers' names are compared as in the exports.
 - A row is unchanged if its kind or status, times, place and position mean the same. Times are compared as instants, and positions as numbers. Places are compared as drivers' names are, so case doesn't count, and a line break or a tab counts as a space. Where a drive ends isn't part of its row.
 - The log has changed for a decision if the entry that it's matched to, or that covered its time, is gone or changed, or an entry now covers its time where none did.
