@@ -106,6 +106,8 @@ fn read_answer(question: Str) -> Text {
 }
 
 fn plain_choose(question: Str, choices: [Text]) -> Size? {
+  claim stop_if_piped never failed or fails UnusableLine
+
   for at, choice in choices { say("  {at + 1}. {choice}") }
   loop {
     answer = try plain_line("{question} (1 to {choices.size}, or nothing to go back)")
@@ -116,6 +118,8 @@ fn plain_choose(question: Str, choices: [Text]) -> Size? {
 }
 
 fn plain_confirm(question: Str) -> Bool? {
+  claim stop_if_piped never failed or fails UnusableLine
+
   loop {
     answer = try plain_line("{question} [y/n]")
     match answer.trim().lower_ascii() {

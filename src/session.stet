@@ -109,6 +109,7 @@ fn carry_out(edit audit: Audit, edit file: WorkFile?, command: Command) -> Bool 
   }
 
   claim WorkFile.add never failed or fails NotSaved
+  claim ask.stop_if_piped never failed or fails ask.UnusableLine or fails NotSaved
 
   match command.verb {
     :accept => {
