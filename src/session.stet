@@ -43,6 +43,7 @@ fn converse(edit audit: Audit, edit file: WorkFile?) {
   claim WorkFile.add never failed or fails NotSaved
 
   loop {
+    // A bad piped line or a failed save leaves the loop, so no command is read after either.
     invariant ask.stop_if_piped never failed
     invariant WorkFile.add never failed
 
