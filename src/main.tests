@@ -1018,18 +1018,38 @@ test "a refused option or export neither creates nor changes the work file" with
   })
 }
 
+test "a match to a drive stands if the next entry moves, and is measured on the new route"
+    with scenarios {
+  with_sample(() => {
+    first = run_command(kept_sample, input: "a\n")
+    write_file(
+      "log.csv",
+      sample_log.replace("09:45:00-06:00,Walcott IA,41.618", "09:45:00-06:00,,35"),
+    )
+    expect kept_report() == answer("p E2").stdout and kept_report() != first.stdout
+  })
+}
+
 type Corrections = List<Correction> where it.size <= 2
+type Actions = List<Action> where it.size <= 16
 
 // Each sitting's corrections are to the first week, so what's set aside often stands again.
-data Sitting { corrections: Corrections, other_speed: Mph?, actions: List<Action> }
+data Sitting { corrections: Corrections, other_speed: Mph?, actions: Actions }
 type Sittings = List<Sitting> where it.size <= 5
 
 test "through any sittings and corrections, the dialogue and the report are the model's" (
   sketch: Sketch,
   usual_speed: Mph,
-  first_actions: List<Action>,
+  choices: [u8; 8],
   later: Sittings,
 ) with scenarios {
+  // The first sitting decides every receipt, so that a correction usually touches a decision.
+  first_actions: Actions = choices.map(choice => match choice % 3 {
+    0 => Action.accept(:yes)
+    1 => Action.pick_from_menu(choice / 3, :no)
+    else => Action.unexplained(:yes)
+  })
+
   first: List<Sitting> = [Sitting { corrections: [], other_speed: none, actions: first_actions }]
   with_week(sketch, () => {
     var kept = model.Kept.new()

@@ -19,7 +19,7 @@ pub type Source = pipe | plain_terminal | terminal
 
 // The answer to a question, if one is asked. Plain lines can end there, but Ctrl-D at a drawn
 // prompt only backs out of the question.
-type Answer = yes | no | blank_then_yes | stray_then_yes | stray_then_no | input_ends
+pub type Answer = yes | no | blank_then_yes | stray_then_yes | stray_then_no | input_ends
 
 type OffMenu = zero | past_the_end | word
 
@@ -464,7 +464,9 @@ pub fn Model.report(self) -> Text {
     (named, remark) = (@receipt_text(receipt), @remark_line("    ", receipt))
     decision = @decision_on(receipt)
     match decision {
-      some(made) if made.entry is some(entry) => {
+      some(made) if made.entry is some(was) => {
+        // A drive may end somewhere else by now, though its own row is the same.
+        entry = @entries.first_where(now => now.name == was.name) else panic("the match stands")
         matched.push("  {named}\n    -> {@match_text(entry, receipt)}\n{remark}")
       }
       some(_) => unexplained.push("  {named}\n{remark}")
