@@ -11,15 +11,20 @@ pub type Review = unreviewed | confirmed | dismissed
 // A receipt is open until it's in `decided`, which is in the order that the decisions were made.
 // An entry may have several receipts, as a drive has several tolls. `set_aside` has the earlier
 // sittings' decisions that don't count, in order too, by their receipts' names as they're seen.
+//
+// `queue` has every receipt, open or not: those that have never been skipped, in order of time, and
+// then the rest, in the order of their last skips.
 pub type Audit {
   pub readonly week: Week,
   pub readonly top_speed: Mph,
+  pub readonly queue: List<Id<Receipt>>,
   pub readonly matches: Groups<Entry, Receipt> = Groups.new(),
   pub readonly decided: Map<Id<Receipt>, Review> = Map(),
   pub readonly remarks: Map<Id<Receipt>, Text> = Map(),
   pub readonly set_aside: Map<Text, SetAside> = Map(),
 }
   claim @matches.joins(@week.entries, @week.receipts)
+  claim every id: Id<Receipt> { @queue.has(id) == @week.receipts.has(id) }
   claim every id: Id<Receipt> {
     if @decided.has(id) { @week.receipts.has(id) }
   }
@@ -30,9 +35,12 @@ pub type Audit {
   // The evidence never changes, so whatever a finding names is still there for the report.
   claim every method { identical(@week, old @week) and @top_speed == old @top_speed }
 
-pub fn Audit.new(take week: Week, top_speed: Mph) -> Audit { Audit { week, top_speed } }
+pub fn Audit.new(take week: Week, top_speed: Mph) -> Audit {
+  queue = week.receipts.ids()
+  Audit { week, top_speed, queue }
+}
 
-// Returns the earliest receipt that's still open.
+// Returns the first receipt in the queue that's still open.
 pub fn Audit.next_receipt(self) -> Id<Receipt>? {
   claim if result is some(id) { @week.receipts.has(id) and not @decided.has(id) }
   claim if result is none {
@@ -41,7 +49,7 @@ pub fn Audit.next_receipt(self) -> Id<Receipt>? {
     }
   }
 
-  @week.receipts.ids().first_where(id => not @decided.has(id))
+  @queue.first_where(id => not @decided.has(id))
 }
 
 pub fn Audit.open_count(self) -> Int { @week.receipts.size() - @decided.size }
@@ -82,6 +90,14 @@ pub fn Audit.undo(edit self, receipt: Id<Receipt>) {
 
   _ = @matches.remove_member(receipt)
   @decided.retain((id, _) => id != receipt)
+}
+
+// Sends a receipt to the back of the queue.
+pub fn Audit.skip(edit self, receipt: Id<Receipt>) {
+  require @week.receipts.has(receipt)
+
+  @queue.retain(id => id != receipt)
+  @queue.push(receipt)
 }
 
 // An empty remark removes the one that was there.
