@@ -31,7 +31,7 @@ pub data SetAside { decision: Decision, reason: Reason }
 pub type Verdict = stands(receipt: Id<Receipt>, entry: Id<Entry>?) | set_aside(Reason)
 
 // Finds a week's rows by their names as they're seen.
-pub type Index { receipts: Map<Text, Id<Receipt>>, entries: Map<Text, Id<Entry>> }
+pub type Index { pub readonly receipts: Map<Text, Id<Receipt>>, entries: Map<Text, Id<Entry>> }
 
 pub spec fn Index.is_of(self, week: Week) -> Bool {
   (every name, id in @receipts {

@@ -11,13 +11,19 @@ import ./travel { Mph }
 import ./week { Receipt, Week }
 
 // What one command did. An empty remark removes the one that was there.
-pub type Change = decided(Decision) | undone(receipt: Text) | remarked(receipt: Text, remark: Text)
+pub type Change =
+  | decided(Decision)
+  | undone(receipt: Text)
+  | remarked(receipt: Text, remark: Text)
+  | skipped(receipt: Text)
+
 pub Change is Bytes { is_saved = true }
 
-// The decisions are in the order that they were made.
+// The decisions and the skips are in the order that they were made.
 pub type Work {
   pub readonly decisions: Map<Text, Decision> = Map(),
   pub readonly remarks: Map<Text, Text> = Map(),
+  pub readonly skips: List<Text> = [],
 }
   claim every name, saved in @decisions { name == as_seen(saved.receipt.name) }
 
@@ -51,6 +57,7 @@ pub fn Work.apply(edit self, change: Change) {
     }
     :undone(receipt) => @forget(as_seen(receipt))
     :remarked(receipt, remark) => @remarks[as_seen(receipt)] = remark
+    :skipped(receipt) => @skips.push(as_seen(receipt))
   }
 }
 
@@ -126,6 +133,10 @@ pub fn Work.resume(self, week: Week, top_speed: Mph) -> Audit {
   for receipt in week.receipts.ids() {
     name = as_seen(week.receipts.at(receipt).name)
     if @remarks.get(name) is some(remark) { resumed.set_remark(receipt, remark) }
+  }
+
+  for name in @skips {
+    if index.receipts.get(name) is some(receipt) { resumed.skip(receipt) }
   }
 
   resumed

@@ -24,6 +24,10 @@ fn decided_names(resumed: Audit) -> Text {
   resumed.decided.keys().map(id => resumed.week.receipts.at(id).name).join(" ")
 }
 
+fn queued_names(resumed: Audit) -> Text {
+  resumed.queue.map(id => resumed.week.receipts.at(id).name).join(" ")
+}
+
 fn last_section(resumed: Audit) -> Text { report.render(resumed).split_text("\n\n").last() else "" }
 
 test "decisions come back in the order that they were last made" {
@@ -62,6 +66,19 @@ test "a remark stays with its receipt's number" {
   changed = exports.read_week(sample_log, sample_receipts.replace("R1,toll", "R1\u{200b},fuel"))
   expect work.resume(changed, 65).remarks.values() == ["first"]
   expect work.resume(without_r1(), 65).remarks.is_empty()
+}
+
+test "skips come back in the order that they were last made, whatever was decided since" {
+  skips: List<Change> = [:skipped("R1"), :skipped("R2"), :skipped("R3"), :skipped("R1")]
+  work = work_of(skips + [decided(2, 3), :undone("R2"), decided(3, 4)])
+  expect queued_names(work.resume(sample_week(), 65)) == "R4 R5 R6 R2 R3 R1"
+}
+
+test "a skip stays with its receipt's number" {
+  work = work_of([:skipped("R1\u{200b}"), :skipped("R2")])
+  changed = exports.read_week(sample_log, sample_receipts.replace("R1,toll", "R1,fuel"))
+  expect queued_names(work.resume(changed, 65)) == "R3 R4 R5 R6 R1 R2"
+  expect queued_names(work.resume(without_r1(), 65)) == "R7 R3 R4 R5 R6 R2"
 }
 
 test "a name can't break the line of a decision that's set aside" {
