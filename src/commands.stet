@@ -4,6 +4,7 @@ pub table Verb | letter: Str | operand: Str | meaning: Str {
   accept       | "a"         | ""           | "match the receipt to the proposed entry"
   pick         | "p"         | "[ENTRY]"    | "match it to another entry, from a menu or by name"
   unexplained  | "x"         | ""           | "list it as unexplained"
+  skip         | "s"         | ""           | "leave it open, and come back to it after the others"
   remark       | "r"         | "[RECEIPT]"  | "write a remark on it, or on that receipt"
   undo         | "u"         | "[RECEIPT]"  | "take back the last decision, or the one on that receipt"
   done         | "d"         | ""           | "print the report and exit"
@@ -31,4 +32,6 @@ pub fn help() -> Text {
 expect parse(" Accept ") == Command { verb: :accept, name: none }
 expect parse("p  Entry 12") == Command { verb: :pick, name: "Entry 12" }
 expect parse("accept E3") is none
+expect parse("s") == Command { verb: :skip, name: none }
+expect parse("skip R2") is none
 expect parse("") is none

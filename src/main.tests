@@ -139,6 +139,7 @@ test "a command that can't be carried out says why, and changes nothing" with sc
     ("undo R9", "There's no receipt R9."),
     ("pick E9", "There's no entry E9."),
     ("yes", "That isn't a command."),
+    ("skip R2", "That isn't a command."),
   )
   term = each("xterm", "dumb")
   with_sample(() => {
@@ -155,6 +156,30 @@ test "asking for help changes nothing" with scenarios {
   with_sample(() => {
     result = answer("?")
     expect result.stderr.contains("x  unexplained") and result.stdout == answer("").stdout
+  })
+}
+
+test "the help and the prompt list skip, which is refused with no receipt open" with scenarios {
+  with_sample(() => {
+    shown = answer("?").stderr
+    expect shown.contains("  s  skip ")
+    expect shown.contains("\naccept, pick, unexplained, skip, remark, undo, done>\n")
+
+    typed = answer_at(each("xterm", "dumb"), "a;a;a;a;a;y;a;s;u")
+    expect typed.stderr.contains("No receipt is open.")
+    expect typed.stdout == answer("a;a;a;a;a;y").stdout
+  })
+}
+
+test "skips bring up each open receipt in turn, ask nothing and leave the report alone"
+    with scenarios {
+  with_sample(() => {
+    result = answer("a;x;r;seen;s;s;s;s;s")
+    shown = result.stderr.lines().filter(line => line.starts_with("Receipt "))
+    expect shown.map(line => line[8..9]).join(" ") == "1 2 3 3 4 5 6 3 4"
+    expect result.stderr.contains("R5 is skipped.\n\nReceipt 6 of 6: R6")
+    expect result.stdout == answer("a;x;r;seen").stdout
+    expect answer("s;done").stderr.contains("Finish, and list 6 open receipts as unexplained?")
   })
 }
 
@@ -182,6 +207,7 @@ test "an entry or a receipt can be named by typing what's shown" with scenarios 
 table Typed   | text: Str {
   accept      | "a"
   unexplained | "x"
+  skip        | "s"
   menu        | "p"
   second      | "2"
   pick_e1     | "p E1"

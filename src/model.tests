@@ -38,6 +38,7 @@ pub type Action =
   | pick_by_name(u8, Answer)
   | unexplained(Answer)
   | leave_menu(OffMenu?)
+  | skip
   | remark(u8?, Remark)
   | undo(u8?)
   | done(Answer)
@@ -47,8 +48,13 @@ pub type Action =
 // `covering` and `flag` are as they were when the decision was made.
 data Decision { receipt: Receipt, entry: Entry?, verdict: Text, covering: Entry?, flag: Text? }
 
-// All that outlasts a sitting. The decisions include any that are set aside.
-pub type Kept { decisions: List<Decision> = [], remarks: Map<Text, Remark> = Map() }
+// All that outlasts a sitting. The decisions include any that are set aside, and `skips` has the
+// receipt's name for every skip.
+pub type Kept {
+  decisions: List<Decision> = [],
+  remarks: Map<Text, Remark> = Map(),
+  skips: List<Text> = [],
+}
 
 pub fn Kept.new() -> Kept { Kept {} }
 
@@ -154,6 +160,10 @@ fn Model.act(edit self, action: Action) {
 
       if @source is :terminal { @typed.push(ctrl_c) } else { @type_line("") }
     }
+    :skip => if @on_open("skip") is some(receipt) {
+      @kept.skips.push(receipt.name)
+      @shown += "{receipt.name} is skipped.\n"
+    }
     :remark(none, remark) => if @on_open("r") is some(receipt) { @write(receipt.name, remark) }
     :remark(some(number), remark) => {
       name = @receipt_name(number)
@@ -203,7 +213,7 @@ fn Model.decision_on(self, receipt: Receipt) -> Decision? {
 
 fn Model.standing(self) -> List<Decision> { @kept.decisions.filter(made => @reason(made) is none) }
 
-// Types a command, and returns the earliest open receipt.
+// Types a command, and returns the open receipt that was shown.
 fn Model.command(edit self, line: Str) -> Receipt? {
   @type_line(line)
   @show_open()
@@ -217,7 +227,7 @@ fn Model.on_open(edit self, line: Str) -> Receipt? {
 }
 
 fn Model.show_open(edit self) -> Receipt? {
-  at = try @receipts.find_where(receipt => @decision_on(receipt) is none)
+  at = try @next_position()
   receipt = @receipts[at]
   @shown += "Receipt {at + 1} of {@receipts.size}: {@receipt_text(receipt)}\n"
   for made in @kept.decisions {
@@ -306,6 +316,16 @@ fn Model.write(edit self, receipt: Str, remark: Remark) {
 }
 
 // ## The rules
+
+// The earliest open receipt that has never been skipped, or else the open one whose last skip was
+// longest ago.
+fn Model.next_position(self) -> Size? {
+  open = @receipts.filter(receipt => @decision_on(receipt) is none)
+  next = open.first_where(receipt => not @kept.skips.has(receipt.name)) else try open.min_by(
+    receipt => @kept.skips.find_last_where(name => name == receipt.name) else 0
+  )
+  @receipts.find_where(receipt => receipt.name == next.name)
+}
 
 fn time_off(entry: Entry, receipt: Receipt) -> Duration {
   if receipt.time < entry.start { return entry.start - receipt.time }

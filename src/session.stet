@@ -1,4 +1,4 @@
-// Steps the auditor through the receipts, in order of time.
+// Steps the auditor through the receipts, in order of time, and then those that they skipped.
 import idmap { Id }
 import io
 import printf { replace_control_chars }
@@ -49,7 +49,7 @@ fn converse(edit audit: Audit, edit file: WorkFile?) {
 
     choices = if audit.next_receipt() is some(receipt) {
       show(audit, receipt)
-      "accept, pick, unexplained, remark, undo, done"
+      "accept, pick, unexplained, skip, remark, undo, done"
     } else {
       say("\nNo receipts are left to decide.")
       "remark RECEIPT, undo, done"
@@ -106,7 +106,10 @@ fn carry_out(edit audit: Audit, edit file: WorkFile?, command: Command) -> Bool 
   claim (file is none) == (old file is none)
   claim if file is not none {
     WorkFile.add.calls.size
-      == Audit.decide.calls.size + Audit.undo.calls.size + Audit.set_remark.calls.size
+      == Audit.decide.calls.size
+        + Audit.undo.calls.size
+        + Audit.set_remark.calls.size
+        + Audit.skip.calls.size
   }
 
   claim WorkFile.add never failed or fails NotSaved
@@ -125,6 +128,7 @@ fn carry_out(edit audit: Audit, edit file: WorkFile?, command: Command) -> Bool 
       }
     }
     :unexplained => decide(edit audit, edit file, current_receipt(audit), none)
+    :skip => skip(edit audit, edit file)
     :remark => write_remark(edit audit, edit file, command.name)
     :undo => undo(edit audit, edit file, command.name)
     :done => return is_ready_to_finish(audit)
@@ -222,6 +226,14 @@ fn review_flag(audit: Audit, receipt: Id<Receipt>) -> Review? {
   } else {
     :dismissed
   }
+}
+
+fn skip(edit audit: Audit, edit file: WorkFile?) {
+  receipt = current_receipt(audit)
+  receipt_name = audit.week.receipts.at(receipt).name
+  audit.skip(receipt)
+  if edit file is some(open) { open.add(:skipped(receipt_name)) }
+  say(replace_control_chars("{receipt_name} is skipped."))
 }
 
 fn write_remark(edit audit: Audit, edit file: WorkFile?, name: Text?) {
