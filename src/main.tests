@@ -733,6 +733,213 @@ test "an unknown position is refused, and doesn't accuse the driver" with scenar
   })
 }
 
+// ## Skipping
+
+// Runs the sample's log, and just these of its receipts.
+fn with_receipts(names: Str, scene: fn()) {
+  rows = sample_receipts.lines().filter(row => names.words().any(name => row.contains(",{name},")))
+  with_rows(sample_log.lines()[1..].join("\n"), rows.join("\n"), scene)
+}
+
+test "a flagged receipt is skipped with no question, and is listed as not reviewed" with scenarios {
+  with_sample(() => {
+    result = run_command(sample, input: "a\na\na\na\nskip\nx\ndone\ny\n")
+    expect result.exit_code == 0
+    expect result.stderr.contains("R5 is skipped.")
+    expect result.stdout == """
+      Receipt audit for Dana Ruiz
+      Top speed 65 mph. Times are UTC-06:00.
+
+      Matched pairs (4)
+        R1 toll, Mon 2027-01-04 07:40, Dixon IL
+          -> E2 driving, Mon 2027-01-04 06:30 to 09:15, Joliet IL (1 mile off)
+        R2 fuel, Mon 2027-01-04 09:25, Walcott IA
+          -> E3 on duty, Mon 2027-01-04 09:15 to 09:45, Walcott IA (fits)
+        R3 weigh, Mon 2027-01-04 14:10, Avoca IA
+          -> E4 driving, Mon 2027-01-04 09:45 to 15:00, Walcott IA (1 mile off)
+        R4 fuel, Mon 2027-01-04 16:30, Gretna NE
+          -> E5 off duty, Mon 2027-01-04 15:00 to 21:00, Omaha NE (20 miles off)
+
+      Unexplained receipts (2)
+        R5 fuel, Mon 2027-01-04 22:15, Kearney NE (not reviewed)
+        R6 toll, Mon 2027-01-11 03:00, Topeka KS
+
+      Findings (2)
+        Possible falsification: not reviewed
+          Receipt R5 fuel, Mon 2027-01-04 22:15, Kearney NE
+          Entry E6 sleeper, Mon 2027-01-04 21:00 to Tue 2027-01-05 05:00, Omaha NE
+          169 miles from the logged location, 1 h 15 min after it was logged; 65 mph covers 81 miles
+        Note: off duty, but within reach
+          Receipt R4 fuel, Mon 2027-01-04 16:30, Gretna NE
+          Entry E5 off duty, Mon 2027-01-04 15:00 to 21:00, Omaha NE
+          20 miles from the logged location, 1 h 30 min after it was logged; 65 mph covers 97 miles
+
+      Not covered by the log (1)
+        R6 toll, Mon 2027-01-11 03:00, Topeka KS
+
+      """
+  })
+}
+
+test "skipped receipts come up again after the others" with scenarios {
+  with_sample(() => {
+    result = run_command(sample, input: "s\ns\na\na\na\ny\nx\nx\na\ndone\n")
+    expect result.exit_code == 0
+    expect result.stdout == """
+      Receipt audit for Dana Ruiz
+      Top speed 65 mph. Times are UTC-06:00.
+
+      Matched pairs (4)
+        R2 fuel, Mon 2027-01-04 09:25, Walcott IA
+          -> E3 on duty, Mon 2027-01-04 09:15 to 09:45, Walcott IA (fits)
+        R3 weigh, Mon 2027-01-04 14:10, Avoca IA
+          -> E4 driving, Mon 2027-01-04 09:45 to 15:00, Walcott IA (1 mile off)
+        R4 fuel, Mon 2027-01-04 16:30, Gretna NE
+          -> E5 off duty, Mon 2027-01-04 15:00 to 21:00, Omaha NE (20 miles off)
+        R5 fuel, Mon 2027-01-04 22:15, Kearney NE
+          -> E6 sleeper, Mon 2027-01-04 21:00 to Tue 2027-01-05 05:00, Omaha NE (169 miles off)
+
+      Unexplained receipts (2)
+        R1 toll, Mon 2027-01-04 07:40, Dixon IL
+        R6 toll, Mon 2027-01-11 03:00, Topeka KS
+
+      Findings (2)
+        Possible falsification: confirmed by the auditor
+          Receipt R5 fuel, Mon 2027-01-04 22:15, Kearney NE
+          Entry E6 sleeper, Mon 2027-01-04 21:00 to Tue 2027-01-05 05:00, Omaha NE
+          169 miles from the logged location, 1 h 15 min after it was logged; 65 mph covers 81 miles
+        Note: off duty, but within reach
+          Receipt R4 fuel, Mon 2027-01-04 16:30, Gretna NE
+          Entry E5 off duty, Mon 2027-01-04 15:00 to 21:00, Omaha NE
+          20 miles from the logged location, 1 h 30 min after it was logged; 65 mph covers 97 miles
+
+      Not covered by the log (1)
+        R6 toll, Mon 2027-01-11 03:00, Topeka KS
+
+      """
+  })
+}
+
+test "skipping a receipt again sends it to the back" with scenarios {
+  with_receipts("R1 R2 R5", () => {
+    result = run_command(sample, input: "s\ns\ns\ns\nx\na\nn\n")
+    expect result.exit_code == 0
+    expect result.stdout == """
+      Receipt audit for Dana Ruiz
+      Top speed 65 mph. Times are UTC-06:00.
+
+      Matched pairs (1)
+        R5 fuel, Mon 2027-01-04 22:15, Kearney NE
+          -> E6 sleeper, Mon 2027-01-04 21:00 to Tue 2027-01-05 05:00, Omaha NE (169 miles off)
+
+      Unexplained receipts (2)
+        R1 toll, Mon 2027-01-04 07:40, Dixon IL (not reviewed)
+        R2 fuel, Mon 2027-01-04 09:25, Walcott IA
+
+      Findings (1)
+        Possible falsification: dismissed by the auditor
+          Receipt R5 fuel, Mon 2027-01-04 22:15, Kearney NE
+          Entry E6 sleeper, Mon 2027-01-04 21:00 to Tue 2027-01-05 05:00, Omaha NE
+          169 miles from the logged location, 1 h 15 min after it was logged; 65 mph covers 81 miles
+
+      """
+  })
+}
+
+test "an undo passes over a skip" with scenarios {
+  with_receipts("R1 R2 R3", () => {
+    result = run_command(sample, input: "a\ns\nu\nx\na\n")
+    expect result.exit_code == 0
+    expect result.stdout == """
+      Receipt audit for Dana Ruiz
+      Top speed 65 mph. Times are UTC-06:00.
+
+      Matched pairs (1)
+        R3 weigh, Mon 2027-01-04 14:10, Avoca IA
+          -> E4 driving, Mon 2027-01-04 09:45 to 15:00, Walcott IA (1 mile off)
+
+      Unexplained receipts (2)
+        R1 toll, Mon 2027-01-04 07:40, Dixon IL
+        R2 fuel, Mon 2027-01-04 09:25, Walcott IA (not reviewed)
+
+      Findings (0)
+
+      """
+  })
+}
+
+test "a skipped receipt that's decided and undone still comes after the others" with scenarios {
+  with_receipts("R1 R2 R3", () => {
+    result = run_command(sample, input: "s\na\na\na\nu R2\nu R1\nx\n")
+    expect result.exit_code == 0
+    expect result.stdout == """
+      Receipt audit for Dana Ruiz
+      Top speed 65 mph. Times are UTC-06:00.
+
+      Matched pairs (1)
+        R3 weigh, Mon 2027-01-04 14:10, Avoca IA
+          -> E4 driving, Mon 2027-01-04 09:45 to 15:00, Walcott IA (1 mile off)
+
+      Unexplained receipts (2)
+        R1 toll, Mon 2027-01-04 07:40, Dixon IL (not reviewed)
+        R2 fuel, Mon 2027-01-04 09:25, Walcott IA
+
+      Findings (0)
+
+      """
+  })
+}
+
+test "skipping the only open receipt shows it again, and with none it's refused" with scenarios {
+  with_receipts("R5", () => {
+    result = run_command(sample, input: "s\nSkip\nr\nDriver called back.\na\ny\ns\nu\n")
+    expect result.exit_code == 1
+    expect result.stderr.contains("line 7: No receipt is open.")
+    expect result.stdout == """
+      Receipt audit for Dana Ruiz
+      Top speed 65 mph. Times are UTC-06:00.
+
+      Matched pairs (1)
+        R5 fuel, Mon 2027-01-04 22:15, Kearney NE
+          -> E6 sleeper, Mon 2027-01-04 21:00 to Tue 2027-01-05 05:00, Omaha NE (169 miles off)
+          Remark: Driver called back.
+
+      Unexplained receipts (0)
+
+      Findings (1)
+        Possible falsification: confirmed by the auditor
+          Receipt R5 fuel, Mon 2027-01-04 22:15, Kearney NE
+          Entry E6 sleeper, Mon 2027-01-04 21:00 to Tue 2027-01-05 05:00, Omaha NE
+          169 miles from the logged location, 1 h 15 min after it was logged; 65 mph covers 81 miles
+          Remark: Driver called back.
+
+      """
+  })
+}
+
+test "skip takes no name" with scenarios {
+  with_receipts("R1 R2 R3", () => {
+    result = run_command(sample, input: "s\na\nskip R3\na\n")
+    expect result.exit_code == 1
+    expect result.stderr.contains("line 3: That isn't a command.")
+    expect result.stdout == """
+      Receipt audit for Dana Ruiz
+      Top speed 65 mph. Times are UTC-06:00.
+
+      Matched pairs (1)
+        R2 fuel, Mon 2027-01-04 09:25, Walcott IA
+          -> E3 on duty, Mon 2027-01-04 09:15 to 09:45, Walcott IA (fits)
+
+      Unexplained receipts (2)
+        R1 toll, Mon 2027-01-04 07:40, Dixon IL (not reviewed)
+        R3 weigh, Mon 2027-01-04 14:10, Avoca IA (not reviewed)
+
+      Findings (0)
+
+      """
+  })
+}
+
 // ## Several sittings
 
 const corrected_log = """
