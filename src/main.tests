@@ -1263,6 +1263,35 @@ test "a match to a drive stands if the next entry moves, and is measured on the 
   })
 }
 
+test "a later sitting goes on past the receipts that were skipped" with scenarios {
+  with_sample(() => {
+    for command in "s s a s u x a\nn".split(' ') {
+      expect run_command(kept_sample, input: "{command}\n").exit_code == 0
+    }
+
+    last = run_command(kept_sample, input: "s\ns\np E1\n")
+    expect outcome(last) == "R2=E1 R5=E6 R1 R3 R4 R6"
+    expect last.stdout == answer("s;s;a;s;u;x;a;n;s;s;p E1").stdout
+  })
+}
+
+test "a skip outlasts a sitting without its receipt, and replaces no decision that's set aside"
+    with scenarios {
+  with_sample(() => {
+    write_file("receipts2.csv", corrected_receipts)
+    first = run_command(kept_sample, input: "s\na\na\n")
+
+    // R1 is gone, R7 is new and R3 has changed.
+    corrected =
+      run_command("log.csv receipts2.csv --top-speed 65 --work week.work", input: "s\ns\n")
+    expect corrected.stderr.contains("R3 is skipped.")
+    expect corrected.stdout.ends_with("  R3 was matched to E4: the receipt has changed\n")
+
+    expect kept_report() == first.stdout
+    expect run_command(kept_sample, input: "u\na\n").stdout == answer("s;a;s;a").stdout
+  })
+}
+
 type Corrections = List<Correction> where it.size <= 2
 type Actions = List<Action> where it.size <= 16
 
@@ -1351,6 +1380,16 @@ test "wherever a signal or a kill finds the session, the file has the work so fa
   })
 }
 
+test "a kill doesn't lose a skip" with scenarios {
+  with_sample(() => {
+    console = start_command(kept_sample)
+    type_lines(console, "s", "\n")
+    console.signal(:kill)
+    expect console.wait_for_exit(10s) is not none
+    expect run_command(kept_sample, input: "a\n").stdout == answer("s;a").stdout
+  })
+}
+
 test "a signal in the middle of a save doesn't stop it" with scenarios {
   with_sample(() => {
     console = start_command(kept_sample)
@@ -1375,7 +1414,7 @@ test "a decision is saved even if the answer to its flag never comes" with scena
 test "a save that fails breaks off the session, and the report has that last command"
     with scenarios {
   (last, fault) =
-    (each("a;y", "x;n", "u", "r;Card was lent."), each<scenarios.DiskFault>(:full, :error))
+    (each("a;y", "x;n", "s", "u", "r;Card was lent."), each<scenarios.DiskFault>(:full, :error))
   with_sample(() => {
     console = start_command(kept_sample)
     type_lines(console, "a;a;a;a", "\n")

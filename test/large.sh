@@ -56,3 +56,14 @@ sitting receipts.csv 66 < /dev/null
 grep -qx 'Matched pairs (252)' out
 sitting receipts.csv 65 < /dev/null
 cmp expected out
+
+# Skips bring up all 504 receipts in turn, across sittings too. After two whole rounds, the same
+# answers still give the same report.
+rm week.work
+yes skip | head -n 700 | sitting receipts.csv 65
+mv err skipped
+{ yes skip | head -n 308; cat answers; } | sitting receipts.csv 65
+cmp expected out
+tail -n +2 receipts.csv | cut -d , -f 2 > round
+cat round round > rounds
+sed -n 's/ is skipped\.$//p' skipped err | cmp rounds -
