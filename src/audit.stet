@@ -36,8 +36,18 @@ pub type Audit {
   claim every method { identical(@week, old @week) and @top_speed == old @top_speed }
 
 pub fn Audit.new(take week: Week, top_speed: Mph) -> Audit {
+  claim result.queue == week.receipts.ids()
+
   queue = week.receipts.ids()
   Audit { week, top_speed, queue }
+}
+
+spec fn Audit.is_open(self, id: Id<Receipt>) -> Bool {
+  @week.receipts.has(id) and not @decided.has(id)
+}
+
+spec fn Audit.is_ahead(self, one: Id<Receipt>, other: Id<Receipt>) -> Bool {
+  @queue.find(one) is some(at) and @queue.find(other) is some(later) and at < later
 }
 
 // Returns the first receipt in the queue that's still open.
@@ -47,6 +57,10 @@ pub fn Audit.next_receipt(self) -> Id<Receipt>? {
     every id: Id<Receipt> {
       if @week.receipts.has(id) { @decided.has(id) }
     }
+  }
+
+  claim every other: Id<Receipt> {
+    if result is some(id) and @is_open(other) { other == id or @is_ahead(id, other) }
   }
 
   @queue.first_where(id => not @decided.has(id))
@@ -67,7 +81,7 @@ pub fn Audit.decide(edit self, receipt: Id<Receipt>, entry: Id<Entry>?, review: 
   require if entry is some(id) { @week.entries.has(id) }
   claim @matches.owner_of(receipt) == entry and @decided.get(receipt) == review
   claim every other: Id<Receipt> { other == receipt or @agrees_on(old self, other) }
-  claim identical(@remarks, old @remarks)
+  claim identical(@remarks, old @remarks) and @queue == old @queue
   claim every name: Text {
     if name == as_seen(@week.receipts.at(receipt).name) {
       not @set_aside.has(name)
@@ -87,6 +101,7 @@ pub fn Audit.undo(edit self, receipt: Id<Receipt>) {
   claim @matches.owner_of(receipt) is none and not @decided.has(receipt)
   claim every other: Id<Receipt> { other == receipt or @agrees_on(old self, other) }
   claim identical(@remarks, old @remarks) and identical(@set_aside, old @set_aside)
+  claim @queue == old @queue
 
   _ = @matches.remove_member(receipt)
   @decided.retain((id, _) => id != receipt)
@@ -95,6 +110,8 @@ pub fn Audit.undo(edit self, receipt: Id<Receipt>) {
 // Sends a receipt to the back of the queue.
 pub fn Audit.skip(edit self, receipt: Id<Receipt>) {
   require @week.receipts.has(receipt)
+  claim @queue == (old @queue).filter(id => id != receipt) + [receipt]
+  claim identical(self, Audit { ..old self, queue: @queue })
 
   @queue.retain(id => id != receipt)
   @queue.push(receipt)
@@ -109,7 +126,7 @@ pub fn Audit.set_remark(edit self, receipt: Id<Receipt>, remark: Str) {
   }
 
   claim every id: Id<Receipt> { @agrees_on(old self, id) }
-  claim identical(@set_aside, old @set_aside)
+  claim identical(@set_aside, old @set_aside) and @queue == old @queue
 
   if remark.is_empty() { _ = @remarks.swap_remove(receipt) } else { @remarks[receipt] = remark }
 }
@@ -151,4 +168,22 @@ pub fn undo_restores_both_sides(
       }
     }
   )
+}
+
+// However long the auditor goes on skipping, no receipt comes up twice before this open one has.
+pub fn skipping_starves_no_receipt(before: Audit, waiting: Id<Receipt>) -> Bool {
+  require before.week.receipts.has(waiting), not before.decided.has(waiting)
+  claim result
+
+  var audit = copy before, shown = Set<Id<Receipt>>()
+  loop {
+    invariant audit.is_open(waiting)
+    invariant every id in shown { audit.is_ahead(waiting, id) }
+
+    receipt = audit.next_receipt() else return false
+    if receipt == waiting { return true }
+    if shown.has(receipt) { return false }
+    shown.add(receipt)
+    audit.skip(receipt)
+  }
 }

@@ -115,6 +115,15 @@ fn carry_out(edit audit: Audit, edit file: WorkFile?, command: Command) -> Bool 
   claim WorkFile.add never failed or fails NotSaved
   claim ask.stop_if_piped never failed or fails ask.UnusableLine or fails NotSaved
 
+  // A skip changes no pair, no answer to a flag and no remark, and it asks nothing.
+  claim if command.verb is :skip {
+    identical(audit.matches, old audit.matches)
+      and identical(audit.decided, old audit.decided)
+      and identical(audit.remarks, old audit.remarks)
+      and identical(audit.set_aside, old audit.set_aside)
+      and ask.confirm never called
+  }
+
   match command.verb {
     :accept => {
       receipt = current_receipt(audit)
