@@ -43,8 +43,10 @@ fn converse(edit audit: Audit, edit file: WorkFile?) {
   claim WorkFile.add never failed or fails NotSaved
 
   loop {
-    // A bad piped line or a failed save leaves the loop, so no command is read after either.
+    // A bad piped line leaves the loop, so no command is read after it.
     invariant ask.stop_if_piped never failed
+
+    // So does a failed save.
     invariant WorkFile.add never failed
 
     choices = if audit.next_receipt() is some(receipt) {
