@@ -733,6 +733,41 @@ test "an unknown position is refused, and doesn't accuse the driver" with scenar
   })
 }
 
+test "ditto marks after an address of two lines don't hide a receipt and its flag" with scenarios {
+  with_sample(() => {
+    write_file(
+      "receipts.csv",
+      """
+        driver,receipt,kind,time,place,latitude,longitude,notes
+        Dana Ruiz,R4,fuel,2027-01-04T16:30:00-06:00,"15010 S Hwy 31
+        Gretna NE",41.090,-96.250,"
+        Dana Ruiz,R5,fuel,2027-01-04T22:15:00-06:00,Kearney NE,40.670,-99.084,"
+
+        """,
+    )
+    expect run_command(sample) == CommandResult {
+      exit_code: 2,
+      stderr: "reconcile: receipts.csv: line 2: a quote joins this line to later rows\n",
+    }
+  })
+}
+
+test "nor do they hide an entry" with scenarios {
+  log = sample_log
+    .replace("\n", ",\n")
+    .replace("longitude,", "longitude,notes")
+    .replace("21:00:00-06:00,Omaha NE", "21:00:00-06:00,\"Sapp Bros\nOmaha NE\"")
+    .replace("\nDana Ruiz,E6", "\"\nDana Ruiz,E6")
+    .replace("\nDana Ruiz,E7", "\"\nDana Ruiz,E7")
+  with_sample(() => {
+    write_file("log.csv", log)
+    expect run_command(sample) == CommandResult {
+      exit_code: 2,
+      stderr: "reconcile: log.csv: line 6: a quote joins this line to later rows\n",
+    }
+  })
+}
+
 // ## Skipping
 
 // Runs the sample's log, and just these of its receipts.
