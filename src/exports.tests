@@ -108,6 +108,40 @@ test "wherever two stray quotes join lines, the export is refused" {
   }
 }
 
+// Returns this many of an export's first lines, with a memo column at each end. Stray quotes in
+// those may join any line to the next, and any line may also have a place that's properly wrapped.
+fn with_any_joins(export: Str, count: Size) -> Text {
+  var rows = with_column(export, 0, _ => "memo")
+  rows.truncate(count)
+  place = rows[0].find("place") else panic("both exports have one")
+  for edit row in rows {
+    row.push("note")
+    if each(false, true) { row[place] = "\"{row[place].replace(" ", "\n")}\n\"" }
+  }
+
+  last = rows[0].size - 1
+  for line in 1..count {
+    if each(false, true) {
+      rows[line - 1][each(0, last)].insert(0, "\"")
+      rows[line][each(0, last)].add("\"")
+    }
+  }
+
+  unquoted(rows)
+}
+
+test "however lines are joined and wrapped, an export that's accepted has all of its rows" {
+  count = each(2..=4)
+  if each(true, false) {
+    loaded = read_week(with_any_joins(sample_log, count), sample_receipts) catch _ { return }
+    expect loaded.entries.values.map(entry => entry.name) == row_names(sample_log.lines()[..count])
+  } else {
+    loaded = read_week(sample_log, with_any_joins(sample_receipts, count)) catch _ { return }
+    expect loaded.receipts.values.map(receipt => receipt.name)
+      == row_names(sample_receipts.lines()[..count])
+  }
+}
+
 test "a heading or a cell may really have several lines" {
   (heading, memo) = ("\"Memo,\nif any\"", "\"Gate 2, Lot B,\n1 Main St,\n\nDixon, IL, 61021\"")
   rows = with_column(sample_receipts, each(0..8), line => if line == 0 { heading } else { memo })
