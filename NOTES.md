@@ -4,7 +4,7 @@
 None.
 
 ## Rules that must always hold
-1. No receipt is lost or counted twice: each row of an accepted export is one receipt or entry, and the report has each receipt matched to exactly one log entry, or lists it as unexplained.
+1. No receipt is lost or counted twice: each row of an accepted export is one receipt or entry, so no whole row is lost inside another, and the report has each receipt matched to exactly one log entry, or lists it as unexplained.
 2. Undoing a match puts the receipt and the entry back as they were, and disturbs no other match.
 3. No driver is flagged for a receipt that's within reach in each of its gaps at the stated top speed, or for one from on-duty time.
 4. No receipt from off-duty time goes unmentioned: it's flagged if it's out of reach in one of its gaps, and is otherwise a note, whatever it's matched to.
@@ -46,7 +46,7 @@ None.
 - An export is refused if it has another driver's rows, two names that would be printed the same, entries that overlap or one that has no length. So is a log with no entries, and a file whose first line isn't a full header, even if no rows follow. A log may have holes, and may be longer than a week.
 - Receipts are told apart by number alone, so two vendors' receipts with one number are refused.
 - Names are compared as they look, in the exports and at the prompt. Characters that can't be seen, the kind or number of spaces between words, and how an accent is encoded don't count. Case does, except in the driver's name, and so does a look-alike letter from another alphabet.
-- A quoted cell may have several lines. But if two lines of a row each have enough commas to be a whole row, stray quotes are taken to have joined them, and the export is refused.
+- A header that runs over several lines is also refused, whatever commas its cells hold, if its later lines have a time with its UTC offset and enough commas to be a row. Stray quotes have then made headings of a row, which rule 1 doesn't allow.
 - All times are shown at the UTC offset of the log's first row. Times and gaps are shown rounded down to the second, and judged to the microsecond.
 - The top speed is a whole number of miles an hour.
 - With no editor set, a remark is typed on one line. With one set, a piped `remark` opens it, and it gets none of the piped answers, so the next line is a command again. An empty remark removes the old one.

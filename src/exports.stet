@@ -240,6 +240,7 @@ fn read_rows<Row: csv.Csv + Owned>(text: Str) -> List<(Int, Row)> {
     needed = csv.column_names<Row>()
     renamed = with_repeats_numbered(text, needed)
     var reader = csv.named_reader(renamed, ',')
+    check_header_not_joined(reader.names, needed.size)  // Renaming could trim off a line break.
     reader.rename_columns(column_name)
     while reader.next() {
       check_not_joined(reader.line, reader.row, reader.names.size)
@@ -250,9 +251,6 @@ fn read_rows<Row: csv.Csv + Owned>(text: Str) -> List<(Int, Row)> {
     if needed.first_where(name => not reader.names.has(name)) is some(missing) {
       fail Mistake { message: "the header has no column called {missing}" }
     }
-
-    // A header that has swallowed every row may be wider than they were.
-    check_not_joined(1, reader.names, if rows.is_empty() { needed.size } else { reader.names.size })
   } catch e {
     fail match e {
       Mistake(own) => own
@@ -287,13 +285,28 @@ fn with_repeats_numbered(text: Str, needed: [Text]) -> Text {
   }
 }
 
-// Two stray quotes, such as ditto marks, make one valid cell of all the rows between them. What
-// tells that from an address of two lines is that several of its lines are as wide as a whole row.
+// Two stray quotes, such as ditto marks, make one valid row of all the rows between them. It has no
+// more cells than any other, so a whole row's worth of commas has to end up inside them.
 fn check_not_joined(line: Int, cells: [Text], width: Size) {
-  if cells.join(",").lines().count(part => part.count(",") >= width - 1) > 1 {
-    fail mistake(line, "a quote joins this line to later rows")
-  }
+  is_wrapped = cells.any(cell => cell.has('\n') or cell.has('\r'))
+  if is_wrapped and cells.sum(cell => cell.count(",")) >= width - 1 { fail joined_rows(line) }
 }
+
+// A header sets its own width, so it can also swallow a row by taking its cells for more headings.
+// What tells those from real headings is that every row has a time.
+fn check_header_not_joined(headings: [Text], min_width: Size) {
+  check_not_joined(1, headings, headings.size)
+  later_lines = headings.join(",").replace("\r", "\n").cut('\n').1 else return
+  has_time = later_lines.split_in(ascii_set(",\n")).any(is_time)
+  if has_time and later_lines.count(",") >= min_width - 1 { fail joined_rows(1) }
+}
+
+fn is_time(cell: Str) -> Bool {
+  _ = time.Timestamp.parse_zoned(cell.trim()) catch _ { return false }
+  true
+}
+
+fn joined_rows(line: Int) -> Mistake { mistake(line, "a quote joins this line to later rows") }
 
 // Refuses another driver's row, and a name that a finding couldn't tell from an earlier row's.
 fn check_row(line: Int, driver: Str, expected_driver: Str, name: Str, edit names: Set<Text>) {

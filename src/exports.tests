@@ -148,6 +148,32 @@ test "a heading or a cell may really have several lines" {
   expect read_week(sample_log, unquoted(rows)).receipts.values == sample_week().receipts.values
 }
 
+test "a row or a header of several lines needs fewer commas in its cells than between the columns" {
+  (line, line_break) = (each(0, 3), each("", "\n", "\r\n", "\r"))
+  (commas, in_first_cell) = (each(7..=9), each(0, 4))
+  cells = each(
+    "\"{",".repeat(in_first_cell)}a{line_break}b\",\"{",".repeat(commas - in_first_cell)}\"",
+    "\"{",".repeat(in_first_cell)}\",\"{",".repeat(commas - in_first_cell)}{line_break}\"",
+  )
+
+  // There are nine columns, so eight commas separate them.
+  var rows = with_column(sample_receipts, each(0, 7), at => if at == line { cells } else { "1,2" })
+  if line == 0 and each(true, false) { rows.truncate(1) }
+  expect refusal(sample_log, unquoted(rows))
+    == if line_break.is_empty() or commas < 8 {
+      "accepted"
+    } else {
+      "receipts: line {line + 1}: a quote joins this line to later rows"
+    }
+}
+
+test "a header can't swallow a row by taking its cells for headings" {
+  (header, row) = (sample_receipts.lines()[0], sample_receipts.lines()[5])
+  expect refusal(sample_log, "{header},\"memo\n{row.replace("Ruiz", "Ruiz\"")},cash\n")
+    == "receipts: line 1: a quote joins this line to later rows"
+  expect refusal(sample_log, "{header},\"memo\nif any\",a,b,c,d,e,f,g\n") == "accepted"
+}
+
 test "two Tax columns are ignored like any others" {
   receipts =
     unquoted(with_column(sample_receipts, 7, line => if line == 0 { "Tax,Tax" } else { "1,2" }))
