@@ -1327,6 +1327,134 @@ test "a skip outlasts a sitting without its receipt, and replaces no decision th
   })
 }
 
+fn in_february(export: Str) -> Text {
+  export
+    .replace("2027-01-04", "2027-02-01")
+    .replace("2027-01-05", "2027-02-02")
+    .replace("2027-01-10", "2027-02-07")
+}
+
+test "a remark is marked while its number is another week's receipt" with scenarios {
+  with_receipts("R2 R4 R5", () => {
+    receipts = read_file("receipts.csv") else panic("the scene has it")
+    write_file("feb-log.csv", in_february(sample_log))
+    write_file("feb-receipts.csv", in_february(receipts))
+    write_file(
+      "again.csv",
+      receipts.replace(
+        "2027-01-04T22:15:00-06:00,Kearney NE,40.670",
+        "2027-01-05T04:15:00+00:00,Kearney NE,40.67",
+      ),
+    )
+
+    january = run_command(kept_sample, input: "r R4\nMeal stop.\nr R5\nDriver admits it.\na\n")
+    expect january.exit_code == 0
+    expect january.stdout == """
+      Receipt audit for Dana Ruiz
+      Top speed 65 mph. Times are UTC-06:00.
+
+      Matched pairs (1)
+        R2 fuel, Mon 2027-01-04 09:25, Walcott IA
+          -> E3 on duty, Mon 2027-01-04 09:15 to 09:45, Walcott IA (fits)
+
+      Unexplained receipts (2)
+        R4 fuel, Mon 2027-01-04 16:30, Gretna NE (not reviewed)
+          Remark: Meal stop.
+        R5 fuel, Mon 2027-01-04 22:15, Kearney NE (not reviewed)
+          Remark: Driver admits it.
+
+      Findings (2)
+        Possible falsification: not reviewed
+          Receipt R5 fuel, Mon 2027-01-04 22:15, Kearney NE
+          Entry E6 sleeper, Mon 2027-01-04 21:00 to Tue 2027-01-05 05:00, Omaha NE
+          169 miles from the logged location, 1 h 15 min after it was logged; 65 mph covers 81 miles
+          Remark: Driver admits it.
+        Note: off duty, but within reach
+          Receipt R4 fuel, Mon 2027-01-04 16:30, Gretna NE
+          Entry E5 off duty, Mon 2027-01-04 15:00 to 21:00, Omaha NE
+          20 miles from the logged location, 1 h 30 min after it was logged; 65 mph covers 97 miles
+          Remark: Meal stop.
+
+      """
+
+    // R4's remark is written again in the same words, and R5 is only decided.
+    february = run_command(
+      "feb-log.csv feb-receipts.csv --top-speed 65 --work week.work",
+      input: "s\nr\nMeal stop.\na\na\nn\n",
+    )
+    expect february.exit_code == 0
+    expect february.stderr.contains(
+      "\n  Remark (the receipt has since changed): Driver admits it.\n"
+    )
+    expect february.stdout == """
+      Receipt audit for Dana Ruiz
+      Top speed 65 mph. Times are UTC-06:00.
+
+      Matched pairs (2)
+        R4 fuel, Mon 2027-02-01 16:30, Gretna NE
+          -> E5 off duty, Mon 2027-02-01 15:00 to 21:00, Omaha NE (20 miles off)
+          Remark: Meal stop.
+        R5 fuel, Mon 2027-02-01 22:15, Kearney NE
+          -> E6 sleeper, Mon 2027-02-01 21:00 to Tue 2027-02-02 05:00, Omaha NE (169 miles off)
+          Remark (the receipt has since changed): Driver admits it.
+
+      Unexplained receipts (1)
+        R2 fuel, Mon 2027-02-01 09:25, Walcott IA (not reviewed)
+
+      Findings (2)
+        Possible falsification: dismissed by the auditor
+          Receipt R5 fuel, Mon 2027-02-01 22:15, Kearney NE
+          Entry E6 sleeper, Mon 2027-02-01 21:00 to Tue 2027-02-02 05:00, Omaha NE
+          169 miles from the logged location, 1 h 15 min after it was logged; 65 mph covers 81 miles
+          Remark (the receipt has since changed): Driver admits it.
+        Note: off duty, but within reach
+          Receipt R4 fuel, Mon 2027-02-01 16:30, Gretna NE
+          Entry E5 off duty, Mon 2027-02-01 15:00 to 21:00, Omaha NE
+          20 miles from the logged location, 1 h 30 min after it was logged; 65 mph covers 97 miles
+          Remark: Meal stop.
+
+      Decisions set aside (1)
+        R2 was matched to E3: the receipt has changed
+
+      """
+
+    // January's R5 is back, though it's written another way.
+    again = run_command("log.csv again.csv --top-speed 65 --work week.work")
+    expect again.exit_code == 0
+    expect again.stdout == """
+      Receipt audit for Dana Ruiz
+      Top speed 65 mph. Times are UTC-06:00.
+
+      Matched pairs (1)
+        R2 fuel, Mon 2027-01-04 09:25, Walcott IA
+          -> E3 on duty, Mon 2027-01-04 09:15 to 09:45, Walcott IA (fits)
+
+      Unexplained receipts (2)
+        R4 fuel, Mon 2027-01-04 16:30, Gretna NE (not reviewed)
+          Remark (the receipt has since changed): Meal stop.
+        R5 fuel, Mon 2027-01-04 22:15, Kearney NE (not reviewed)
+          Remark: Driver admits it.
+
+      Findings (2)
+        Possible falsification: not reviewed
+          Receipt R5 fuel, Mon 2027-01-04 22:15, Kearney NE
+          Entry E6 sleeper, Mon 2027-01-04 21:00 to Tue 2027-01-05 05:00, Omaha NE
+          169 miles from the logged location, 1 h 15 min after it was logged; 65 mph covers 81 miles
+          Remark: Driver admits it.
+        Note: off duty, but within reach
+          Receipt R4 fuel, Mon 2027-01-04 16:30, Gretna NE
+          Entry E5 off duty, Mon 2027-01-04 15:00 to 21:00, Omaha NE
+          20 miles from the logged location, 1 h 30 min after it was logged; 65 mph covers 97 miles
+          Remark (the receipt has since changed): Meal stop.
+
+      Decisions set aside (2)
+        R4 was matched to E5: the receipt has changed
+        R5 was matched to E6, with its flag dismissed: the receipt has changed
+
+      """
+  })
+}
+
 type Corrections = List<Correction> where it.size <= 2
 type Actions = List<Action> where it.size <= 16
 
