@@ -1468,11 +1468,16 @@ test "through any sittings and corrections, the dialogue and the report are the 
   choices: [u8; 8],
   later: Sittings,
 ) with scenarios {
-  // The first sitting decides every receipt, so that a correction usually touches a decision.
-  first_actions: Actions = choices.map(choice => match choice % 3 {
-    0 => Action.accept(:yes)
-    1 => Action.pick_from_menu(choice / 3, :no)
-    else => Action.unexplained(:yes)
+  // The first sitting remarks on every receipt and decides it, so that a correction usually touches
+  // a remark and a decision.
+  first_actions: Actions = choices.flat_map(choice => {
+    decision = match choice % 3 {
+      0 => Action.accept(:yes)
+      1 => Action.pick_from_menu(choice / 3, :no)
+      else => Action.unexplained(:yes)
+    }
+
+    [Action.remark(none, :plain), decision]
   })
 
   first: List<Sitting> = [Sitting { corrections: [], other_speed: none, actions: first_actions }]

@@ -23,12 +23,12 @@ pub type Answer = yes | no | blank_then_yes | stray_then_yes | stray_then_no | i
 
 type OffMenu = zero | past_the_end | word
 
-table Remark | typed: Str         | printed: Str {
-  plain      | "plate is smudged" | "plate is smudged"
-  empty      | ""                 | ""
-  padded     | "  # café\tno. 2 " | "# café no. 2"
-  a_command  | "undo"             | "undo"
-  an_escape  | "\u{1b}[2J"        | "\u{fffd}[2J"
+pub table Remark | typed: Str         | printed: Str {
+  plain          | "plate is smudged" | "plate is smudged"
+  empty          | ""                 | ""
+  padded         | "  # café\tno. 2 " | "# café no. 2"
+  a_command      | "undo"             | "undo"
+  an_escape      | "\u{1b}[2J"        | "\u{fffd}[2J"
 }
 
 // A number chooses among the week's entries or receipts.
@@ -48,11 +48,11 @@ pub type Action =
 // `covering` and `flag` are as they were when the decision was made.
 data Decision { receipt: Receipt, entry: Entry?, verdict: Text, covering: Entry?, flag: Text? }
 
-// All that outlasts a sitting. The decisions include any that are set aside, and `skips` has the
-// receipt's name for every skip.
+// All that outlasts a sitting. The decisions include any that are set aside, each remark has the
+// receipt that it was written on, and `skips` has the receipt's name for every skip.
 pub type Kept {
   decisions: List<Decision> = [],
-  remarks: Map<Text, Remark> = Map(),
+  remarks: Map<Text, (Remark, Receipt)> = Map(),
   skips: List<Text> = [],
 }
 
@@ -164,11 +164,12 @@ fn Model.act(edit self, action: Action) {
       @kept.skips.push(receipt.name)
       @shown += "{receipt.name} is skipped.\n"
     }
-    :remark(none, remark) => if @on_open("r") is some(receipt) { @write(receipt.name, remark) }
+    :remark(none, remark) => if @on_open("r") is some(receipt) { @write(receipt, remark) }
     :remark(some(number), remark) => {
       name = @receipt_name(number)
       _ = @command("remark {name}")
-      if @receipts.any(receipt => receipt.name == name) { @write(name, remark) } else { @reject() }
+      receipt = @receipts.first_where(known => known.name == name) else return @reject()
+      @write(receipt, remark)
     }
     :undo(none) => {
       _ = @command("undo")
@@ -303,7 +304,7 @@ fn Model.undo(edit self, take receipt: Text) {
   @shown += "{receipt} is open again.\n"
 }
 
-fn Model.write(edit self, receipt: Str, remark: Remark) {
+fn Model.write(edit self, receipt: Receipt, remark: Remark) {
   // At a terminal, a tab or an escape is a key for the line editor, and isn't text.
   written = if @source is :terminal and remark is :padded | :an_escape {
     Remark.plain
@@ -312,7 +313,7 @@ fn Model.write(edit self, receipt: Str, remark: Remark) {
   }
 
   @type_line(written.typed)
-  @kept.remarks[receipt] = written
+  @kept.remarks[receipt.name] = (written, receipt)
 }
 
 // ## The rules
@@ -382,14 +383,15 @@ fn Model.has_row(self, was: Entry) -> Bool {
   })
 }
 
+fn has_changed(was: Receipt, now: Receipt) -> Bool {
+  now != Receipt { ..was, place: now.place } or place_key(now.place) != place_key(was.place)
+}
+
 // Returns why the decision is set aside, if it is.
 fn Model.reason(self, made: Decision) -> Text? {
   was = made.receipt
   now = @receipts.first_where(receipt => receipt.name == was.name) else return "the receipt is gone"
-  if now != Receipt { ..was, place: now.place } or place_key(now.place) != place_key(was.place) {
-    return "the receipt has changed"
-  }
-
+  if has_changed(was, now) { return "the receipt has changed" }
   if [made.entry, made.covering].any(entry => entry is some(row) and not @has_row(row))
       or made.covering is none and @covering(now) is not none {
     return "the log has changed"
@@ -474,8 +476,9 @@ fn Model.covers_text(self, gap: Duration) -> Text {
 }
 
 fn Model.remark_line(self, indent: Str, receipt: Receipt) -> Text {
-  remark = @kept.remarks.get(receipt.name) else :empty
-  if remark is :empty { "" } else { "{indent}Remark: {remark.printed}\n" }
+  (remark, written_on) = @kept.remarks.get(receipt.name) else return ""
+  mark = if has_changed(written_on, receipt) { " (the receipt has since changed)" } else { "" }
+  if remark is :empty { "" } else { "{indent}Remark{mark}: {remark.printed}\n" }
 }
 
 pub fn Model.report(self) -> Text {
