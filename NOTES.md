@@ -19,6 +19,7 @@ None.
 13. A work file that's refused is left untouched, and a refused option or export neither creates nor changes one.
 14. A skip changes no pair, no answer to a flag and no remark.
 15. Skipping again and again brings up every open receipt before any comes up twice.
+16. A remark is marked exactly while its receipt differs from the one that it was written on, unless it's from an older work file, which didn't record that.
 
 ## Other rules
 - A finding's second gap has a line of figures, at the prompt and in the report, exactly if it's out of reach.
@@ -41,7 +42,7 @@ None.
 - The log has changed for a decision if the entry that it's matched to, or that covered its time, is gone or changed, or an entry now covers its time where none did.
 - A flag has changed if it's gained or lost, or its lines of figures read differently, top speed included. A note's figures don't count.
 - While a decision is set aside, its receipt is open, so `undo` with that receipt's name is refused. It stands again, in its old place in the order, once no reason applies. Deciding the receipt again replaces it for good, even if that's undone.
-- A remark stays with the receipt's number whatever changes. It isn't printed while the receipt is gone.
+- A remark stays with the receipt's number whatever changes. It isn't printed while the receipt is gone. Leaving the editor without an error counts as writing it again, even with no change.
 - A skip stays with the receipt's number too, and keeps its place among the skips while the receipt is gone. Skipping a receipt doesn't replace a decision on it that's set aside.
 - An export is refused if it has another driver's rows, two names that would be printed the same, entries that overlap or one that has no length. So is a log with no entries, and a file whose first line isn't a full header, even if no rows follow. A log may have holes, and may be longer than a week.
 - Receipts are told apart by number alone, so two vendors' receipts with one number are refused.

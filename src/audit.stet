@@ -1,12 +1,20 @@
 // What the auditor has decided so far.
 import idmap { Groups, Id }
-import ./decisions { SetAside }
+import ./decisions { SetAside, is_same_receipt }
 import ./names { as_seen }
 import ./travel { Mph }
 import ./week { Entry, Receipt, Week }
 
 // The auditor's answer to a receipt's flag. A receipt with no flag stays `unreviewed`.
 pub type Review = unreviewed | confirmed | dismissed
+
+// `written_on` is the receipt as it was when the remark was written. Older work files don't have
+// it.
+pub data Remark { text: Text, written_on: Receipt? }
+
+pub fn Remark.is_outdated(self, now: Receipt) -> Bool {
+  @written_on is some(was) and not is_same_receipt(was, now)
+}
 
 // A receipt is open until it's in `decided`, which is in the order that the decisions were made.
 // An entry may have several receipts, as a drive has several tolls. `set_aside` has the earlier
@@ -20,7 +28,7 @@ pub type Audit {
   pub readonly queue: List<Id<Receipt>>,
   pub readonly matches: Groups<Entry, Receipt> = Groups.new(),
   pub readonly decided: Map<Id<Receipt>, Review> = Map(),
-  pub readonly remarks: Map<Id<Receipt>, Text> = Map(),
+  pub readonly remarks: Map<Id<Receipt>, Remark> = Map(),
   pub readonly set_aside: Map<Text, SetAside> = Map(),
 }
   claim @matches.joins(@week.entries, @week.receipts)
@@ -118,17 +126,26 @@ pub fn Audit.skip(edit self, receipt: Id<Receipt>) {
 }
 
 // An empty remark removes the one that was there.
-pub fn Audit.set_remark(edit self, receipt: Id<Receipt>, remark: Str) {
+pub fn Audit.set_remark(edit self, receipt: Id<Receipt>, remark: Remark) {
   require @week.receipts.has(receipt)
-  claim if remark.is_empty() { not @remarks.has(receipt) } else { @remarks.get(receipt) == remark }
+  claim if remark.text.is_empty() {
+    not @remarks.has(receipt)
+  } else {
+    @remarks.get(receipt) is some(kept) and identical(kept, remark)
+  }
+
   claim every other: Id<Receipt> {
-    other == receipt or @remarks.get(other) == (old @remarks).get(other)
+    other == receipt or identical(@remarks.get(other), (old @remarks).get(other))
   }
 
   claim every id: Id<Receipt> { @agrees_on(old self, id) }
   claim identical(@set_aside, old @set_aside) and @queue == old @queue
 
-  if remark.is_empty() { _ = @remarks.swap_remove(receipt) } else { @remarks[receipt] = remark }
+  if remark.text.is_empty() {
+    _ = @remarks.swap_remove(receipt)
+  } else {
+    @remarks[receipt] = remark
+  }
 }
 
 pub fn Audit.put_aside(edit self, take aside: SetAside) {

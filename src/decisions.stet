@@ -198,7 +198,7 @@ pub fn judge(saved: Decision, week: Week, index: Index, top_speed: Mph) -> Verdi
   :stands(receipt, entry)
 }
 
-fn is_same_receipt(was: Receipt, now: Receipt) -> Bool {
+pub fn is_same_receipt(was: Receipt, now: Receipt) -> Bool {
   was.kind == now.kind
     and was.time == now.time
     and place_key(was.place) == place_key(now.place)

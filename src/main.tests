@@ -1,4 +1,5 @@
 // These tests run the real main on a simulated machine.
+import codec
 import exec { Script }
 import unix { SignalKind }
 import extra/tui
@@ -1452,6 +1453,27 @@ test "a remark is marked while its number is another week's receipt" with scenar
         R5 was matched to E6, with its flag dismissed: the receipt has changed
 
       """
+  })
+}
+
+// Puts the bytes of a work file that an earlier version wrote in week.work.
+fn restore_work_file(hex: Str) {
+  write_file("week.work", codec.from_hex(hex.replace("\n", "")) else panic("that's hex"))
+}
+
+test "an older work file's remark isn't marked, until it's written again and its receipt changes"
+    with scenarios {
+  with_sample(() => {
+    restore_work_file("""
+      7265636f6e63696c6520776f726b2066696c650a0000000000000025ef395c60818bfc4944616e61
+      205275697ac22165425235514472697665722061646d6974732069742e
+      """)
+    write_file("receipts.csv", in_february(sample_receipts))
+    expect kept_report().contains("\n    Remark: Driver admits it.\n")
+
+    expect run_command(kept_sample, input: "r R5\nDriver admits it.\n").exit_code == 0
+    write_file("receipts.csv", sample_receipts)
+    expect kept_report().count("Remark (the receipt has since changed): Driver admits it.") == 2
   })
 }
 

@@ -153,7 +153,9 @@ fn finding_lines(audit: Audit, finding: Finding) -> Text {
 }
 
 fn remark_on(audit: Audit, receipt: Id<Receipt>) -> Text {
-  indented(wording.remark_lines(audit.remarks.get(receipt)))
+  require audit.week.receipts.has(receipt)
+
+  indented(wording.remark_lines(audit.remarks.get(receipt), audit.week.receipts.at(receipt)))
 }
 
 fn indented(lines: [Text]) -> Text { lines.map(line => "    {line}\n").join("") }

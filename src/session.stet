@@ -3,7 +3,7 @@ import idmap { Id }
 import io
 import printf { replace_control_chars }
 import ./ask { InputEnded, say }
-import ./audit { Audit, Review }
+import ./audit { Audit, Remark, Review }
 import ./commands { Command }
 import ./decisions
 import ./findings { finding_for }
@@ -94,7 +94,10 @@ fn show(audit: Audit, receipt: Id<Receipt>) {
     for line in wording.reach_lines(audit.week, finding, audit.top_speed) { say("    {line}") }
   }
 
-  for line in wording.remark_lines(audit.remarks.get(receipt)) { say("  {line}") }
+  for line in wording.remark_lines(audit.remarks.get(receipt), receipts.at(receipt)) {
+    say("  {line}")
+  }
+
   say("  Proposed: {describe_match(audit.week, proposal(audit, receipt), receipt)}")
 }
 
@@ -250,13 +253,11 @@ fn skip(edit audit: Audit, edit file: WorkFile?) {
 fn write_remark(edit audit: Audit, edit file: WorkFile?, name: Text?) {
   receipt = if name is some(wanted) { receipt_named(audit, wanted) } else { current_receipt(audit) }
   about = describe_receipt(audit.week, receipt)
-  remark = remarks.write(about, audit.remarks.get(receipt) else "") else return
-  audit.set_remark(receipt, remark)
-  if edit file is some(open) {
-    open.add(:remarked(audit.week.receipts.at(receipt).name, remark))
-  }
-
-  say("{if remark.is_empty() { "There's no remark" } else { "The remark is kept" }} on {about}.")
+  text = remarks.write(about, audit.remarks.get(receipt)?.text else "") else return
+  written_on = audit.week.receipts.at(receipt)
+  audit.set_remark(receipt, Remark { text, written_on })
+  if edit file is some(open) { open.add(:remarked_on(written_on, text)) }
+  say("{if text.is_empty() { "There's no remark" } else { "The remark is kept" }} on {about}.")
 }
 
 fn undo(edit audit: Audit, edit file: WorkFile?, name: Text?) {

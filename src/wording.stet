@@ -3,6 +3,7 @@
 import idmap { Id }
 import printf { replace_control_chars }
 import time
+import ./audit { Remark }
 import ./decisions { SetAside }
 import ./findings { Finding, Gap }
 import ./fit
@@ -113,8 +114,15 @@ pub fn describe_set_aside(aside: SetAside) -> Text {
   replace_control_chars("{made.receipt.name} was {outcome}{answer}: {aside.reason.message}")
 }
 
-// Every line is marked, so that a remark can't pass for part of the report.
-pub fn remark_lines(remark: Text?) -> List<Text> {
-  text = remark else return []
-  text.lines().map(line => "Remark: {replace_control_chars(line.replace("\t", " "))}".trim_end())
+// Every line has a label, so that a remark can't pass for part of the report.
+pub fn remark_lines(remark: Remark?, receipt: Receipt) -> List<Text> {
+  written = remark else return []
+  label = if written.is_outdated(receipt) {
+    "Remark (the receipt has since changed)"
+  } else {
+    "Remark"
+  }
+
+  written.text.lines()
+    .map(line => "{label}: {replace_control_chars(line.replace("\t", " "))}".trim_end())
 }

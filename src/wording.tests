@@ -26,3 +26,15 @@ test "an export can't add a line or control the terminal" {
   expect describe_receipt(loaded, loaded.receipts.id_at(0))
     == "R1 toll, Mon 2027-01-04 07:40, a\u{fffd}\u{fffd}[2Jb"
 }
+
+test "every line of a remark is marked once its receipt has changed" {
+  was = sample_week().receipts.values[0]
+  remark = Remark { text: "lent card\n\nto Lee", written_on: was }
+  expect remark_lines(remark, Receipt { ..was, place: "DIXON  IL" })
+    == ["Remark: lent card", "Remark:", "Remark: to Lee"]
+  expect remark_lines(remark, Receipt { ..was, place: "Dixon" }) == [
+    "Remark (the receipt has since changed): lent card",
+    "Remark (the receipt has since changed):",
+    "Remark (the receipt has since changed): to Lee",
+  ]
+}

@@ -2,7 +2,7 @@
 // doesn't depend on which exports are open.
 import bytes { Bytes }
 import idmap { Id }
-import ./audit { Audit }
+import ./audit { Audit, Remark }
 import ./decisions {
   Decision, Index, SetAside, first_reason, has_distinct_names, is_same_match, judge,
 }
@@ -10,19 +10,21 @@ import ./names { as_seen }
 import ./travel { Mph }
 import ./week { Receipt, Week }
 
-// What one command did. An empty remark removes the one that was there.
+// What one command did. An empty remark removes the one that was there. Only older files have
+// `remarked`, which knows no more of its receipt than the name.
 pub type Change =
   | decided(Decision)
   | undone(receipt: Text)
   | remarked(receipt: Text, remark: Text)
   | skipped(receipt: Text)
+  | remarked_on(receipt: Receipt, remark: Text)
 
 pub Change is Bytes { is_saved = true }
 
 // The decisions and the skips are in the order that they were made.
 pub type Work {
   pub readonly decisions: Map<Text, Decision> = Map(),
-  pub readonly remarks: Map<Text, Text> = Map(),
+  pub readonly remarks: Map<Text, Remark> = Map(),
   pub readonly skips: List<Text> = [],
 }
   claim every name, saved in @decisions { name == as_seen(saved.receipt.name) }
@@ -42,10 +44,14 @@ pub fn Work.apply(edit self, change: Change) {
   }
 
   claim every name: Text {
-    if change is :remarked(receipt, remark) and as_seen(receipt) == name {
-      @remarks.get(name) == remark
-    } else {
-      @remarks.get(name) == (old @remarks).get(name)
+    match change {
+      :remarked_on(receipt, text) if as_seen(receipt.name) == name => {
+        @remarks.get(name) is some(saved) and identical(saved, Remark { text, written_on: receipt })
+      }
+      :remarked(receipt, text) if as_seen(receipt) == name => {
+        @remarks.get(name) is some(saved) and identical(saved, Remark { text, written_on: none })
+      }
+      else => identical(@remarks.get(name), (old @remarks).get(name))
     }
   }
 
@@ -56,7 +62,11 @@ pub fn Work.apply(edit self, change: Change) {
       @decisions[name] = decision
     }
     :undone(receipt) => @forget(as_seen(receipt))
-    :remarked(receipt, remark) => @remarks[as_seen(receipt)] = remark
+    :remarked_on(receipt, text) => @remarks[as_seen(receipt.name)] = Remark {
+      text,
+      written_on: receipt,
+    }
+    :remarked(receipt, text) => @remarks[as_seen(receipt)] = Remark { text, written_on: none }
     :skipped(receipt) => @skips.push(as_seen(receipt))
   }
 }

@@ -64,7 +64,7 @@ test "deciding the receipt again replaces it, even if that's undone" {
 test "a remark stays with its receipt's number" {
   work = work_of([:remarked("R1", "first"), :remarked("R2", "second"), :remarked("R2", "")])
   changed = exports.read_week(sample_log, sample_receipts.replace("R1,toll", "R1\u{200b},fuel"))
-  expect work.resume(changed, 65).remarks.values() == ["first"]
+  expect work.resume(changed, 65).remarks.values().map(remark => remark.text) == ["first"]
   expect work.resume(without_r1(), 65).remarks.is_empty()
 }
 

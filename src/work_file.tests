@@ -92,7 +92,7 @@ test "a save that fills the disk loses only its own change" {
   expect keep([:remarked("R2", "long ".repeat(2000))]) fails NotSaved { .. }
   Fs.free_bytes = 1_000_000
   keep([:remarked("R3", "third")])
-  expect kept().remarks.values() == ["first", "third"]
+  expect kept().remarks.values().map(remark => remark.text) == ["first", "third"]
 }
 
 test "a save fails if another program has taken the file away, or written over it" {
