@@ -769,6 +769,27 @@ test "nor do they hide an entry" with scenarios {
   })
 }
 
+// ## The terminal's menu
+
+// Runs a log with four hours for each of these names, and one receipt from the last of them.
+fn with_entries(names: [Text], scene: fn()) {
+  times = List.filled_by(names.size + 1, at => drawn.stamp(Moment.epoch() + 4h * at, 0))
+  entries = List.filled_by(names.size, at => {
+    "Dana Ruiz,{names[at]},on_duty,{times[at]},{times[at + 1]},Omaha NE,41.257,-95.935"
+  })
+
+  receipt = "Dana Ruiz,R1,fuel,{times[names.size - 1]},Omaha NE,41.257,-95.935"
+  with_rows(entries.join("\n"), receipt, scene)
+}
+
+fn with_42_entries(scene: fn()) { with_entries(List.filled_by(42, at => "E{at + 1}"), scene) }
+
+test "typing E2 in the menu chooses E2, and not E29" with scenarios {
+  with_42_entries(() => {
+    expect answer_at("xterm", "p;E2").stdout == answer("p E2").stdout
+  })
+}
+
 // ## Skipping
 
 // Runs the sample's log, and just these of its receipts.
