@@ -790,6 +790,73 @@ test "typing E2 in the menu chooses E2, and not E29" with scenarios {
   })
 }
 
+// Names that begin one another, differ only in case or spacing, or are in every line of the menu.
+table Confusing | written: Str | typed: Str {
+  short         | "E2"         | "E2"
+  longer        | "E29"        | "E29 "
+  lower_case    | "e2"         | "e2"
+  two_words     | "E\u{a0}2"   | " E  2"
+  hidden        | "E21"        | "E2\u{200b}1"
+  accented      | "E\u{301}2"  | "É2"
+  digit         | "1"          | "1"
+  place         | "NE"         | "NE"
+  status        | "E2 on duty" | "E2 on duty"
+}
+
+test "whatever the entries are called, typing a name in the menu does what pick does with it" (
+  drawn_names: List<Confusing>,
+  wanted: Confusing,
+  has_moved_cursor: Bool,
+) with scenarios {
+  names: List<Text> = Set.of(drawn_names + [wanted]).map(name => name.written)
+  keys = "{if has_moved_cursor { "\u{1b}[B" } else { "" }}{wanted.typed}"
+  with_entries(names, () => {
+    expect answer_at("xterm", "p;{keys}").stdout == answer("p {wanted.typed}").stdout
+  })
+}
+
+test "the menu can be searched, and moved through by its keys" with scenarios {
+  (up, down, page_up, page_down) = ("\u{1b}[A", "\u{1b}[B", "\u{1b}[5~", "\u{1b}[6~")
+  (keys, chosen) = each<(Text, Str)>(
+    ("", "E42"),
+    ("{down}{down}{up}", "E41"),
+    ("\u{e}\u{e}\u{10}", "E41"),  // Ctrl-N and Ctrl-P
+    ("{up}", "E1"),
+    ("{up}{down}", "E42"),
+    ("{page_down}", "E33"),
+    ("{page_down}{page_up}", "E42"),
+    ("e2", "E29"),
+    ("Sat{down}", "E16"),
+    ("{down}Sat", "E17"),
+    ("E2\u{7f}\u{7f}", "E42"),
+    ("zzz\r\u{7f}\u{7f}\u{7f}{down}", "E41"),
+  )
+  with_42_entries(() => {
+    expect answer_at("xterm", "p;{keys}").stdout == answer("p {chosen}").stdout
+  })
+}
+
+test "Esc, Ctrl-C and Ctrl-D leave the menu, and choose nothing" with scenarios {
+  keys = "{each("", "E2")}{each("\u{1b}", ctrl_c, ctrl_d)}"
+  with_42_entries(() => {
+    console = start_at_terminal()
+    press(console, "p\r", "42/42")
+    console.type_text(keys)
+    type_lines(console, "x;done")
+    expect console.wait_for_exit(1s) == 0 and console.stdout() == answer("x").stdout
+  })
+}
+
+test "a name can be typed ahead of the menu, but a stray Enter chooses nothing" with scenarios {
+  with_42_entries(() => {
+    console = start_at_terminal()
+    press(console, "p\r\r", "42/42")
+    press(console, "E41\ru\rp\rE40\r", "R1 is matched to E40.")
+    expect screen(console).contains("Entry E41 on duty")
+    expect not console.terminal_output().contains("matched to E42")
+  })
+}
+
 // ## Skipping
 
 // Runs the sample's log, and just these of its receipts.
