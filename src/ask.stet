@@ -8,6 +8,7 @@ import system
 import tasks
 import terminal { NoTerminal }
 import extra/prompt
+import ./menu
 
 // The failure when no more answers can come.
 pub data InputEnded {}
@@ -64,11 +65,12 @@ pub fn line(question: Str) -> Text? {
   }
 }
 
-// Returns the position of the choice.
-pub fn choose(question: Str, choices: [Text]) -> Size? {
-  var menu = prompt.Menu.new(question, choices)
+// Returns the position of the choice. Each has a name, by which a terminal's menu can find it.
+pub fn choose(question: Str, choices: [Text], names: [Text]) -> Size? {
+  require names.size == choices.size
+
   at_terminal(screen => with screen_io.ScreenIo = screen {
-    menu.select() catch Interrupted {} { none }
+    menu.select(question, choices, names)
   }) catch NoTerminal {} {
     plain_choose(question, choices)
   }

@@ -179,7 +179,8 @@ fn pick_entry(audit: Audit, receipt: Id<Receipt>, name: Text?) -> Id<Entry>? {
       else fail Refusal { message: "There's no entry {wanted}." }
   }
 
-  entries[try ask.choose("Entry", entries.map(id => describe_match(audit.week, id, receipt)))]
+  choices = entries.map(id => describe_match(audit.week, id, receipt))
+  entries[try ask.choose("Entry", choices, entries.map(id => audit.week.entries.at(id).name))]
 }
 
 // The receipt stays open if the auditor backs out of the question about its flag.
