@@ -194,6 +194,15 @@ test "with no editor, a remark is typed, and it outlasts an undo" with scenarios
   })
 }
 
+test "a piped remark is the next line, even with an editor set" with scenarios {
+  with_sample(() => {
+    Exec.register("sh", Script {})
+    result = run_command("EDITOR=vi {sample}", input: "r\na\nx\n")
+    expect outcome(result) == "R1 R2 R3 R4 R5 R6"
+    expect result.stdout.contains("Dixon IL\n    Remark: a\n")
+  })
+}
+
 test "an entry or a receipt can be named by typing what's shown" with scenarios {
   name = look_alike()
   (log, receipts) = (sample_log.replace("E3", name), sample_receipts.replace("R1", name))

@@ -77,3 +77,9 @@ for reader in 'dd bs=1 count=1' 'head -n 1' cat; do
     done
   done
 done
+
+# With no terminal, as under cron, no editor writes on the report.
+echo 'echo SCREEN' > noisy
+printf 'r\na\n' | EDITOR='sh noisy' setsid -w "$PROGRAM" "$sample/log.csv" "$sample/receipts.csv" \
+  --top-speed 65 > out 2> err
+expect_count 0 out SCREEN
