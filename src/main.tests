@@ -265,19 +265,28 @@ fn with_week(sketch: Sketch, scene: fn()) {
   scenarios.run(main, autostart: false, files: files, scene)
 }
 
-test "for any week and any answers, the dialogue and the report are the model's" (
+table Editor | variables: Str {
+  unset      | ""
+  editor     | "EDITOR=vi"
+  visual     | "VISUAL=vi EDITOR=ed"
+}
+
+test "for any week, answers and editor, the dialogue and the report are the model's" (
   sketch: Sketch,
   top_speed: Mph,
   careful: List<Action>,
   careless: List<Action>,
   unread: List<Typed>,
+  editor: Editor,
 ) with scenarios {
   actions = model.without_mistakes(sketch, top_speed, careful) + careless
   expected = model.play(sketch, top_speed, actions, :pipe)
   is_cut_short = expected.unusable_line is not none
   input = expected.typed.join("") + if is_cut_short { as_input(unread) } else { "" }
   with_week(sketch, () => {
-    result = run_command("log.csv receipts.csv --top-speed {top_speed}", input: input)
+    Exec.register("sh", Script { steps: [:stdout("the editor's screen")] })
+    result =
+      run_command("{editor.variables} log.csv receipts.csv --top-speed {top_speed}", input: input)
     expect result.exit_code == if is_cut_short { 1 } else { 0 }
     expect blamed_line(result) == expected.unusable_line
     expect model.about_the_week(result.stderr) == expected.shown

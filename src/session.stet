@@ -2,6 +2,7 @@
 import idmap { Id }
 import io
 import printf { replace_control_chars }
+import user
 import ./ask { InputEnded, say }
 import ./audit { Audit, Remark, Review }
 import ./commands { Command }
@@ -25,6 +26,9 @@ pub fn run(edit audit: Audit, edit file: WorkFile?) {
 
   // Whatever is piped after a line that can't be used is never read, so it can't change the report.
   claim before io.read_stdin_line(_) { ask.stop_if_piped never failed }
+
+  // Piped answers never meet an editor, so it can't matter to them which one is set.
+  claim before user.any_editor(_, _, _) { Terminal.is_terminal(:input) returned true }
 
   // A save that fails always breaks off the session.
   claim WorkFile.add never failed or fails NotSaved

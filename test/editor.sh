@@ -83,3 +83,15 @@ echo 'echo SCREEN' > noisy
 printf 'r\na\n' | EDITOR='sh noisy' setsid -w "$PROGRAM" "$sample/log.csv" "$sample/receipts.csv" \
   --top-speed 65 > out 2> err
 expect_count 0 out SCREEN
+
+# Nor does one at a terminal, even if that isn't the program's controlling terminal, as under su -c.
+export sample
+for launcher in '' 'setsid -w'; do
+  for term in dumb xterm; do
+    printf 'r\ndone\ny\n' | TERM=$term EDITOR='sh noisy' SHELL=/bin/sh script -qec \
+      "$launcher"' "$PROGRAM" "$sample/log.csv" "$sample/receipts.csv" --top-speed 65 > out' \
+      /dev/null > screen
+    expect_count 0 out SCREEN
+    expect_count 1 screen SCREEN
+  done
+done
