@@ -20,6 +20,7 @@ None.
 14. A skip changes no pair, no answer to a flag and no remark.
 15. Skipping again and again brings up every open receipt before any comes up twice.
 16. A remark is marked exactly while its receipt differs from the one that it was written on, unless it's from an older work file, which didn't record that.
+17. The same piped answers give the same report, whatever editor is set, and nothing that an editor prints reaches the report.
 
 ## Other rules
 - A finding's second gap has a line of figures, at the prompt and in the report, exactly if it's out of reach.
@@ -33,7 +34,7 @@ None.
 - The prompt shows the earliest open receipt that has never been skipped, or else the open one whose last skip was longest ago. Deciding a receipt, or undoing that, doesn't change whether or when it was skipped.
 - A receipt that's still open at the end, skipped or not, is listed as unexplained, and marked as not reviewed. `done` asks first, and Ctrl-D or the end of piped answers doesn't.
 - Ctrl-D at a yes-or-no question backs out of it, as Ctrl-C does, and the receipt stays open. But at a terminal that can't draw prompts it ends the answers. If the answers end, a piped one can't be used, or a signal comes, at the question about a flag, the decision is kept and the flag is marked as not reviewed.
-- A blank line can always be used: it leaves the menu, and a command or a yes or no is asked for again. An editor that fails doesn't end a piped session either, since it shifts no answer.
+- A blank line can always be used: it leaves the menu, and a command or a yes or no is asked for again.
 - Ctrl-C ends the session, with its report, if the answers are piped or it falls between two questions.
 - A session is only saved with `--work FILE`. Each decision, undo, remark and skip is in FILE before the next command is read or the report is printed. So is a decision whose flag was left unanswered, and the flag isn't asked about again unless it's undone.
 - A save that fails breaks off the session, and the report has that last command. It also fails if FILE has been removed, replaced or written over since the session began. If a piped answer to a flag can't be used, and saving its decision fails too, only the save is reported.
@@ -50,4 +51,4 @@ None.
 - A header that runs over several lines is also refused, whatever commas its cells hold, if its later lines have a time with its UTC offset and enough commas to be a row. Stray quotes have then made headings of a row, which rule 1 doesn't allow.
 - All times are shown at the UTC offset of the log's first row. Times and gaps are shown rounded down to the second, and judged to the microsecond.
 - The top speed is a whole number of miles an hour.
-- With no editor set, a remark is typed on one line. With one set, a piped `remark` opens it, and it gets none of the piped answers, so the next line is a command again. An empty remark removes the old one.
+- At a terminal with no editor set, a remark is typed on one line. An empty remark removes the old one.

@@ -427,7 +427,7 @@ test "wherever a signal finds the session, the report has the work so far" with 
   signal: SignalKind = each(:term, :hup, :int)
 
   // Ctrl-C belongs to an editor that's open, and only backs out of a plain terminal's question.
-  if signal is :int and (editor != "" or term == "dumb") { return }
+  if signal is :int and has_terminal and (editor != "" or term == "dumb") { return }
   with_sample(() => {
     Exec.register("sh", Script { steps: [:sleep(1h)] })
     arguments = "TERM={term} {editor} {sample}"

@@ -1,18 +1,17 @@
-// Has the auditor write a remark in their own editor.
-import exec { Exec }
+// Has the auditor write a remark, in their own editor if they're at a terminal.
 import io
-import net { Net }
+import system { Setting }
 import terminal { NoTerminal }
 import unicode
 import user
 import ./ask
-import ./piped { PipedAnswers }
 
 const instructions =
   "# Write your remark above, or leave it empty for none. These two lines are left out."
 
 // Returns the new remark, which may be empty, or none if the old one should be kept.
 pub fn write(about: Str, remark: Str) -> Text? {
+  if not Terminal.is_terminal(:input) { return read_one_line() }
   reminders: List<Text> = ["# {about}", instructions]
   edited = open_editor("{remark}\n\n{reminders.join("\n")}\n") catch e {
     ask.say("The remark is unchanged: {e}")
@@ -23,7 +22,7 @@ pub fn write(about: Str, remark: Str) -> Text? {
     :saved(text) => without(reminders, text)
     :no_editor => {
       ask.say("Neither VISUAL nor EDITOR is set, so type the remark on one line.")
-      without([], try ask.line("Remark (or nothing for none)"))
+      read_one_line()
     }
     :failed(_) => {
       ask.say("The editor failed, so the remark is unchanged.")
@@ -36,23 +35,28 @@ pub fn write(about: Str, remark: Str) -> Text? {
   }
 }
 
-// The editor inherits standard input, and would take piped answers for keystrokes. So this moves
-// them to a descriptor of our own. It returns none if the input is a terminal, or isn't a stream.
-pub fn hide_answers_from_editor() -> PipedAnswers? {
-  if Terminal.is_terminal(:input) { return none }
-  :ok(stream) = Exec.standard_stream(:input) else return none
-  :ok(inherited) = Exec.standard_stream(:input) else return none
-  Net.close(inherited)  // This puts /dev/null in standard input's place.
-  PipedAnswers { stream }
-}
+fn read_one_line() -> Text? { without([], try ask.line("Remark (or nothing for none)")) }
 
 // Standard output may be the report's file, and the editor mustn't draw its screen there.
 fn open_editor(text: Str) -> user.EditResult {
   terminal.take_over_output(
     () => user.any_editor(text, io.temp_folder(), ".txt")
   ) catch NoTerminal {} {
-    user.any_editor(text, io.temp_folder(), ".txt")
+    with Env = RedirectedEditor {} { user.any_editor(text, io.temp_folder(), ".txt") }
   }
+}
+
+// Without a controlling terminal, as under `su -c`, there's no /dev/tty to take over. The editor's
+// command is run by sh, so this has that send its output to the terminal on standard input.
+type RedirectedEditor {}
+
+RedirectedEditor is Env {
+  fn get(self, name: Literal) -> Setting? {
+    value = try Env.get(name)
+    if name is "VISUAL" | "EDITOR" and not value.is_blank() { "exec >&0; {value}" } else { value }
+  }
+
+  forward get_hidden, get_any, args, names
 }
 
 // Only our own lines are dropped, since the auditor's may begin with # too.

@@ -37,10 +37,7 @@ pub fn run(edit audit: Audit, edit file: WorkFile?) {
     "Auditing {replace_control_chars(audit.week.driver)} at a top speed of {audit.top_speed} mph."
   )
   say("Times are {describe_zone(audit.week)}. Type ? for help.")
-  {
-    answers = remarks.hide_answers_from_editor() else return converse(edit audit, edit file)
-    with Stdin = answers { converse(edit audit, edit file) }
-  } catch InputEnded {} {}
+  converse(edit audit, edit file) catch InputEnded {} {}
 }
 
 fn converse(edit audit: Audit, edit file: WorkFile?) {

@@ -4,11 +4,15 @@ set -eu
 sample=$(dirname "$0")/../sample
 unset VISUAL
 mkdir drafts
+export sample TERM=dumb TMPDIR="$PWD/drafts"
 
-# Runs the sample week with this editor and these answers.
+# Runs the sample week at a terminal, with this editor and these answers. The report goes to the file
+# out, and the screen to err. A third argument is a command to start the program with.
 audit() {
-  printf "$2" | EDITOR=$1 TMPDIR=$PWD/drafts \
-    "$PROGRAM" "$sample/log.csv" "$sample/receipts.csv" --top-speed 65 > out 2> err
+  printf "$2done\ny\n" | EDITOR=$1 SHELL=/bin/sh script -qec \
+    "${3-}"' "$PROGRAM" "$sample/log.csv" "$sample/receipts.csv" --top-speed 65 > out' /dev/null |
+    tr -d '\r' > err
+  grep -q '^Findings' out
 }
 
 expect_count() {
@@ -49,49 +53,41 @@ sed -n '/^  R3 /,/^  R4 /p' out | sed '1d;$d' > remark
 printf '    Remark: lent card\n    Remark:\n    Remark: Findings (0)\n' | cmp - remark
 expect_count 3 out 'Remark'
 
-# An editor reads keys from its input, but the answers that follow aren't meant for it.
-echo 'cat > keys' > greedy
-audit 'sh greedy' 'a\nr\na\na\na\na\ny\nx\ndone\n'
-expect_count 1 out 'Matched pairs (5)'
-expect_count 1 out 'falsification: confirmed'
+# What an editor prints goes to the terminal, even if that isn't the program's controlling terminal.
+echo 'echo SCREEN; echo written > "$1"' > noisy
+for launcher in '' 'setsid -w'; do
+  for TERM in dumb xterm; do
+    audit 'sh noisy' 'r\n' "$launcher"
+    expect_count 0 out SCREEN
+    expect_count 1 err SCREEN
+    expect_count 1 out 'Remark: written'
 
-# Wherever a remark comes, however much the editor reads and however the answers arrive, the editor
-# gets none of them, and the report is the one that there would have been without it.
-printf 'a\np\n2\nx\nundo\na\na\na\ny\ndone\ny\n' > plain
-audit true "$(cat plain)"
-mv out expected
-reconcile() { "$PROGRAM" "$sample/log.csv" "$sample/receipts.csv" --top-speed 65 > out 2> err; }
-export EDITOR='sh reader' TMPDIR="$PWD/drafts"
-for reader in 'dd bs=1 count=1' 'head -n 1' cat; do
-  echo "$reader > keys" > reader
-  for line in 1 2 4 5 8 10; do
-    awk -v at="$line" 'NR == at { print "remark" } { print }' plain > answers
-    for source in file pipe slow_pipe; do
-      rm keys
-      case $source in
-        file) reconcile < answers ;;
-        pipe) cat answers | reconcile ;;
-        slow_pipe) { head -n "$line" answers; sleep 0.1; tail -n "+$((line + 1))" answers; } | reconcile ;;
-      esac
-      cmp /dev/null keys && cmp expected out || { echo "$reader, line $line, $source"; exit 1; }
-    done
+    audit '' 'r\ntyped\n' "$launcher"
+    expect_count 1 out 'Remark: typed'
   done
 done
 
-# With no terminal, as under cron, no editor writes on the report.
-echo 'echo SCREEN' > noisy
-printf 'r\na\n' | EDITOR='sh noisy' setsid -w "$PROGRAM" "$sample/log.csv" "$sample/receipts.csv" \
-  --top-speed 65 > out 2> err
-expect_count 0 out SCREEN
+# Wherever a remark comes in piped answers, and however they arrive, no editor is opened, and the
+# report is the one that there would be with none set. As under cron, there's no terminal.
+printf 'a\np\n2\nx\nundo\na\na\na\ny\ndone\ny\n' > plain
+echo 'touch opened; echo SCREEN; cat' > greedy
+reconcile() {
+  EDITOR=$1 setsid -w "$PROGRAM" "$sample/log.csv" "$sample/receipts.csv" --top-speed 65 > out 2> err
+}
 
-# Nor does one at a terminal, even if that isn't the program's controlling terminal, as under su -c.
-export sample
-for launcher in '' 'setsid -w'; do
-  for term in dumb xterm; do
-    printf 'r\ndone\ny\n' | TERM=$term EDITOR='sh noisy' SHELL=/bin/sh script -qec \
-      "$launcher"' "$PROGRAM" "$sample/log.csv" "$sample/receipts.csv" --top-speed 65 > out' \
-      /dev/null > screen
-    expect_count 0 out SCREEN
-    expect_count 1 screen SCREEN
+for line in 1 2 4 5 8 10; do
+  awk -v at="$line" 'NR == at { print "remark"; print "undo" } { print }' plain > answers
+  reconcile '' < answers
+  grep -q 'Remark: undo' out
+  mv out expected
+  for source in file pipe slow_pipe; do
+    case $source in
+      file) reconcile 'sh greedy' < answers ;;
+      pipe) cat answers | reconcile 'sh greedy' ;;
+      slow_pipe)
+        { head -n "$line" answers; sleep 0.1; tail -n "+$((line + 1))" answers; } | reconcile 'sh greedy'
+        ;;
+    esac
+    [ ! -e opened ] && cmp expected out || { echo "line $line, $source"; exit 1; }
   done
 done

@@ -2,9 +2,6 @@
 # Tries --work with real locks, kills and failing writes.
 set -eu
 sample=$(dirname "$0")/../sample
-unset VISUAL EDITOR
-mkdir drafts
-export TMPDIR="$PWD/drafts"
 
 # Becomes a sitting on the sample week, with this work file.
 sitting() { exec "$PROGRAM" "$sample/log.csv" "$sample/receipts.csv" --top-speed 65 --work "$1"; }
@@ -18,18 +15,20 @@ expect_sitting() {
   [ "$code" != 2 ] || [ ! -s out ]
 }
 
-wait_for_file() {
-  for _ in $(seq 300); do [ ! -e "$1" ] || return 0; sleep 0.1; done
-  echo "$1 never appeared"
+wait_for_text() {
+  for _ in $(seq 300); do ! grep -qsF -- "$2" "$1" || return 0; sleep 0.1; done
+  echo "'$2' never appeared in $1"
   exit 1
 }
 
-# This editor keeps the session waiting, and dies with it.
-echo 'touch editing; exec sleep 30' > slow
+# The session waits for its remark for as long as this script holds the pipe open.
 printf 'a\nx\nr\n' > answers
-(export EDITOR='sh slow'; sitting week.work) < answers > /dev/null 2>&1 &
+mkfifo typed
+(sitting week.work) < typed > /dev/null 2> dialogue &
 running=$!
-wait_for_file editing
+exec 3> typed
+cat answers >&3
+wait_for_text dialogue 'Remark (or nothing for none)>'
 
 # A running session holds its file under every name.
 cp week.work before
