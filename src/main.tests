@@ -787,6 +787,103 @@ test "nor do they hide an entry" with scenarios {
   })
 }
 
+// ## How names and places are printed
+
+const wrapped_receipts = """
+  driver,receipt,kind,time,place,latitude,longitude,notes
+  Dana Ruiz,R2,fuel,2027-01-04T09:25:00-06:00,Walcott IA,41.621,-90.776,"diesel, DEF, oil, coffee, water, gloves, straps, wipers, soap"
+  Dana Ruiz,R4,fuel,2027-01-04T16:30:00-06:00,"Pilot, 12 Main St\r
+  Gretna, NE
+  ",41.090,-96.250,"diesel, DEF, oil, coffee, water"
+  Dana Ruiz,R5,fuel,2027-01-04T22:15:00-06:00, Kearney \t NE,40.670,-99.084,
+
+  """
+
+test "an address of several lines is printed on one, unless its row has too many commas"
+    with scenarios {
+  with_sample(() => {
+    write_file(
+      "log.csv",
+      sample_log.replace("21:00:00-06:00,Omaha NE", "21:00:00-06:00,\"Sapp Bros\nOmaha NE\""),
+    )
+    write_file("receipts.csv", wrapped_receipts)
+    expect answer("a;a;a;y;done").stdout == """
+      Receipt audit for Dana Ruiz
+      Top speed 65 mph. Times are UTC-06:00.
+
+      Matched pairs (3)
+        R2 fuel, Mon 2027-01-04 09:25, Walcott IA
+          -> E3 on duty, Mon 2027-01-04 09:15 to 09:45, Walcott IA (fits)
+        R4 fuel, Mon 2027-01-04 16:30, Pilot, 12 Main St Gretna, NE
+          -> E5 off duty, Mon 2027-01-04 15:00 to 21:00, Sapp Bros Omaha NE (20 miles off)
+        R5 fuel, Mon 2027-01-04 22:15, Kearney NE
+          -> E6 sleeper, Mon 2027-01-04 21:00 to Tue 2027-01-05 05:00, Omaha NE (169 miles off)
+
+      Unexplained receipts (0)
+
+      Findings (2)
+        Possible falsification: confirmed by the auditor
+          Receipt R5 fuel, Mon 2027-01-04 22:15, Kearney NE
+          Entry E6 sleeper, Mon 2027-01-04 21:00 to Tue 2027-01-05 05:00, Omaha NE
+          169 miles from the logged location, 1 h 15 min after it was logged; 65 mph covers 81 miles
+        Note: off duty, but within reach
+          Receipt R4 fuel, Mon 2027-01-04 16:30, Pilot, 12 Main St Gretna, NE
+          Entry E5 off duty, Mon 2027-01-04 15:00 to 21:00, Sapp Bros Omaha NE
+          20 miles from the logged location, 1 h 30 min after it was logged; 65 mph covers 97 miles
+
+      """
+
+    write_file("receipts.csv", wrapped_receipts.replace("water\"", "water, gloves\""))
+    expect run_command(sample) == CommandResult {
+      exit_code: 2,
+      stderr: "reconcile: receipts.csv: line 3: a quote joins this line to later rows\n",
+    }
+  })
+}
+
+test "direction marks aren't printed, and don't make another driver or name" with scenarios {
+  entries = sample_log.lines()[1..].join("\n").replace("E6", "\u{2066}E6\u{2069}")
+  receipts = """
+    Dana Ruiz\u{200e},R4,fuel,2027-01-04T16:30:00-06:00,\u{202a}Gretna NE\u{202c},41.090,-96.250
+    Dana Ruiz,R5\u{200f},fuel,2027-01-04T22:15:00-06:00,Kearney NE\u{200e},40.670,-99.084
+    """
+  with_rows(entries, receipts, () => {
+    expect answer("a;x;n;u R5;p E6;y;done").stdout == """
+      Receipt audit for Dana Ruiz
+      Top speed 65 mph. Times are UTC-06:00.
+
+      Matched pairs (2)
+        R4 fuel, Mon 2027-01-04 16:30, Gretna NE
+          -> E5 off duty, Mon 2027-01-04 15:00 to 21:00, Omaha NE (20 miles off)
+        R5 fuel, Mon 2027-01-04 22:15, Kearney NE
+          -> E6 sleeper, Mon 2027-01-04 21:00 to Tue 2027-01-05 05:00, Omaha NE (169 miles off)
+
+      Unexplained receipts (0)
+
+      Findings (2)
+        Possible falsification: confirmed by the auditor
+          Receipt R5 fuel, Mon 2027-01-04 22:15, Kearney NE
+          Entry E6 sleeper, Mon 2027-01-04 21:00 to Tue 2027-01-05 05:00, Omaha NE
+          169 miles from the logged location, 1 h 15 min after it was logged; 65 mph covers 81 miles
+        Note: off duty, but within reach
+          Receipt R4 fuel, Mon 2027-01-04 16:30, Gretna NE
+          Entry E5 off duty, Mon 2027-01-04 15:00 to 21:00, Omaha NE
+          20 miles from the logged location, 1 h 30 min after it was logged; 65 mph covers 97 miles
+
+      """
+  })
+}
+
+test "a direction mark doesn't let R5 be listed twice" with scenarios {
+  with_sample(() => {
+    write_file("receipts.csv", sample_receipts.replace("R6", "R5\u{200e}"))
+    expect run_command(sample) == CommandResult {
+      exit_code: 2,
+      stderr: "reconcile: receipts.csv: line 7: R5 is listed twice\n",
+    }
+  })
+}
+
 // ## The terminal's menu
 
 // Runs a log with four hours for each of these names, and one receipt from the last of them.
@@ -1450,7 +1547,7 @@ test "a remark is marked while its number is another week's receipt" with scenar
       "again.csv",
       receipts.replace(
         "2027-01-04T22:15:00-06:00,Kearney NE,40.670",
-        "2027-01-05T04:15:00+00:00,Kearney NE,40.67",
+        "2027-01-05T04:15:00+00:00,\"Kearney\nNE\",40.67",
       ),
     )
 
