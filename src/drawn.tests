@@ -24,8 +24,9 @@ fn Span.duration(self) -> Duration {
 // An export with a row at 0,0 is refused.
 type KnownPosition = Position where it.latitude != 0.0 or it.longitude != 0.0
 
-// The pump is under a mile from the yard, the town is 6 miles north and the city is 69.
-type Site = yard | pump | town | city | other(Text, KnownPosition)
+// The pump is under a mile from the yard, the town is 6 miles north and the city is 69. The plaza
+// is in the town, and its address is untidy.
+type Site = yard | pump | town | city | plaza | other(Text, KnownPosition)
 
 fn Site.place(self) -> Text {
   match self {
@@ -33,6 +34,7 @@ fn Site.place(self) -> Text {
     :pump => ""
     :town => "Town, IL"
     :city => "The \"City\""
+    :plaza => "\n15010 S\tHwy  31 \u{200e}\r\n\u{202a}Town\u{a0}IL\u{202c}\u{7}\u{2028}"
     :other(place, _) => place.trim_chars(ascii_set(" \t"))
   }
 }
@@ -41,7 +43,7 @@ fn Site.position(self) -> Position {
   match self {
     :yard => Position { latitude: 40.0, longitude: -90.0 }
     :pump => Position { latitude: 40.003, longitude: -90.002 }
-    :town => Position { latitude: 40.1, longitude: -90.0 }
+    :town | :plaza => Position { latitude: 40.1, longitude: -90.0 }
     :city => Position { latitude: 41.0, longitude: -90.0 }
     :other(_, position) => position
   }

@@ -13,3 +13,6 @@ pub fn look_alike() -> Text {
   name = "R{each("é", "e\u{301}")}{each(" ", "\u{a0}", "\u{202f}")}1"
   if each(true, false) { "{unseen}{name}" } else { "{name}{unseen}" }
 }
+
+pub const direction_marks =
+  "\u{61c}\u{200e}\u{200f}\u{202a}\u{202b}\u{202c}\u{202d}\u{202e}\u{2066}\u{2067}\u{2068}\u{2069}"

@@ -1,5 +1,6 @@
 // These tests run the real main on a simulated machine.
 import codec
+import csv
 import exec { Script }
 import unix { SignalKind }
 import extra/tui
@@ -8,7 +9,7 @@ import server/scenarios {
   start_command, write_file,
 }
 import ./drawn { Correction, Sketch }
-import ./fixtures { look_alike, sample_log, sample_receipts }
+import ./fixtures { direction_marks, look_alike, sample_log, sample_receipts }
 import ./model { Action, Source, ctrl_c, ctrl_d }
 
 const sample = "log.csv receipts.csv --top-speed 65"
@@ -880,6 +881,71 @@ test "a direction mark doesn't let R5 be listed twice" with scenarios {
     expect run_command(sample) == CommandResult {
       exit_code: 2,
       stderr: "reconcile: receipts.csv: line 7: R5 is listed twice\n",
+    }
+  })
+}
+
+type Spot = start | middle | end | past_padding
+
+fn Spot.insert(self, mark: Str, name: Str) -> Text {
+  match self {
+    :start => "{mark}{name}"
+    :middle => "{name[..1]}{mark}{name[1..]}"
+    :end => "{name}{mark}"
+    :past_padding => "{mark} {name}\t{mark}"
+  }
+}
+
+// Puts the mark in the driver, the name and the place of each of an export's rows.
+fn Spot.mark_rows(self, mark: Str, export: Str) -> Text {
+  if mark.is_empty() { return export }
+  var rows = csv.rows(export, ',') catch e { panic("the export is valid CSV: {e}") }
+  for column in [0, 1, rows[0].size - 3] {
+    for line in 1..rows.size { rows[line][column] = @insert(mark, rows[line][column]) }
+  }
+
+  rows.map(cells => cells.join(",")).join("\n")
+}
+
+// Between them, these sittings print a name or a place in every way that there is. Each has what to
+// replace in the exports, and with what, and then a top speed and the answers.
+const telling_sittings: List<(Str, Str, Int, Str)> = [
+  ("R1", "R1", 10, "p;2;s;r R4;seen;p E4;x;y;a;n;u R3;u R3"),
+  ("R1", "R1", 10, "p E9"),
+  ("R1", "R7", 65, "u R9"),
+  ("R2", "R1", 65, ""),
+  ("Dana Ruiz,R2", "Lee Park,R2", 65, ""),
+  ("Dana Ruiz", "Lee Park", 65, ""),
+  ("on_duty,2027-01-04T09:15", "on_duty,2027-01-04T09:14", 65, ""),
+  ("on_duty,2027-01-04T09:15", "on_duty,2027-01-04T09:45", 65, ""),
+]
+
+// Plays those sittings on a new work file. The spot differs from one file or sitting to the next.
+fn play_marked(mark: Str, first_spot: Size, work: Str) -> List<CommandResult> {
+  List.filled_by(telling_sittings.size, at => {
+    (was, now, top_speed, lines) = telling_sittings[at]
+    spots = List.filled_by(3, file => Spot.all[(first_spot + at + file) % Spot.all.size])
+    write_file("log.csv", spots[0].mark_rows(mark, sample_log.replace(was, now)))
+    write_file("receipts.csv", spots[1].mark_rows(mark, sample_receipts.replace(was, now)))
+    typed = lines.split(';').map(line => match line.cut(' ') {
+      (verb, some(name)) => "{verb} {spots[2].insert(mark, name)}\n"
+      _ => "{line}\n"
+    })
+
+    arguments = "log.csv receipts.csv --top-speed {top_speed} --work {work}"
+    result = run_command(arguments, input: typed.join(""))
+    CommandResult { ..result, stderr: result.stderr.replace(work, "FILE") }
+  })
+}
+
+test "no direction mark in any name or place changes anything that's printed" with scenarios {
+  marks = direction_marks.char_list()
+  (mark, first_spot) = (marks[each(0..marks.size)], each(0..Spot.all.size))
+  with_sample(() => {
+    plain = play_marked("", first_spot, "plain.work")
+    expect plain.map(result => result.exit_code) == [1, 1, 1, 2, 2, 2, 2, 2]
+    for at, result in play_marked("{mark}", first_spot, "marked.work") {
+      expect result == plain[at]
     }
   })
 }

@@ -5,6 +5,7 @@
 import printf { replace_control_chars }
 import time
 import ./drawn { Sketch }
+import ./fixtures { direction_marks }
 import ./names { place_key }
 import ./travel { Mph, miles_between }
 import ./week { Entry, Receipt }
@@ -424,7 +425,16 @@ fn length(duration: Duration) -> Text {
 fn miles(count: i128) -> Text { "{count} mile{if count == 1 { "" } else { "s" }}" }
 
 fn place(name: Str) -> Text {
-  if name.is_empty() { "" } else { ", {replace_control_chars(name)}" }
+  var printed = "", separator = ", "
+  for char in name.chars {
+    if char.is_space() {
+      if not printed.is_empty() { separator = " " }
+    } else if not direction_marks.contains("{char}") {
+      printed += "{replace(edit separator, "")}{replace_control_chars("{char}")}"
+    }
+  }
+
+  printed
 }
 
 fn Model.receipt_text(self, receipt: Receipt) -> Text {
