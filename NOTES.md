@@ -47,7 +47,7 @@ None.
 - A skip stays with the receipt's number too, and keeps its place among the skips while the receipt is gone. Skipping a receipt doesn't replace a decision on it that's set aside.
 - An export is refused if it has another driver's rows, two names that would be printed the same, entries that overlap or one that has no length. So is a log with no entries, and a file whose first line isn't a full header, even if no rows follow. A log may have holes, and may be longer than a week.
 - Receipts are told apart by number alone, so two vendors' receipts with one number are refused.
-- Names are compared as they look, in the exports and at the prompt. Characters that can't be seen, the kind or number of spaces between words, and how an accent is encoded don't count. Case does, except in the driver's name, and so does a look-alike letter from another alphabet.
+- Names are compared as they look, in the exports and at the prompt. Characters that can't be seen, direction marks among them, the kind or number of spaces between words, and how an accent is encoded don't count. Case does, except in the driver's name, and so does a look-alike letter from another alphabet.
 - A header that runs over several lines is also refused, whatever commas its cells hold, if its later lines have a time with its UTC offset and enough commas to be a row. Stray quotes have then made headings of a row, which rule 1 doesn't allow.
 - All times are shown at the UTC offset of the log's first row. Times and gaps are shown rounded down to the second, and judged to the microsecond.
 - The top speed is a whole number of miles an hour.

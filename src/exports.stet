@@ -1,7 +1,7 @@
 // Reads a week from the carrier's two CSV exports.
 import csv
 import time
-import ./names { as_seen, driver_key }
+import ./names { as_seen, driver_key, unmarked }
 import ./travel { Latitude, Longitude, Position }
 import ./week { Entry, Receipt, ReceiptKind, Status, Week }
 
@@ -136,7 +136,9 @@ fn week_from(rows: [(Int, EntryRow)]) -> Week {
     invariant identical(loaded.entries.values, entries[..at])
 
     if not loaded.add_entry(entry) {
-      fail Mistake { message: "{entry.name} starts before {entries[at - 1].name} ends" }
+      fail Mistake {
+        message: "{unmarked(entry.name)} starts before {unmarked(entries[at - 1].name)} ends",
+      }
     }
   }
 
@@ -166,7 +168,7 @@ fn entries_from(rows: [(Int, EntryRow)], driver: Str) -> List<Entry> {
     (start, _) = read_time(line, "start", row.start)
     (end, _) = read_time(line, "end", row.end)
     if end <= start {
-      fail mistake(line, "{row.entry} doesn't end after it starts")
+      fail mistake(line, "{unmarked(row.entry)} doesn't end after it starts")
     }
 
     position = read_position(line, row.latitude, row.longitude)
@@ -311,7 +313,10 @@ fn joined_rows(line: Int) -> Mistake { mistake(line, "a quote joins this line to
 // Refuses another driver's row, and a name that a finding couldn't tell from an earlier row's.
 fn check_row(line: Int, driver: Str, expected_driver: Str, name: Str, edit names: Set<Text>) {
   if driver_key(driver) != driver_key(expected_driver) {
-    fail mistake(line, "this row is for {driver}, but the log is for {expected_driver}")
+    fail mistake(
+      line,
+      "this row is for {unmarked(driver)}, but the log is for {unmarked(expected_driver)}",
+    )
   }
 
   shown = as_seen(name)

@@ -241,7 +241,7 @@ test "names that look different are both kept, and one that can't be seen is bla
   other = each("Re 1", "ré 1", "Ré1", "Ré ¹")
   expect refusal(sample_log, sample_receipts.replace("R1", "Ré 1").replace("R2", other))
     == "accepted"
-  expect receipts_refusal("R2", each("\u{a0}", "\u{200b}"))
+  expect receipts_refusal("R2", each("\u{a0}", "\u{200b}", "\u{200e}"))
     == "receipts: line 3: receipt: can't be blank"
 }
 

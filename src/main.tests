@@ -972,16 +972,17 @@ test "typing E2 in the menu chooses E2, and not E29" with scenarios {
 }
 
 // Names that begin one another, differ only in case or spacing, or are in every line of the menu.
-table Confusing | written: Str | typed: Str {
-  short         | "E2"         | "E2"
-  longer        | "E29"        | "E29 "
-  lower_case    | "e2"         | "e2"
-  two_words     | "E\u{a0}2"   | " E  2"
-  hidden        | "E21"        | "E2\u{200b}1"
-  accented      | "E\u{301}2"  | "É2"
-  digit         | "1"          | "1"
-  place         | "NE"         | "NE"
-  status        | "E2 on duty" | "E2 on duty"
+table Confusing | written: Str          | typed: Str {
+  short         | "E2"                  | "E2"
+  longer        | "E29"                 | "E29 "
+  lower_case    | "e2"                  | "e2"
+  two_words     | "E\u{a0}2"            | " E  2"
+  hidden        | "E21"                 | "E2\u{200b}1"
+  marked        | "\u{2066}E22\u{2069}" | "E2\u{200f}2"
+  accented      | "E\u{301}2"           | "É2"
+  digit         | "1"                   | "1"
+  place         | "NE"                  | "NE"
+  status        | "E2 on duty"          | "E2 on duty"
 }
 
 test "whatever the entries are called, typing a name in the menu does what pick does with it" (

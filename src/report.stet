@@ -1,9 +1,9 @@
 // The report that ends an audit: the matched pairs, the unexplained receipts, the findings, any
 // receipts that the log doesn't cover and any decisions that are set aside.
 import idmap { Id }
-import printf { replace_control_chars }
 import ./audit { Audit }
 import ./findings { Finding, finding_for, is_from_off_duty_time, is_justified }
+import ./names { printed }
 import ./week { Entry, Receipt, Week }
 import ./wording { describe_entry, describe_match, describe_receipt, describe_zone }
 
@@ -95,7 +95,7 @@ fn uncovered_receipts(week: Week) -> List<Id<Receipt>> {
 
 pub fn render(audit: Audit) -> Text {
   report = compile(audit)
-  "Receipt audit for {replace_control_chars(audit.week.driver)}\n"
+  "Receipt audit for {printed(audit.week.driver)}\n"
     + "Top speed {audit.top_speed} mph. Times are {describe_zone(audit.week)}.\n"
     + section("Matched pairs", report.matched.map(pair => pair_lines(audit, pair)))
     + section("Unexplained receipts", report.unexplained.map(id => unexplained_lines(audit, id)))

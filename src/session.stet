@@ -9,7 +9,7 @@ import ./commands { Command }
 import ./decisions
 import ./findings { finding_for }
 import ./fit
-import ./names { as_seen }
+import ./names { as_seen, printed, unmarked }
 import ./remarks
 import ./week { Entry, Receipt }
 import ./wording { describe_entry, describe_match, describe_receipt, describe_zone }
@@ -33,9 +33,7 @@ pub fn run(edit audit: Audit, edit file: WorkFile?) {
   // A save that fails always breaks off the session.
   claim WorkFile.add never failed or fails NotSaved
 
-  say(
-    "Auditing {replace_control_chars(audit.week.driver)} at a top speed of {audit.top_speed} mph."
-  )
+  say("Auditing {printed(audit.week.driver)} at a top speed of {audit.top_speed} mph.")
   say("Times are {describe_zone(audit.week)}. Type ? for help.")
   converse(edit audit, edit file) catch InputEnded {} {}
 }
@@ -160,7 +158,7 @@ fn current_receipt(audit: Audit) -> Id<Receipt> {
 fn receipt_named(audit: Audit, name: Str) -> Id<Receipt> {
   receipts = audit.week.receipts
   receipts.ids().first_where(id => as_seen(receipts.at(id).name) == as_seen(name))
-    else fail Refusal { message: "There's no receipt {name}." }
+    else fail Refusal { message: "There's no receipt {unmarked(name)}." }
 }
 
 fn proposal(audit: Audit, receipt: Id<Receipt>) -> Id<Entry> {
@@ -177,7 +175,7 @@ fn pick_entry(audit: Audit, receipt: Id<Receipt>, name: Text?) -> Id<Entry>? {
   entries = fit.ranked_entries(audit.week, audit.week.receipts.at(receipt), audit.top_speed)
   if name is some(wanted) {
     return entries.first_where(id => as_seen(audit.week.entries.at(id).name) == as_seen(wanted))
-      else fail Refusal { message: "There's no entry {wanted}." }
+      else fail Refusal { message: "There's no entry {unmarked(wanted)}." }
   }
 
   choices = entries.map(id => describe_match(audit.week, id, receipt))
@@ -207,12 +205,12 @@ fn decide(edit audit: Audit, edit file: WorkFile?, receipt: Id<Receipt>, entry: 
   review = answer else return
   keep_decision(edit audit, edit file, receipt, entry, review)
   outcome = if entry is some(id) {
-    "matched to {audit.week.entries.at(id).name}"
+    "matched to {printed(audit.week.entries.at(id).name)}"
   } else {
     "unexplained"
   }
 
-  say(replace_control_chars("{audit.week.receipts.at(receipt).name} is {outcome}."))
+  say("{printed(audit.week.receipts.at(receipt).name)} is {outcome}.")
 }
 
 // The audit changes first, so that the report has the decision even if it can't be saved.
@@ -249,7 +247,7 @@ fn skip(edit audit: Audit, edit file: WorkFile?) {
   receipt_name = audit.week.receipts.at(receipt).name
   audit.skip(receipt)
   if edit file is some(open) { open.add(:skipped(receipt_name)) }
-  say(replace_control_chars("{receipt_name} is skipped."))
+  say("{printed(receipt_name)} is skipped.")
 }
 
 fn write_remark(edit audit: Audit, edit file: WorkFile?, name: Text?) {
@@ -270,10 +268,13 @@ fn undo(edit audit: Audit, edit file: WorkFile?, name: Text?) {
   }
 
   receipt_name = audit.week.receipts.at(receipt).name
-  if not audit.decided.has(receipt) { fail Refusal { message: "{receipt_name} is still open." } }
+  if not audit.decided.has(receipt) {
+    fail Refusal { message: "{unmarked(receipt_name)} is still open." }
+  }
+
   audit.undo(receipt)
   if edit file is some(open) { open.add(:undone(receipt_name)) }
-  say(replace_control_chars("{receipt_name} is open again."))
+  say("{printed(receipt_name)} is open again.")
 }
 
 fn is_ready_to_finish(audit: Audit) -> Bool {

@@ -7,6 +7,7 @@ import ./audit { Remark }
 import ./decisions { SetAside }
 import ./findings { Finding, Gap }
 import ./fit
+import ./names { printed, printed_place }
 import ./week { Entry, Receipt, Week }
 
 const weekdays: [Str; 7] = ["Mon", "Tue", "Wed", "Thu", "Fri", "Sat", "Sun"]
@@ -44,7 +45,8 @@ fn miles(count: i128) -> Text {
 }
 
 fn with_place(description: Str, place: Str) -> Text {
-  replace_control_chars(if place.is_empty() { "{description}" } else { "{description}, {place}" })
+  words = printed_place(place)
+  if words.is_empty() { "{description}" } else { "{description}, {words}" }
 }
 
 pub fn describe_receipt(week: Week, id: Id<Receipt>) -> Text {
@@ -52,7 +54,7 @@ pub fn describe_receipt(week: Week, id: Id<Receipt>) -> Text {
 
   receipt = week.receipts.at(id)
   when = "{day(week, receipt.time)} {clock(week, receipt.time)}"
-  with_place("{receipt.name} {receipt.kind.name}, {when}", receipt.place)
+  with_place("{printed(receipt.name)} {receipt.kind.name}, {when}", receipt.place)
 }
 
 pub fn describe_entry(week: Week, id: Id<Entry>) -> Text {
@@ -68,7 +70,7 @@ pub fn describe_entry(week: Week, id: Id<Entry>) -> Text {
   }
 
   when = "{start_day} {clock(week, entry.start)} to {end}"
-  with_place("{entry.name} {entry.status.label}, {when}", entry.place)
+  with_place("{printed(entry.name)} {entry.status.label}, {when}", entry.place)
 }
 
 // Describes an entry, and how far the receipt is from it in time and in place.
@@ -90,7 +92,7 @@ pub fn reach_lines(week: Week, finding: Finding, top_speed: Int) -> List<Text> {
 
   var lines: List<Text> = [describe_gap(finding.gap, "the logged location", "after", top_speed)]
   if finding.next is some((id, gap)) and gap.is_out_of_reach() {
-    name = replace_control_chars(week.entries.at(id).name)
+    name = printed(week.entries.at(id).name)
     lines.push(describe_gap(gap, "where {name} began", "before", top_speed))
   }
 
@@ -104,14 +106,19 @@ fn describe_gap(gap: Gap, place: Str, before_or_after: Str, top_speed: Int) -> T
 
 pub fn describe_set_aside(aside: SetAside) -> Text {
   made = aside.decision
-  outcome = if made.matched is some(entry) { "matched to {entry.name}" } else { "unexplained" }
+  outcome = if made.matched is some(entry) {
+    "matched to {printed(entry.name)}"
+  } else {
+    "unexplained"
+  }
+
   answer = match made.review {
     :confirmed => ", with its flag confirmed"
     :dismissed => ", with its flag dismissed"
     :unreviewed => ""
   }
 
-  replace_control_chars("{made.receipt.name} was {outcome}{answer}: {aside.reason.message}")
+  "{printed(made.receipt.name)} was {outcome}{answer}: {aside.reason.message}"
 }
 
 // Every line has a label, so that a remark can't pass for part of the report.

@@ -24,7 +24,7 @@ test "an entry that passes midnight gives both days" {
 test "an export can't add a line or control the terminal" {
   loaded = exports.read_week(sample_log, sample_receipts.replace("Dixon IL", "\"a\n\u{1b}[2Jb\""))
   expect describe_receipt(loaded, loaded.receipts.id_at(0))
-    == "R1 toll, Mon 2027-01-04 07:40, a\u{fffd}\u{fffd}[2Jb"
+    == "R1 toll, Mon 2027-01-04 07:40, a \u{fffd}[2Jb"
 }
 
 test "every line of a remark is marked once its receipt has changed" {
@@ -37,4 +37,10 @@ test "every line of a remark is marked once its receipt has changed" {
     "Remark (the receipt has since changed):",
     "Remark (the receipt has since changed): to Lee",
   ]
+}
+
+test "a place with no words is left out" {
+  loaded =
+    exports.read_week(sample_log, sample_receipts.replace("Dixon IL", "\"\n\u{200e}\u{a0}\""))
+  expect describe_receipt(loaded, loaded.receipts.id_at(0)) == "R1 toll, Mon 2027-01-04 07:40"
 }
