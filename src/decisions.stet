@@ -1,6 +1,7 @@
 // A decision together with the evidence that it was made on, so that a later sitting can tell
 // whether it still stands.
 import idmap { Id }
+import printf { replace_control_chars }
 import ./audit { Review }
 import ./findings { finding_for }
 import ./names { as_seen, place_key }
@@ -143,7 +144,8 @@ pub spec fn first_reason(saved: Decision, week: Week, top_speed: Mph) -> Reason?
       or is_newly_covered(saved, week) {
     :log_changed
   } else if any id: Id<Receipt> {
-    still_has_receipt(week, id, saved.receipt) and flag_lines(week, id, top_speed) != saved.flag
+    still_has_receipt(week, id, saved.receipt)
+      and not has_same_flag(week, id, top_speed, saved.flag)
   } {
     :flag_changed
   } else {
@@ -174,7 +176,7 @@ pub fn judge(saved: Decision, week: Week, index: Index, top_speed: Mph) -> Verdi
   }
 
   // Nor is a driver's flag confirmed or dismissed by an answer that was given to other figures.
-  claim if result is :stands(receipt, _) { flag_lines(week, receipt, top_speed) == saved.flag }
+  claim if result is :stands(receipt, _) { has_same_flag(week, receipt, top_speed, saved.flag) }
 
   receipt = index.receipts.get(as_seen(saved.receipt.name)) else return :set_aside(:receipt_gone)
   if not is_same_receipt(saved.receipt, week.receipts.at(receipt)) {
@@ -194,7 +196,7 @@ pub fn judge(saved: Decision, week: Week, index: Index, top_speed: Mph) -> Verdi
   }
 
   if not is_covered_as_before { return :set_aside(:log_changed) }
-  if saved.flag != flag_lines(week, receipt, top_speed) { return :set_aside(:flag_changed) }
+  if not has_same_flag(week, receipt, top_speed, saved.flag) { return :set_aside(:flag_changed) }
   :stands(receipt, entry)
 }
 
@@ -217,6 +219,19 @@ fn unchanged_entry(was: Entry, week: Week, index: Index) -> Id<Entry>? {
     and place_key(was.place) == place_key(now.place)
     and was.position == now.position
   if is_same { id } else { none }
+}
+
+fn has_same_flag(week: Week, receipt: Id<Receipt>, top_speed: Mph, saved: [Text]) -> Bool {
+  require week.receipts.has(receipt)
+
+  lines = flag_lines(week, receipt, top_speed)
+  if saved == lines { return true }
+
+  // Older work files have U+FFFD for each direction mark in the next entry's name.
+  next = week.entry_after(week.receipts.at(receipt).time) else return false
+  name = week.entries.at(next).name
+  (now, older) = (as_seen(name), as_seen(replace_control_chars(name)))
+  saved == lines.map(line => line.replace("where {now} began", "where {older} began"))
 }
 
 // The lines are kept as they're seen, since one of them may have an entry's name in it.
