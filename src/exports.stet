@@ -290,8 +290,9 @@ fn with_repeats_numbered(text: Str, needed: [Text]) -> Text {
 // Two stray quotes, such as ditto marks, make one valid row of all the rows between them. It has no
 // more cells than any other, so a whole row's worth of commas has to end up inside them.
 fn check_not_joined(line: Int, cells: [Text], width: Size) {
-  is_wrapped = cells.any(cell => cell.has('\n') or cell.has('\r'))
-  if is_wrapped and cells.sum(cell => cell.count(",")) >= width - 1 { fail joined_rows(line) }
+  text = cells.join("")
+  is_wrapped = text.has('\n') or text.has('\r')
+  if is_wrapped and text.count(",") >= width - 1 { fail joined_rows(line) }
 }
 
 // A header sets its own width, so it can also swallow a row by taking its cells for more headings.

@@ -18,6 +18,10 @@ type Menu {
   cursor: Size = 0,
   chosen: Size? = none,
 }
+  claim @seen_names.size == @labels.size
+  claim every at in @shown { at < @labels.size }
+  claim if @chosen is some(at) { at < @labels.size }
+  claim every method { @labels.size == (old @labels).size }
 
 // Each choice has a label and a name. Returns its position, or none if the auditor backs out.
 pub fn select(question: Str, labels: [Text], names: [Text]) -> Size? {
@@ -36,7 +40,16 @@ pub fn select(question: Str, labels: [Text], names: [Text]) -> Size? {
 
 // Returns the choices to show, with the best first.
 fn matching(typed: Str, labels: [Text], seen_names: [Text]) -> List<Size> {
+  require seen_names.size == labels.size
+  claim every at in result { at < labels.size }
+
+  // A whole name puts its choice first, however well the others match.
+  claim if seen_names.has(as_seen(typed)) {
+    result.first() is some(at) and seen_names[at] == as_seen(typed)
+  }
+
   found = fuzzy.query(typed).best_match_indexes(labels, labels.size)
+  if found.any(at => at >= labels.size) { panic("a search only finds what it was given") }
   named = seen_names.find(as_seen(typed)) else return found
   [named] + found.filter(at => at != named)
 }
@@ -76,12 +89,14 @@ fn Menu.view(edit self) {
   )
 }
 
-fn Menu.move_cursor(edit self, rows: Int) {
+fn Menu.move_cursor(edit self, rows: i8) {
   if not @shown.is_empty() { @cursor = (@cursor + rows).floor_mod(@shown.size) }
 }
 
 // Leaves the question and its answer on the screen.
 fn Menu.finish(edit self, chosen: Size?) {
+  require if chosen is some(at) { at < @labels.size }
+
   @chosen = chosen
   answer = if chosen is some(at) { @labels[at] } else { "" }
   ui.print_runs([Run { text: "{@question} ", style: Style { bold: true } }, Run { text: answer }])

@@ -251,6 +251,19 @@ fn skip(edit audit: Audit, edit file: WorkFile?) {
 }
 
 fn write_remark(edit audit: Audit, edit file: WorkFile?, name: Text?) {
+  // A new remark is kept and saved with its receipt as that is now, so it starts out unmarked.
+  claim before Audit.set_remark(_, id, remark) {
+    remark.written_on is some(was)
+      and (old audit).week.receipts.get(id) is some(now)
+      and identical(was, now)
+  }
+
+  claim before WorkFile.add(_, change) {
+    change is :remarked_on(was, text)
+      and last Audit.set_remark(_, _, remark) returned _
+      and identical(remark, Remark { text, written_on: was })
+  }
+
   receipt = if name is some(wanted) { receipt_named(audit, wanted) } else { current_receipt(audit) }
   about = describe_receipt(audit.week, receipt)
   text = remarks.write(about, audit.remarks.get(receipt)?.text else "") else return

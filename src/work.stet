@@ -96,6 +96,14 @@ spec fn is_listed_as_saved(resumed: Audit, name: Str, saved: Decision?) -> Bool 
   }
 }
 
+spec fn has_saved_remark(resumed: Audit, id: Id<Receipt>, saved: Remark?) -> Bool {
+  if saved is some(written) and not written.text.is_empty() {
+    resumed.remarks.get(id) is some(remark) and identical(remark, written)
+  } else {
+    not resumed.remarks.has(id)
+  }
+}
+
 // Returns the audit that a sitting on this week starts with.
 pub fn Work.resume(self, week: Week, top_speed: Mph) -> Audit {
   claim identical(result.week, week) and result.top_speed == top_speed
@@ -107,6 +115,13 @@ pub fn Work.resume(self, week: Week, top_speed: Mph) -> Audit {
 
   claim every name: Text {
     if has_distinct_names(week) { is_listed_as_saved(result, name, @decisions.get(name)) }
+  }
+
+  // A remark comes back under its own number, and still has the receipt that it was written on.
+  claim every id: Id<Receipt> {
+    if week.receipts.get(id) is some(receipt) {
+      has_saved_remark(result, id, @remarks.get(as_seen(receipt.name)))
+    }
   }
 
   index = Index.new(week)
@@ -140,7 +155,16 @@ pub fn Work.resume(self, week: Week, top_speed: Mph) -> Audit {
     }
   }
 
-  for receipt in week.receipts.ids() {
+  receipts = week.receipts.ids()
+  for at, receipt in receipts {
+    invariant every id: Id<Receipt> {
+      if receipts[..at].has(id) {
+        has_saved_remark(resumed, id, @remarks.get(as_seen(week.receipts.at(id).name)))
+      } else {
+        not resumed.remarks.has(id)
+      }
+    }
+
     name = as_seen(week.receipts.at(receipt).name)
     if @remarks.get(name) is some(remark) { resumed.set_remark(receipt, remark) }
   }
