@@ -30,14 +30,14 @@ None.
 - A finding always names the entry that covers the receipt's time, even if the auditor matches the receipt to another.
 - A flag that the auditor dismisses stays in the report, marked as dismissed. An undo takes back the answer to a flag, and keeps the remark.
 - An entry may have several receipts.
-- The proposed entry is the one with the fewest miles off, where time outside the entry counts as the miles that the top speed covers in it. A driving entry runs from its location to the next entry's, and its miles off are half the detour to the receipt. If it ends the log, it's measured from where it began. A tie goes to the entry that covers the receipt's time, and then to the earlier one. The menu is in the same order.
+- The proposed entry is the one with the fewest miles off, where time outside the entry counts as the miles that the top speed covers in it. A driving entry runs from its location to the next entry's, and its miles off are half the detour to the receipt. If it ends the log, it's measured from where it began. "Fits" doesn't check the time along a drive. A tie goes to the entry that covers the receipt's time, and then to the earlier one. The menu is in the same order.
 - The prompt shows the earliest open receipt that has never been skipped, or else the open one whose last skip was longest ago. Deciding a receipt, or undoing that, doesn't change whether or when it was skipped.
 - A receipt that's still open at the end, skipped or not, is listed as unexplained, and marked as not reviewed. `done` asks first, and Ctrl-D or the end of piped answers doesn't.
 - Ctrl-D at a yes-or-no question backs out of it, as Ctrl-C does, and the receipt stays open. But at a terminal that can't draw prompts it ends the answers. If the answers end, a piped one can't be used, or a signal comes, at the question about a flag, the decision is kept and the flag is marked as not reviewed.
 - A blank line can always be used: it leaves the menu, and a command or a yes or no is asked for again.
-- Ctrl-C ends the session, with its report, if the answers are piped or it falls between two questions.
+- Ctrl-C ends the session, with its report, if the answers are piped or it falls between two questions. Any signal can lose the report while standard error is a full pipe.
 - A session is only saved with `--work FILE`. Each decision, undo, remark and skip is in FILE before the next command is read or the report is printed. So is a decision whose flag was left unanswered, and the flag isn't asked about again unless it's undone.
-- A save that fails breaks off the session, and the report has that last command. It also fails if FILE has been removed, replaced or written over since the session began. If a piped answer to a flag can't be used, and saving its decision fails too, only the save is reported.
+- A save that fails breaks off the session, and the report has that last command. It also fails if FILE has been removed, replaced or cut short, or its header has been changed, since the session began. It may not notice that the middle of FILE was written over. If a piped answer to a flag can't be used, and saving its decision fails too, only the save is reported.
 - A work file is refused if it isn't one, is empty, cut short or damaged, is another driver's, is in use under any name, or can't be read, written or created. Drivers' names are compared as in the exports.
 - A row is unchanged if its kind or status, times, place and position mean the same. Times are compared as instants, and positions as numbers. Places are compared as drivers' names are, so case doesn't count, and a line break or a tab counts as a space. Where a drive ends isn't part of its row.
 - The log has changed for a decision if the entry that it's matched to, or that covered its time, is gone or changed, or an entry now covers its time where none did.
