@@ -157,7 +157,8 @@ fn current_receipt(audit: Audit) -> Id<Receipt> {
 
 fn receipt_named(audit: Audit, name: Str) -> Id<Receipt> {
   receipts = audit.week.receipts
-  receipts.ids().first_where(id => as_seen(receipts.at(id).name) == as_seen(name))
+  seen = as_seen(name)
+  receipts.ids().first_where(id => as_seen(receipts.at(id).name) == seen)
     else fail Refusal { message: "There's no receipt {unmarked(name)}." }
 }
 
@@ -174,7 +175,8 @@ fn pick_entry(audit: Audit, receipt: Id<Receipt>, name: Text?) -> Id<Entry>? {
 
   entries = fit.ranked_entries(audit.week, audit.week.receipts.at(receipt), audit.top_speed)
   if name is some(wanted) {
-    return entries.first_where(id => as_seen(audit.week.entries.at(id).name) == as_seen(wanted))
+    seen = as_seen(wanted)
+    return entries.first_where(id => as_seen(audit.week.entries.at(id).name) == seen)
       else fail Refusal { message: "There's no entry {unmarked(wanted)}." }
   }
 
