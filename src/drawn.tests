@@ -24,9 +24,12 @@ fn Span.duration(self) -> Duration {
 // An export with a row at 0,0 is refused.
 type KnownPosition = Position where it.latitude != 0.0 or it.longitude != 0.0
 
+// So is one with a wrapped place that has as many commas as separate the receipts' eight columns.
+type Place = Text where it.count(",") < 7 or not (it.has('\n') or it.has('\r'))
+
 // The pump is under a mile from the yard, the town is 6 miles north and the city is 69. The plaza
 // is in the town, and its address is untidy.
-type Site = yard | pump | town | city | plaza | other(Text, KnownPosition)
+type Site = yard | pump | town | city | plaza | other(Place, KnownPosition)
 
 fn Site.place(self) -> Text {
   match self {

@@ -167,6 +167,11 @@ test "a row or a header of several lines needs fewer commas in its cells than be
     }
 }
 
+test "that goes for a place too" {
+  expect receipts_refusal("Dixon IL", each("\",,,,,,,\n\"", "\"\n,,,,,,,\""))
+    == "receipts: line 2: a quote joins this line to later rows"
+}
+
 test "a header can't swallow a row by taking its cells for headings" {
   (header, row) = (sample_receipts.lines()[0], sample_receipts.lines()[5])
   expect refusal(sample_log, "{header},\"memo\n{row.replace("Ruiz", "Ruiz\"")},cash\n")
