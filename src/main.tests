@@ -11,17 +11,13 @@ import server/scenarios {
 import ./drawn { Correction, Sketch }
 import ./fixtures { direction_marks, look_alike, sample_log, sample_receipts }
 import ./model { Action, Source, ctrl_c, ctrl_d }
+import ./scenes/machine { log_of, only_receipts, receipts_of, with_exports }
 
 const sample = "log.csv receipts.csv --top-speed 65"
 
-fn with_sample(scene: fn()) {
-  files: List<(Str, [u8])> = [("log.csv", sample_log), ("receipts.csv", sample_receipts)]
-  scenarios.run(main, autostart: false, files: files, scene)
-}
-
 test "a receipt that nobody reviewed is unexplained, and its flag is still reported"
     with scenarios {
-  with_sample(() => {
+  with_exports(() => {
     result = run_command(sample)
     expect result.exit_code == 0
     expect result.stdout.contains("Matched pairs (0)\n\nUnexplained receipts (6)\n")
@@ -30,7 +26,7 @@ test "a receipt that nobody reviewed is unexplained, and its flag is still repor
 }
 
 test "a file that can't be used is named" with scenarios {
-  with_sample(() => {
+  with_exports(() => {
     expect run_command("log.csv x --top-speed 65")
       == CommandResult { exit_code: 2, stderr: "reconcile: x: no such file or folder\n" }
     swapped = run_command("receipts.csv log.csv --top-speed 65")
@@ -40,7 +36,7 @@ test "a file that can't be used is named" with scenarios {
 }
 
 test "the auditor has to state a top speed" with scenarios {
-  with_sample(() => {
+  with_exports(() => {
     result = run_command("log.csv receipts.csv {each("", "--top-speed 0", "--top-speed fast")}")
     expect result.exit_code == 2 and result.stdout == "" and result.stderr.contains("--top-speed")
   })
@@ -80,7 +76,7 @@ fn outcome(result: CommandResult) -> Text {
 }
 
 test "accepting every proposal" with scenarios {
-  with_sample(() => {
+  with_exports(() => {
     result = answer("a;a;a;a;a;y;a;done")
     expect outcome(result) == "R1=E2 R2=E3 R3=E4 R4=E5 R5=E6 R6=E8"
     expect result.stdout.contains("Possible falsification: confirmed by the auditor")
@@ -94,7 +90,7 @@ test "accepting every proposal" with scenarios {
 }
 
 test "picking an entry from the menu or by name, and backing out" with scenarios {
-  with_sample(() => {
+  with_exports(() => {
     expect outcome(answer("a;pick;2;p E8")) == "R1=E2 R2=E2 R3=E8 R4 R5 R6"
     expect outcome(answer_at("dumb", "a;pick;0;9;two;2;p E8")) == "R1=E2 R2=E2 R3=E8 R4 R5 R6"
     expect outcome(answer("pick;;x;a")) == "R2=E3 R1 R3 R4 R5 R6"
@@ -102,7 +98,7 @@ test "picking an entry from the menu or by name, and backing out" with scenarios
 }
 
 test "a flag needs a yes or a no, and is asked about again after an undo" with scenarios {
-  with_sample(() => {
+  with_exports(() => {
     expect answer("a;a;a;a;x;;no").stdout.contains("falsification: dismissed")
     expect answer_at("dumb", "a;a;a;a;x;;a;no").stdout.contains("falsification: dismissed")
     expect answer("a;a;a;a;a;y;undo").stdout.contains("falsification: not reviewed")
@@ -111,7 +107,7 @@ test "a flag needs a yes or a no, and is asked about again after an undo" with s
 }
 
 test "a match is kept if the input ends at the question about its flag" with scenarios {
-  with_sample(() => {
+  with_exports(() => {
     result = answer("x;x;x;x;a")
     expect outcome(result) == "R5=E6 R1 R2 R3 R4 R6"
     expect result.stdout.contains("falsification: not reviewed")
@@ -119,7 +115,7 @@ test "a match is kept if the input ends at the question about its flag" with sce
 }
 
 test "undoing gives the report that there would have been without the match" with scenarios {
-  with_sample(() => {
+  with_exports(() => {
     expect answer("a;p E2;undo").stdout == answer("a").stdout
     expect answer("a;a;a;a;a;y;a;u;u;u;u;u;u").stdout == answer("").stdout
     expect outcome(answer("a;a;a;undo R1;p E1;a")) == "R1=E1 R2=E3 R3=E4 R4=E5 R5 R6"
@@ -127,7 +123,7 @@ test "undoing gives the report that there would have been without the match" wit
 }
 
 test "finishing early has to be confirmed" with scenarios {
-  with_sample(() => {
+  with_exports(() => {
     result = answer("done;n;a;done;y;a")
     expect outcome(result) == "R1=E2 R2 R3 R4 R5 R6"
     expect result.stderr.contains("Finish, and list 5 open receipts as unexplained?")
@@ -144,7 +140,7 @@ test "a command that can't be carried out says why, and changes nothing" with sc
     ("skip R2", "That isn't a command."),
   )
   term = each("xterm", "dumb")
-  with_sample(() => {
+  with_exports(() => {
     typed = answer_at(term, "{command};a")
     expect typed.stderr.contains(message) and typed.stdout == answer("a").stdout
 
@@ -155,14 +151,14 @@ test "a command that can't be carried out says why, and changes nothing" with sc
 }
 
 test "asking for help changes nothing" with scenarios {
-  with_sample(() => {
+  with_exports(() => {
     result = answer("?")
     expect result.stderr.contains("x  unexplained") and result.stdout == answer("").stdout
   })
 }
 
 test "the help and the prompt list skip, which is refused with no receipt open" with scenarios {
-  with_sample(() => {
+  with_exports(() => {
     shown = answer("?").stderr
     expect shown.contains("  s  skip ")
     expect shown.contains("\naccept, pick, unexplained, skip, remark, undo, done>\n")
@@ -175,7 +171,7 @@ test "the help and the prompt list skip, which is refused with no receipt open" 
 
 test "skips bring up each open receipt in turn, ask nothing and leave the report alone"
     with scenarios {
-  with_sample(() => {
+  with_exports(() => {
     result = answer("a;x;r;seen;s;s;s;s;s")
     shown = result.stderr.lines().filter(line => line.starts_with("Receipt "))
     expect shown.map(line => line[8..9]).join(" ") == "1 2 3 3 4 5 6 3 4"
@@ -186,7 +182,7 @@ test "skips bring up each open receipt in turn, ask nothing and leave the report
 }
 
 test "with no editor, a remark is typed, and it outlasts an undo" with scenarios {
-  with_sample(() => {
+  with_exports(() => {
     result = answer("remark;plate is smudged;a;undo;r R5;card was lent")
     expect result.stderr.contains("  Remark: plate is smudged\n  Proposed: E2")
     expect result.stdout.contains("Dixon IL (not reviewed)\n    Remark: plate is smudged\n")
@@ -196,7 +192,7 @@ test "with no editor, a remark is typed, and it outlasts an undo" with scenarios
 }
 
 test "a piped remark is the next line, even with an editor set" with scenarios {
-  with_sample(() => {
+  with_exports(() => {
     Exec.register("sh", Script {})
     result = run_command("EDITOR=vi {sample}", input: "r\na\nx\n")
     expect outcome(result) == "R1 R2 R3 R4 R5 R6"
@@ -207,8 +203,7 @@ test "a piped remark is the next line, even with an editor set" with scenarios {
 test "an entry or a receipt can be named by typing what's shown" with scenarios {
   name = look_alike()
   (log, receipts) = (sample_log.replace("E3", name), sample_receipts.replace("R1", name))
-  files: List<(Str, [u8])> = [("log.csv", log), ("receipts.csv", receipts)]
-  scenarios.run(main, autostart: false, files: files, () => {
+  with_exports(log, receipts, () => {
     result = answer("pick Ré 1;undo Ré 1")
     expect result.stderr.contains("{name} is matched to {name}.")
     expect result.stderr.contains("{name} is open again.")
@@ -242,7 +237,7 @@ fn blamed_line(result: CommandResult) -> Int? {
 test "whatever is piped, it's used up to the line that's blamed, and no further" (
   typed: List<Typed>,
 ) with scenarios {
-  with_sample(() => {
+  with_exports(() => {
     result = run_command(sample, input: as_input(typed))
     blamed = blamed_line(result)
     expect result.exit_code == if blamed is none { 0 } else { 1 }
@@ -253,17 +248,11 @@ test "whatever is piped, it's used up to the line that's blamed, and no further"
 
 test "whatever is typed, each receipt and both findings are printed once" (typed: List<Typed>)
     with scenarios {
-  with_sample(() => {
+  with_exports(() => {
     result = answer_at("dumb", typed.map(line => line.text).join(";"))
     expect outcome(result).words().map(word => word[..2]).sorted().join(" ") == "R1 R2 R3 R4 R5 R6"
     expect result.stdout.count("Possible falsification") == 1 and result.stdout.count("Note:") == 1
   })
-}
-
-fn with_week(sketch: Sketch, scene: fn()) {
-  (log, receipts) = (sketch.log_export(), sketch.receipts_export())
-  files: List<(Str, [u8])> = [("log.csv", log), ("receipts.csv", receipts)]
-  scenarios.run(main, autostart: false, files: files, scene)
 }
 
 table Editor | variables: Str {
@@ -284,7 +273,7 @@ test "for any week, answers and editor, the dialogue and the report are the mode
   expected = model.play(sketch, top_speed, actions, :pipe)
   is_cut_short = expected.unusable_line is not none
   input = expected.typed.join("") + if is_cut_short { as_input(unread) } else { "" }
-  with_week(sketch, () => {
+  with_exports(sketch.log_export(), sketch.receipts_export(), () => {
     Exec.register("sh", Script { steps: [:stdout("the editor's screen")] })
     result =
       run_command("{editor.variables} log.csv receipts.csv --top-speed {top_speed}", input: input)
@@ -314,7 +303,7 @@ fn start_at_terminal() -> HostProcess {
 }
 
 test "a whole session at a terminal, with the report sent to a pipe" with scenarios {
-  with_sample(() => {
+  with_exports(() => {
     console = start_at_terminal()
     press(console, "a\r", "Receipt 2 of 6")
     press(console, "p\r", "E4 driving")
@@ -337,7 +326,7 @@ test "for any week and any keys at a terminal, the report is the model's" (
 ) with scenarios {
   (term, source) = each(("xterm", Source.terminal), ("dumb", Source.plain_terminal))
   expected = model.play(sketch, top_speed, actions, source)
-  with_week(sketch, () => {
+  with_exports(sketch.log_export(), sketch.receipts_export(), () => {
     arguments = "TERM={term} log.csv receipts.csv --top-speed {top_speed}"
     console = start_command(arguments, has_piped_output: true, has_terminal: true)
     for keys in expected.typed {
@@ -351,7 +340,7 @@ test "for any week and any keys at a terminal, the report is the model's" (
 }
 
 test "Ctrl-C backs out of a question, and Ctrl-D prints the report" with scenarios {
-  with_sample(() => {
+  with_exports(() => {
     console = start_at_terminal()
     press(console, "p\r", "E3 on duty")
     press(console, "{ctrl_c}a\r", "R1 is matched to E2.")
@@ -364,7 +353,7 @@ test "Ctrl-C backs out of a question, and Ctrl-D prints the report" with scenari
 }
 
 test "a signal at the prompt still prints the work so far" with scenarios {
-  with_sample(() => {
+  with_exports(() => {
     console = start_at_terminal()
     press(console, "a\r", "Receipt 2 of 6")
     console.signal(:term)
@@ -389,7 +378,7 @@ fn type_lines(console: HostProcess, lines: Str, enter: Str = "\r") {
 }
 
 test "closing the terminal while the editor is open still prints the work so far" with scenarios {
-  with_sample(() => {
+  with_exports(() => {
     Exec.register("sh", Script { steps: [:sleep(1h)] })
     console = start_with("EDITOR=vi")
     type_lines(console, "a;r")
@@ -401,7 +390,7 @@ test "closing the terminal while the editor is open still prints the work so far
 
 // A terminal that can't draw prompts sends Ctrl-C as a signal, and not as a key.
 test "Ctrl-C backs out of the menu at a plain terminal too" with scenarios {
-  with_sample(() => {
+  with_exports(() => {
     console = start_with("TERM=dumb")
     type_lines(console, "a;p")
     console.signal(:int)
@@ -429,7 +418,7 @@ test "wherever a signal finds the session, the report has the work so far" with 
 
   // Ctrl-C belongs to an editor that's open, and only backs out of a plain terminal's question.
   if signal is :int and has_terminal and (editor != "" or term == "dumb") { return }
-  with_sample(() => {
+  with_exports(() => {
     Exec.register("sh", Script { steps: [:sleep(1h)] })
     arguments = "TERM={term} {editor} {sample}"
     console = start_command(arguments, has_piped_output: has_terminal, has_terminal: has_terminal)
@@ -443,7 +432,7 @@ test "wherever a signal finds the session, the report has the work so far" with 
 
 test "at a plain terminal, Ctrl-C backs out of any question, any number of times" with scenarios {
   (question, presses) = (each(Question.all), each(1, 3))
-  with_sample(() => {
+  with_exports(() => {
     console = start_with("TERM=dumb")
     type_lines(console, question.lines)
     for _ in 0..presses {
@@ -466,19 +455,11 @@ const night_in_omaha = """
   Dana Ruiz,E4,on_duty,2027-01-05T10:00:00-06:00,2027-01-05T10:30:00-06:00,North Platte NE,41.124,-100.765
   """
 
-// Puts these rows under the sample's headers.
-fn with_rows(entries: Str, receipts: Str, scene: fn()) {
-  log = "{sample_log.lines()[0]}\n{entries}\n"
-  listed = "{sample_receipts.lines()[0]}\n{receipts}\n"
-  files: List<(Str, [u8])> = [("log.csv", log), ("receipts.csv", listed)]
-  scenarios.run(main, autostart: false, files: files, scene)
-}
-
 test "a receipt that the truck couldn't get back from is flagged" with scenarios {
   receipts = """
     Dana Ruiz,R1,fuel,2027-01-05T04:59:00-06:00,Ogallala NE,41.128,-101.72
     """
-  with_rows(night_in_omaha, receipts, () => {
+  with_exports(log_of(night_in_omaha), receipts_of(receipts), () => {
     result =
       run_command("log.csv receipts.csv --top-speed 65", input: "r\nCard was lent.\nx\ny\ndone\n")
     expect result.exit_code == 0
@@ -511,7 +492,7 @@ test "the second gap has a line exactly when it's out of reach" with scenarios {
     Dana Ruiz,R3,fuel,2027-01-05T01:00:00-06:00,Ogallala NE,41.128,-101.72
     Dana Ruiz,R4,weigh,2027-01-05T04:59:59-06:00,Omaha NE,41.26,-95.935
     """
-  with_rows(night_in_omaha, receipts, () => {
+  with_exports(log_of(night_in_omaha), receipts_of(receipts), () => {
     result = run_command("log.csv receipts.csv --top-speed 60", input: "x\nn\na\na\ny\na\ndone\n")
     expect result.exit_code == 0
     expect result.stdout == """
@@ -560,7 +541,7 @@ const three_receipts = """
   """
 
 test "a refused piped command ends the session before a later answer is misplaced" with scenarios {
-  with_rows(night_in_omaha, three_receipts, () => {
+  with_exports(log_of(night_in_omaha), receipts_of(three_receipts), () => {
     result = run_command("log.csv receipts.csv --top-speed 65", input: "a\np E99\np E4\ny\ndone\n")
     expect result.exit_code == 1
     expect result.stderr.contains("line 2:")
@@ -592,7 +573,7 @@ test "a refused piped command ends the session before a later answer is misplace
 
 test "so does a piped answer that's neither yes nor no, and its receipt stays decided"
     with scenarios {
-  with_rows(night_in_omaha, three_receipts, () => {
+  with_exports(log_of(night_in_omaha), receipts_of(three_receipts), () => {
     result = run_command(
       "log.csv receipts.csv --top-speed 65",
       input: "\nr\nPump 4\na\nx\n\na\ny\na\ndone\n",
@@ -628,7 +609,7 @@ test "so does a piped answer that's neither yes nor no, and its receipt stays de
 }
 
 test "so does a piped number that isn't on the menu" with scenarios {
-  with_rows(night_in_omaha, three_receipts, () => {
+  with_exports(log_of(night_in_omaha), receipts_of(three_receipts), () => {
     result = run_command("log.csv receipts.csv --top-speed 65", input: "p\n\np\n5\n1\ndone\n")
     expect result.exit_code == 1
     expect result.stderr.contains("line 4:")
@@ -662,7 +643,7 @@ test "another week's receipts don't look like a clean audit" with scenarios {
     Dana Ruiz,R1,fuel,2027-01-18T22:15:00-06:00,Kearney NE,40.67,-99.084
     Dana Ruiz,R2,toll,2027-01-18T16:30:00-06:00,,41.09,-96.25
     """
-  with_rows(night_in_omaha, receipts, () => {
+  with_exports(log_of(night_in_omaha), receipts_of(receipts), () => {
     result = run_command("log.csv receipts.csv --top-speed 65", input: "x\n")
     expect result.exit_code == 0
     expect result.stdout == """
@@ -696,7 +677,7 @@ test "a hole in the log covers no receipt, and a second gap runs across it" with
     Dana Ruiz,R3,toll,2027-01-05T04:00:00-06:00,York NE,40.868,-97.592
     Dana Ruiz,R4,fuel,2027-01-05T15:59:00-06:00,Omaha NE,41.257,-95.935
     """
-  with_rows(entries, receipts, () => {
+  with_exports(log_of(entries), receipts_of(receipts), () => {
     result = run_command(
       "log.csv receipts.csv --top-speed 65",
       input: "a\na\ny\nr\nNot logged.\np E1\nx\n",
@@ -745,7 +726,7 @@ test "an unknown position is refused, and doesn't accuse the driver" with scenar
     Dana Ruiz,R1,fuel,2027-01-04T21:10:00-06:00,Greenwich,51.477,0
     Dana Ruiz,R2,fuel,2027-01-04T22:15:00-06:00,Kearney NE,0.000,-0
     """
-  with_rows(night_in_omaha, receipts, () => {
+  with_exports(log_of(night_in_omaha), receipts_of(receipts), () => {
     result = run_command("log.csv receipts.csv --top-speed 65", input: "")
     expect result.exit_code == 2
     expect result.stderr.starts_with("reconcile: receipts.csv: line 3: the position is missing")
@@ -754,17 +735,14 @@ test "an unknown position is refused, and doesn't accuse the driver" with scenar
 }
 
 test "ditto marks after an address of two lines don't hide a receipt and its flag" with scenarios {
-  with_sample(() => {
-    write_file(
-      "receipts.csv",
-      """
-        driver,receipt,kind,time,place,latitude,longitude,notes
-        Dana Ruiz,R4,fuel,2027-01-04T16:30:00-06:00,"15010 S Hwy 31
-        Gretna NE",41.090,-96.250,"
-        Dana Ruiz,R5,fuel,2027-01-04T22:15:00-06:00,Kearney NE,40.670,-99.084,"
+  receipts = """
+    driver,receipt,kind,time,place,latitude,longitude,notes
+    Dana Ruiz,R4,fuel,2027-01-04T16:30:00-06:00,"15010 S Hwy 31
+    Gretna NE",41.090,-96.250,"
+    Dana Ruiz,R5,fuel,2027-01-04T22:15:00-06:00,Kearney NE,40.670,-99.084,"
 
-        """,
-    )
+    """
+  with_exports(receipts: receipts, () => {
     expect run_command(sample) == CommandResult {
       exit_code: 2,
       stderr: "reconcile: receipts.csv: line 2: a quote joins this line to later rows\n",
@@ -779,8 +757,7 @@ test "nor do they hide an entry" with scenarios {
     .replace("21:00:00-06:00,Omaha NE", "21:00:00-06:00,\"Sapp Bros\nOmaha NE\"")
     .replace("\nDana Ruiz,E6", "\"\nDana Ruiz,E6")
     .replace("\nDana Ruiz,E7", "\"\nDana Ruiz,E7")
-  with_sample(() => {
-    write_file("log.csv", log)
+  with_exports(log: log, () => {
     expect run_command(sample) == CommandResult {
       exit_code: 2,
       stderr: "reconcile: log.csv: line 6: a quote joins this line to later rows\n",
@@ -802,12 +779,8 @@ const wrapped_receipts = """
 
 test "an address of several lines is printed on one, unless its row has too many commas"
     with scenarios {
-  with_sample(() => {
-    write_file(
-      "log.csv",
-      sample_log.replace("21:00:00-06:00,Omaha NE", "21:00:00-06:00,\"Sapp Bros\nOmaha NE\""),
-    )
-    write_file("receipts.csv", wrapped_receipts)
+  log = sample_log.replace("21:00:00-06:00,Omaha NE", "21:00:00-06:00,\"Sapp Bros\nOmaha NE\"")
+  with_exports(log, wrapped_receipts, () => {
     expect answer("a;a;a;y;done").stdout == """
       Receipt audit for Dana Ruiz
       Top speed 65 mph. Times are UTC-06:00.
@@ -843,12 +816,12 @@ test "an address of several lines is printed on one, unless its row has too many
 }
 
 test "direction marks aren't printed, and don't make another driver or name" with scenarios {
-  entries = sample_log.lines()[1..].join("\n").replace("E6", "\u{2066}E6\u{2069}")
+  log = sample_log.replace("E6", "\u{2066}E6\u{2069}")
   receipts = """
     Dana Ruiz\u{200e},R4,fuel,2027-01-04T16:30:00-06:00,\u{202a}Gretna NE\u{202c},41.090,-96.250
     Dana Ruiz,R5\u{200f},fuel,2027-01-04T22:15:00-06:00,Kearney NE\u{200e},40.670,-99.084
     """
-  with_rows(entries, receipts, () => {
+  with_exports(log, receipts_of(receipts), () => {
     expect answer("a;x;n;u R5;p E6;y;done").stdout == """
       Receipt audit for Dana Ruiz
       Top speed 65 mph. Times are UTC-06:00.
@@ -876,8 +849,7 @@ test "direction marks aren't printed, and don't make another driver or name" wit
 }
 
 test "a direction mark doesn't let R5 be listed twice" with scenarios {
-  with_sample(() => {
-    write_file("receipts.csv", sample_receipts.replace("R6", "R5\u{200e}"))
+  with_exports(receipts: sample_receipts.replace("R6", "R5\u{200e}"), () => {
     expect run_command(sample) == CommandResult {
       exit_code: 2,
       stderr: "reconcile: receipts.csv: line 7: R5 is listed twice\n",
@@ -941,7 +913,7 @@ fn play_marked(mark: Str, first_spot: Size, work: Str) -> List<CommandResult> {
 test "no direction mark in any name or place changes anything that's printed" with scenarios {
   marks = direction_marks.char_list()
   (mark, first_spot) = (marks[each(0..marks.size)], each(0..Spot.all.size))
-  with_sample(() => {
+  with_exports(() => {
     plain = play_marked("", first_spot, "plain.work")
     expect plain.map(result => result.exit_code) == [1, 1, 1, 2, 2, 2, 2, 2]
     for at, result in play_marked("{mark}", first_spot, "marked.work") {
@@ -960,7 +932,7 @@ fn with_entries(names: [Text], scene: fn()) {
   })
 
   receipt = "Dana Ruiz,R1,fuel,{times[names.size - 1]},Omaha NE,41.257,-95.935"
-  with_rows(entries.join("\n"), receipt, scene)
+  with_exports(log_of(entries.join("\n")), receipts_of(receipt), scene)
 }
 
 fn with_42_entries(scene: fn()) { with_entries(List.filled_by(42, at => "E{at + 1}"), scene) }
@@ -1041,14 +1013,8 @@ test "a name can be typed ahead of the menu, but a stray Enter chooses nothing" 
 
 // ## Skipping
 
-// Runs the sample's log, and just these of its receipts.
-fn with_receipts(names: Str, scene: fn()) {
-  rows = sample_receipts.lines().filter(row => names.words().any(name => row.contains(",{name},")))
-  with_rows(sample_log.lines()[1..].join("\n"), rows.join("\n"), scene)
-}
-
 test "a flagged receipt is skipped with no question, and is listed as not reviewed" with scenarios {
-  with_sample(() => {
+  with_exports(() => {
     result = run_command(sample, input: "a\na\na\na\nskip\nx\ndone\ny\n")
     expect result.exit_code == 0
     expect result.stderr.contains("R5 is skipped.")
@@ -1088,7 +1054,7 @@ test "a flagged receipt is skipped with no question, and is listed as not review
 }
 
 test "skipped receipts come up again after the others" with scenarios {
-  with_sample(() => {
+  with_exports(() => {
     result = run_command(sample, input: "s\ns\na\na\na\ny\nx\nx\na\ndone\n")
     expect result.exit_code == 0
     expect result.stdout == """
@@ -1127,7 +1093,7 @@ test "skipped receipts come up again after the others" with scenarios {
 }
 
 test "skipping a receipt again sends it to the back" with scenarios {
-  with_receipts("R1 R2 R5", () => {
+  with_exports(receipts: only_receipts("R1 R2 R5"), () => {
     result = run_command(sample, input: "s\ns\ns\ns\nx\na\nn\n")
     expect result.exit_code == 0
     expect result.stdout == """
@@ -1153,7 +1119,7 @@ test "skipping a receipt again sends it to the back" with scenarios {
 }
 
 test "an undo passes over a skip" with scenarios {
-  with_receipts("R1 R2 R3", () => {
+  with_exports(receipts: only_receipts("R1 R2 R3"), () => {
     result = run_command(sample, input: "a\ns\nu\nx\na\n")
     expect result.exit_code == 0
     expect result.stdout == """
@@ -1175,7 +1141,7 @@ test "an undo passes over a skip" with scenarios {
 }
 
 test "a skipped receipt that's decided and undone still comes after the others" with scenarios {
-  with_receipts("R1 R2 R3", () => {
+  with_exports(receipts: only_receipts("R1 R2 R3"), () => {
     result = run_command(sample, input: "s\na\na\na\nu R2\nu R1\nx\n")
     expect result.exit_code == 0
     expect result.stdout == """
@@ -1197,7 +1163,7 @@ test "a skipped receipt that's decided and undone still comes after the others" 
 }
 
 test "skipping the only open receipt shows it again, and with none it's refused" with scenarios {
-  with_receipts("R5", () => {
+  with_exports(receipts: only_receipts("R5"), () => {
     result = run_command(sample, input: "s\nSkip\nr\nDriver called back.\na\ny\ns\nu\n")
     expect result.exit_code == 1
     expect result.stderr.contains("line 7: No receipt is open.")
@@ -1224,7 +1190,7 @@ test "skipping the only open receipt shows it again, and with none it's refused"
 }
 
 test "skip takes no name" with scenarios {
-  with_receipts("R1 R2 R3", () => {
+  with_exports(receipts: only_receipts("R1 R2 R3"), () => {
     result = run_command(sample, input: "s\na\nskip R3\na\n")
     expect result.exit_code == 1
     expect result.stderr.contains("line 3: That isn't a command.")
@@ -1276,7 +1242,7 @@ const corrected_receipts = """
 const kept_sample = "{sample} --work week.work"
 
 test "an audit goes on through corrected exports and another top speed" with scenarios {
-  with_sample(() => {
+  with_exports(() => {
     write_file("log2.csv", corrected_log)
     write_file("receipts2.csv", corrected_receipts)
 
@@ -1535,7 +1501,7 @@ test "a file that isn't this driver's work is named, and left untouched" with sc
     ),
     ("{sample} --work log2.csv", "log2.csv: it isn't a work file"),
   )
-  with_sample(() => {
+  with_exports(() => {
     write_file("log2.csv", corrected_log)
     write_file("other-log.csv", sample_log.replace("Dana Ruiz", "Lee Park"))
     write_file("other-receipts.csv", "{sample_receipts.lines()[0]}\n")
@@ -1549,7 +1515,7 @@ test "a file that isn't this driver's work is named, and left untouched" with sc
 
 test "a refused option or export neither creates nor changes the work file" with scenarios {
   arguments = each("log.csv x --top-speed 65", "log.csv log.csv --top-speed 65", "{sample} --fast")
-  with_sample(() => {
+  with_exports(() => {
     if each(true, false) { expect run_command(kept_sample, input: "a\n").exit_code == 0 }
     before = read_file_bytes("week.work")
     expect run_command("--work week.work {arguments}", input: "a\n").exit_code == 2
@@ -1559,7 +1525,7 @@ test "a refused option or export neither creates nor changes the work file" with
 
 test "a match to a drive stands if the next entry moves, and is measured on the new route"
     with scenarios {
-  with_sample(() => {
+  with_exports(() => {
     first = run_command(kept_sample, input: "a\n")
     write_file(
       "log.csv",
@@ -1570,7 +1536,7 @@ test "a match to a drive stands if the next entry moves, and is measured on the 
 }
 
 test "a later sitting goes on past the receipts that were skipped" with scenarios {
-  with_sample(() => {
+  with_exports(() => {
     for command in "s s a s u x a\nn".split(' ') {
       expect run_command(kept_sample, input: "{command}\n").exit_code == 0
     }
@@ -1583,7 +1549,7 @@ test "a later sitting goes on past the receipts that were skipped" with scenario
 
 test "a skip outlasts a sitting without its receipt, and replaces no decision that's set aside"
     with scenarios {
-  with_sample(() => {
+  with_exports(() => {
     write_file("receipts2.csv", corrected_receipts)
     first = run_command(kept_sample, input: "s\na\na\n")
 
@@ -1606,8 +1572,8 @@ fn in_february(export: Str) -> Text {
 }
 
 test "a remark is marked while its number is another week's receipt" with scenarios {
-  with_receipts("R2 R4 R5", () => {
-    receipts = read_file("receipts.csv") else panic("the scene has it")
+  receipts = only_receipts("R2 R4 R5")
+  with_exports(receipts: receipts, () => {
     write_file("feb-log.csv", in_february(sample_log))
     write_file("feb-receipts.csv", in_february(receipts))
     write_file(
@@ -1733,7 +1699,7 @@ fn restore_work_file(hex: Str) {
 
 test "an older work file's remark isn't marked, until it's written again and its receipt changes"
     with scenarios {
-  with_sample(() => {
+  with_exports(() => {
     restore_work_file("""
       7265636f6e63696c6520776f726b2066696c650a0000000000000025ef395c60818bfc4944616e61
       205275697ac22165425235514472697665722061646d6974732069742e
@@ -1749,7 +1715,7 @@ test "an older work file's remark isn't marked, until it's written again and its
 
 test "an older work file's answer to a flag stands, though its figures showed a direction mark"
     with scenarios {
-  with_sample(() => {
+  with_exports(() => {
     // Four skips, and then R5's flag confirmed at 10 mph, with U+FFFD after E7 in its second line.
     restore_work_file("""
       7265636f6e63696c6520776f726b2066696c650a00000000000001e4c2552405818bfc4944616e61
@@ -1802,7 +1768,7 @@ test "through any sittings and corrections, the dialogue and the report are the 
   })
 
   first: List<Sitting> = [Sitting { corrections: [], other_speed: none, actions: first_actions }]
-  with_week(sketch, () => {
+  with_exports(sketch.log_export(), sketch.receipts_export(), () => {
     var kept = model.Kept.new()
     for sitting in first + later {
       (week, top_speed) =
@@ -1829,7 +1795,7 @@ test "whole commands split over sittings give the same report as in one" (
 ) with scenarios {
   commands = model.whole_commands(sketch, top_speed, actions)
   arguments = "log.csv receipts.csv --top-speed {top_speed}"
-  with_week(sketch, () => {
+  with_exports(sketch.log_export(), sketch.receipts_export(), () => {
     var input = ""
     for at, command in commands {
       if breaks.any(number => Int(number) % commands.size == at) {
@@ -1857,7 +1823,7 @@ fn kept_report() -> Text {
 test "wherever a signal or a kill finds the session, the file has the work so far" with scenarios {
   (question, has_terminal) = (each(Question.all), each(true, false))
   signal: SignalKind = each(:term, :kill)
-  with_sample(() => {
+  with_exports(() => {
     console = start_command(kept_sample, has_piped_output: has_terminal, has_terminal: has_terminal)
     type_lines(console, question.lines, if has_terminal { "\r" } else { "\n" })
     console.signal(signal)
@@ -1870,7 +1836,7 @@ test "wherever a signal or a kill finds the session, the file has the work so fa
 }
 
 test "a kill doesn't lose a skip" with scenarios {
-  with_sample(() => {
+  with_exports(() => {
     console = start_command(kept_sample)
     type_lines(console, "s", "\n")
     console.signal(:kill)
@@ -1880,7 +1846,7 @@ test "a kill doesn't lose a skip" with scenarios {
 }
 
 test "a signal in the middle of a save doesn't stop it" with scenarios {
-  with_sample(() => {
+  with_exports(() => {
     console = start_command(kept_sample)
     type_lines(console, "a", "\n")
     set_disk_fault(:slow(1500ms))
@@ -1894,7 +1860,7 @@ test "a signal in the middle of a save doesn't stop it" with scenarios {
 
 test "a decision is saved even if the answer to its flag never comes" with scenarios {
   (ending, exit_code) = each(("", 0), ("maybe\n", 1))
-  with_sample(() => {
+  with_exports(() => {
     expect run_command(kept_sample, input: "a\na\na\na\na\n{ending}").exit_code == exit_code
     expect kept_report() == answer("a;a;a;a;a").stdout
   })
@@ -1904,7 +1870,7 @@ test "a save that fails breaks off the session, and the report has that last com
     with scenarios {
   (last, fault) =
     (each("a;y", "x;n", "s", "u", "r;Card was lent."), each<scenarios.DiskFault>(:full, :error))
-  with_sample(() => {
+  with_exports(() => {
     console = start_command(kept_sample)
     type_lines(console, "a;a;a;a", "\n")
     set_disk_fault(fault)
@@ -1920,7 +1886,7 @@ test "a save that fails breaks off the session, and the report has that last com
 test "after a kill, a power cut or a failing disk, at most the command in hand is lost"
     with scenarios {
   commands: List<Text> = ["a", "r;{"long ".repeat(1000)}", "x", "u R1"]
-  with_sample(() => {
+  with_exports(() => {
     reports = List.filled_by(commands.size + 1, count => answer(commands[..count].join(";")).stdout)
     input = "{commands.join(";").replace(";", "\n")}\n"
     result = simulate(() => run_command(kept_sample, input: input))
@@ -1940,7 +1906,7 @@ test "after a kill, a power cut or a failing disk, at most the command in hand i
 }
 
 test "a second session is refused while the first is running" with scenarios {
-  with_sample(() => {
+  with_exports(() => {
     console = start_command(kept_sample)
     type_lines(console, each("", "a"), "\n")
     before = read_file_bytes("week.work")
@@ -1954,7 +1920,7 @@ test "a second session is refused while the first is running" with scenarios {
 }
 
 test "two sessions that start at once lose none of each other's work" with scenarios {
-  with_sample(() => {
+  with_exports(() => {
     if each(true, false) { _ = kept_report() }
     scenarios.check_concurrent(
       kept_sample,
