@@ -11,15 +11,15 @@ import server/scenarios {
 import ./drawn { Correction, Sketch }
 import ./fixtures { direction_marks, look_alike, sample_log, sample_receipts }
 import ./model { Action, Source, ctrl_c, ctrl_d }
-import ./scenes/machine { log_of, only_receipts, receipts_of, with_exports }
-
-const sample = "log.csv receipts.csv --top-speed 65"
+import ./scenes/machine {
+  answer, as_input, command_line, kept_report, kept_sample, log_of, only_receipts, outcome,
+  receipts_of, sample, with_exports,
+}
 
 test "a receipt that nobody reviewed is unexplained, and its flag is still reported"
     with scenarios {
   with_exports(() => {
-    result = run_command(sample)
-    expect result.exit_code == 0
+    result = answer("")
     expect result.stdout.contains("Matched pairs (0)\n\nUnexplained receipts (6)\n")
     expect result.stdout.contains("Findings (2)\n  Possible falsification: not reviewed\n")
   })
@@ -27,10 +27,9 @@ test "a receipt that nobody reviewed is unexplained, and its flag is still repor
 
 test "a file that can't be used is named" with scenarios {
   with_exports(() => {
-    expect run_command("log.csv x --top-speed 65")
+    expect run_command(command_line(receipts: "x"))
       == CommandResult { exit_code: 2, stderr: "reconcile: x: no such file or folder\n" }
-    swapped = run_command("receipts.csv log.csv --top-speed 65")
-    expect swapped.exit_code == 2
+    swapped = answer("", command_line(log: "receipts.csv", receipts: "log.csv"), exit_code: 2)
     expect swapped.stderr.starts_with("reconcile: receipts.csv: line 2: entry: there's no column")
   })
 }
@@ -40,13 +39,6 @@ test "the auditor has to state a top speed" with scenarios {
     result = run_command("log.csv receipts.csv {each("", "--top-speed 0", "--top-speed fast")}")
     expect result.exit_code == 2 and result.stdout == "" and result.stderr.contains("--top-speed")
   })
-}
-
-// Runs the sample week with these answers, which are written with a ; between lines.
-fn answer(lines: Str) -> CommandResult {
-  result = run_command(sample, input: "{lines.replace(";", "\n")}\n")
-  expect result.exit_code == 0
-  result
 }
 
 // A real plain terminal turns Ctrl-D into the end of the input, but the simulated one doesn't.
@@ -62,17 +54,6 @@ fn answer_at(term: Str, lines: Str) -> CommandResult {
   send(console, term, ctrl_d)
   expect console.wait_for_exit(10s) == 0
   CommandResult { exit_code: 0, stdout: console.stdout(), stderr: console.terminal_output() }
-}
-
-// Reads the report back in brief: "R1=E2" for a matched pair, and "R1" for an unexplained receipt.
-fn outcome(result: CommandResult) -> Text {
-  var listed = List<Text>()
-  for line in result.stdout.cut_text("\nFindings").0.lines() {
-    if line.starts_with("  R") { listed.push(line[2..4]) }
-    if line.starts_with("    -> ") { listed[listed.size - 1] += "={line[7..9]}" }
-  }
-
-  listed.join(" ")
 }
 
 test "accepting every proposal" with scenarios {
@@ -144,8 +125,8 @@ test "a command that can't be carried out says why, and changes nothing" with sc
     typed = answer_at(term, "{command};a")
     expect typed.stderr.contains(message) and typed.stdout == answer("a").stdout
 
-    piped = run_command(sample, input: "{command}\na\n")
-    expect piped.exit_code == 1 and piped.stdout == answer("").stdout
+    piped = answer("{command};a", exit_code: 1)
+    expect piped.stdout == answer("").stdout
     expect piped.stderr.contains("line 1: {message}")
   })
 }
@@ -194,7 +175,7 @@ test "with no editor, a remark is typed, and it outlasts an undo" with scenarios
 test "a piped remark is the next line, even with an editor set" with scenarios {
   with_exports(() => {
     Exec.register("sh", Script {})
-    result = run_command("EDITOR=vi {sample}", input: "r\na\nx\n")
+    result = answer("r;a;x", "EDITOR=vi {sample}")
     expect outcome(result) == "R1 R2 R3 R4 R5 R6"
     expect result.stdout.contains("Dixon IL\n    Remark: a\n")
   })
@@ -226,7 +207,7 @@ table Typed   | text: Str {
   blank       | ""
 }
 
-fn as_input(typed: [Typed]) -> Text { typed.map(line => "{line.text}\n").join("") }
+fn as_answers(typed: [Typed]) -> Text { typed.map(line => line.text).join(";") }
 
 // Returns the number of the piped line that standard error blames.
 fn blamed_line(result: CommandResult) -> Int? {
@@ -238,18 +219,18 @@ test "whatever is piped, it's used up to the line that's blamed, and no further"
   typed: List<Typed>,
 ) with scenarios {
   with_exports(() => {
-    result = run_command(sample, input: as_input(typed))
+    result = run_command(sample, input: as_input(as_answers(typed)))
     blamed = blamed_line(result)
     expect result.exit_code == if blamed is none { 0 } else { 1 }
     usable = if blamed is some(line) { typed[..line - 1] } else { typed[..] }
-    expect result.stdout == answer(usable.map(line => line.text).join(";")).stdout
+    expect result.stdout == answer(as_answers(usable)).stdout
   })
 }
 
 test "whatever is typed, each receipt and both findings are printed once" (typed: List<Typed>)
     with scenarios {
   with_exports(() => {
-    result = answer_at("dumb", typed.map(line => line.text).join(";"))
+    result = answer_at("dumb", as_answers(typed))
     expect outcome(result).words().map(word => word[..2]).sorted().join(" ") == "R1 R2 R3 R4 R5 R6"
     expect result.stdout.count("Possible falsification") == 1 and result.stdout.count("Note:") == 1
   })
@@ -272,11 +253,10 @@ test "for any week, answers and editor, the dialogue and the report are the mode
   actions = model.without_mistakes(sketch, top_speed, careful) + careless
   expected = model.play(sketch, top_speed, actions, :pipe)
   is_cut_short = expected.unusable_line is not none
-  input = expected.typed.join("") + if is_cut_short { as_input(unread) } else { "" }
+  input = expected.typed.join("") + if is_cut_short { as_input(as_answers(unread)) } else { "" }
   with_exports(sketch.log_export(), sketch.receipts_export(), () => {
     Exec.register("sh", Script { steps: [:stdout("the editor's screen")] })
-    result =
-      run_command("{editor.variables} log.csv receipts.csv --top-speed {top_speed}", input: input)
+    result = run_command("{editor.variables} {command_line(top_speed: top_speed)}", input: input)
     expect result.exit_code == if is_cut_short { 1 } else { 0 }
     expect blamed_line(result) == expected.unusable_line
     expect model.about_the_week(result.stderr) == expected.shown
@@ -327,7 +307,7 @@ test "for any week and any keys at a terminal, the report is the model's" (
   (term, source) = each(("xterm", Source.terminal), ("dumb", Source.plain_terminal))
   expected = model.play(sketch, top_speed, actions, source)
   with_exports(sketch.log_export(), sketch.receipts_export(), () => {
-    arguments = "TERM={term} log.csv receipts.csv --top-speed {top_speed}"
+    arguments = "TERM={term} {command_line(top_speed: top_speed)}"
     console = start_command(arguments, has_piped_output: true, has_terminal: true)
     for keys in expected.typed {
       scenarios.wait(1s)
@@ -460,9 +440,7 @@ test "a receipt that the truck couldn't get back from is flagged" with scenarios
     Dana Ruiz,R1,fuel,2027-01-05T04:59:00-06:00,Ogallala NE,41.128,-101.72
     """
   with_exports(log_of(night_in_omaha), receipts_of(receipts), () => {
-    result =
-      run_command("log.csv receipts.csv --top-speed 65", input: "r\nCard was lent.\nx\ny\ndone\n")
-    expect result.exit_code == 0
+    result = answer("r;Card was lent.;x;y;done")
     expect result.stdout == """
       Receipt audit for Dana Ruiz
       Top speed 65 mph. Times are UTC-06:00.
@@ -493,8 +471,7 @@ test "the second gap has a line exactly when it's out of reach" with scenarios {
     Dana Ruiz,R4,weigh,2027-01-05T04:59:59-06:00,Omaha NE,41.26,-95.935
     """
   with_exports(log_of(night_in_omaha), receipts_of(receipts), () => {
-    result = run_command("log.csv receipts.csv --top-speed 60", input: "x\nn\na\na\ny\na\ndone\n")
-    expect result.exit_code == 0
+    result = answer("x;n;a;a;y;a;done", command_line(top_speed: 60))
     expect result.stdout == """
       Receipt audit for Dana Ruiz
       Top speed 60 mph. Times are UTC-06:00.
@@ -542,8 +519,7 @@ const three_receipts = """
 
 test "a refused piped command ends the session before a later answer is misplaced" with scenarios {
   with_exports(log_of(night_in_omaha), receipts_of(three_receipts), () => {
-    result = run_command("log.csv receipts.csv --top-speed 65", input: "a\np E99\np E4\ny\ndone\n")
-    expect result.exit_code == 1
+    result = answer("a;p E99;p E4;y;done", exit_code: 1)
     expect result.stderr.contains("line 2:")
     expect result.stdout == """
       Receipt audit for Dana Ruiz
@@ -574,11 +550,7 @@ test "a refused piped command ends the session before a later answer is misplace
 test "so does a piped answer that's neither yes nor no, and its receipt stays decided"
     with scenarios {
   with_exports(log_of(night_in_omaha), receipts_of(three_receipts), () => {
-    result = run_command(
-      "log.csv receipts.csv --top-speed 65",
-      input: "\nr\nPump 4\na\nx\n\na\ny\na\ndone\n",
-    )
-    expect result.exit_code == 1
+    result = answer(";r;Pump 4;a;x;;a;y;a;done", exit_code: 1)
     expect result.stderr.contains("line 7:")
     expect result.stdout == """
       Receipt audit for Dana Ruiz
@@ -610,8 +582,7 @@ test "so does a piped answer that's neither yes nor no, and its receipt stays de
 
 test "so does a piped number that isn't on the menu" with scenarios {
   with_exports(log_of(night_in_omaha), receipts_of(three_receipts), () => {
-    result = run_command("log.csv receipts.csv --top-speed 65", input: "p\n\np\n5\n1\ndone\n")
-    expect result.exit_code == 1
+    result = answer("p;;p;5;1;done", exit_code: 1)
     expect result.stderr.contains("line 4:")
     expect result.stdout == """
       Receipt audit for Dana Ruiz
@@ -644,8 +615,7 @@ test "another week's receipts don't look like a clean audit" with scenarios {
     Dana Ruiz,R2,toll,2027-01-18T16:30:00-06:00,,41.09,-96.25
     """
   with_exports(log_of(night_in_omaha), receipts_of(receipts), () => {
-    result = run_command("log.csv receipts.csv --top-speed 65", input: "x\n")
-    expect result.exit_code == 0
+    result = answer("x")
     expect result.stdout == """
       Receipt audit for Dana Ruiz
       Top speed 65 mph. Times are UTC-06:00.
@@ -678,11 +648,7 @@ test "a hole in the log covers no receipt, and a second gap runs across it" with
     Dana Ruiz,R4,fuel,2027-01-05T15:59:00-06:00,Omaha NE,41.257,-95.935
     """
   with_exports(log_of(entries), receipts_of(receipts), () => {
-    result = run_command(
-      "log.csv receipts.csv --top-speed 65",
-      input: "a\na\ny\nr\nNot logged.\np E1\nx\n",
-    )
-    expect result.exit_code == 0
+    result = answer("a;a;y;r;Not logged.;p E1;x")
     expect result.stdout == """
       Receipt audit for Dana Ruiz
       Top speed 65 mph. Times are UTC-06:00.
@@ -727,8 +693,7 @@ test "an unknown position is refused, and doesn't accuse the driver" with scenar
     Dana Ruiz,R2,fuel,2027-01-04T22:15:00-06:00,Kearney NE,0.000,-0
     """
   with_exports(log_of(night_in_omaha), receipts_of(receipts), () => {
-    result = run_command("log.csv receipts.csv --top-speed 65", input: "")
-    expect result.exit_code == 2
+    result = answer("", exit_code: 2)
     expect result.stderr.starts_with("reconcile: receipts.csv: line 3: the position is missing")
     expect result.stdout == ""
   })
@@ -900,12 +865,12 @@ fn play_marked(mark: Str, first_spot: Size, work: Str) -> List<CommandResult> {
     write_file("log.csv", spots[0].mark_rows(mark, sample_log.replace(was, now)))
     write_file("receipts.csv", spots[1].mark_rows(mark, sample_receipts.replace(was, now)))
     typed = lines.split(';').map(line => match line.cut(' ') {
-      (verb, some(name)) => "{verb} {spots[2].insert(mark, name)}\n"
-      _ => "{line}\n"
+      (verb, some(name)) => "{verb} {spots[2].insert(mark, name)}"
+      _ => "{line}"
     })
 
-    arguments = "log.csv receipts.csv --top-speed {top_speed} --work {work}"
-    result = run_command(arguments, input: typed.join(""))
+    arguments = command_line(top_speed: top_speed, work: work)
+    result = run_command(arguments, input: as_input(typed.join(";")))
     CommandResult { ..result, stderr: result.stderr.replace(work, "FILE") }
   })
 }
@@ -1015,8 +980,7 @@ test "a name can be typed ahead of the menu, but a stray Enter chooses nothing" 
 
 test "a flagged receipt is skipped with no question, and is listed as not reviewed" with scenarios {
   with_exports(() => {
-    result = run_command(sample, input: "a\na\na\na\nskip\nx\ndone\ny\n")
-    expect result.exit_code == 0
+    result = answer("a;a;a;a;skip;x;done;y")
     expect result.stderr.contains("R5 is skipped.")
     expect result.stdout == """
       Receipt audit for Dana Ruiz
@@ -1055,8 +1019,7 @@ test "a flagged receipt is skipped with no question, and is listed as not review
 
 test "skipped receipts come up again after the others" with scenarios {
   with_exports(() => {
-    result = run_command(sample, input: "s\ns\na\na\na\ny\nx\nx\na\ndone\n")
-    expect result.exit_code == 0
+    result = answer("s;s;a;a;a;y;x;x;a;done")
     expect result.stdout == """
       Receipt audit for Dana Ruiz
       Top speed 65 mph. Times are UTC-06:00.
@@ -1094,8 +1057,7 @@ test "skipped receipts come up again after the others" with scenarios {
 
 test "skipping a receipt again sends it to the back" with scenarios {
   with_exports(receipts: only_receipts("R1 R2 R5"), () => {
-    result = run_command(sample, input: "s\ns\ns\ns\nx\na\nn\n")
-    expect result.exit_code == 0
+    result = answer("s;s;s;s;x;a;n")
     expect result.stdout == """
       Receipt audit for Dana Ruiz
       Top speed 65 mph. Times are UTC-06:00.
@@ -1120,8 +1082,7 @@ test "skipping a receipt again sends it to the back" with scenarios {
 
 test "an undo passes over a skip" with scenarios {
   with_exports(receipts: only_receipts("R1 R2 R3"), () => {
-    result = run_command(sample, input: "a\ns\nu\nx\na\n")
-    expect result.exit_code == 0
+    result = answer("a;s;u;x;a")
     expect result.stdout == """
       Receipt audit for Dana Ruiz
       Top speed 65 mph. Times are UTC-06:00.
@@ -1142,8 +1103,7 @@ test "an undo passes over a skip" with scenarios {
 
 test "a skipped receipt that's decided and undone still comes after the others" with scenarios {
   with_exports(receipts: only_receipts("R1 R2 R3"), () => {
-    result = run_command(sample, input: "s\na\na\na\nu R2\nu R1\nx\n")
-    expect result.exit_code == 0
+    result = answer("s;a;a;a;u R2;u R1;x")
     expect result.stdout == """
       Receipt audit for Dana Ruiz
       Top speed 65 mph. Times are UTC-06:00.
@@ -1164,8 +1124,7 @@ test "a skipped receipt that's decided and undone still comes after the others" 
 
 test "skipping the only open receipt shows it again, and with none it's refused" with scenarios {
   with_exports(receipts: only_receipts("R5"), () => {
-    result = run_command(sample, input: "s\nSkip\nr\nDriver called back.\na\ny\ns\nu\n")
-    expect result.exit_code == 1
+    result = answer("s;Skip;r;Driver called back.;a;y;s;u", exit_code: 1)
     expect result.stderr.contains("line 7: No receipt is open.")
     expect result.stdout == """
       Receipt audit for Dana Ruiz
@@ -1191,8 +1150,7 @@ test "skipping the only open receipt shows it again, and with none it's refused"
 
 test "skip takes no name" with scenarios {
   with_exports(receipts: only_receipts("R1 R2 R3"), () => {
-    result = run_command(sample, input: "s\na\nskip R3\na\n")
-    expect result.exit_code == 1
+    result = answer("s;a;skip R3;a", exit_code: 1)
     expect result.stderr.contains("line 3: That isn't a command.")
     expect result.stdout == """
       Receipt audit for Dana Ruiz
@@ -1239,18 +1197,12 @@ const corrected_receipts = """
 
   """
 
-const kept_sample = "{sample} --work week.work"
-
 test "an audit goes on through corrected exports and another top speed" with scenarios {
   with_exports(() => {
     write_file("log2.csv", corrected_log)
     write_file("receipts2.csv", corrected_receipts)
 
-    first = run_command(
-      kept_sample,
-      input: "r\nBilled by plate.\na\na\np E5\nr R5\nDriver asked to explain.\ndone\ny\n",
-    )
-    expect first.exit_code == 0
+    first = answer("r;Billed by plate.;a;a;p E5;r R5;Driver asked to explain.;done;y", kept_sample)
     expect first.stdout == """
       Receipt audit for Dana Ruiz
       Top speed 65 mph. Times are UTC-06:00.
@@ -1287,8 +1239,8 @@ test "an audit goes on through corrected exports and another top speed" with sce
       """
 
     // The undo reaches into the first sitting, and the bad line keeps the last one from being read.
-    broken_off = run_command(kept_sample, input: "u\na\na\na\ny\nx\noops\nu\n")
-    expect broken_off.exit_code == 1 and broken_off.stderr.contains("line 7")
+    broken_off = answer("u;a;a;a;y;x;oops;u", kept_sample, exit_code: 1)
+    expect broken_off.stderr.contains("line 7")
     expect broken_off.stdout == """
       Receipt audit for Dana Ruiz
       Top speed 65 mph. Times are UTC-06:00.
@@ -1328,8 +1280,7 @@ test "an audit goes on through corrected exports and another top speed" with sce
 
     // Only R2's and R4's decisions still stand, so the undo takes back R4's.
     corrected =
-      run_command("log2.csv receipts2.csv --top-speed 65 --work week.work", input: "u\na\n")
-    expect corrected.exit_code == 0
+      answer("u;a", command_line(log: "log2.csv", receipts: "receipts2.csv", work: "week.work"))
     expect corrected.stderr.contains("Avoca IA\n  R3 was matched to E4: the receipt has changed\n")
     expect corrected.stdout == """
       Receipt audit for Dana Ruiz
@@ -1364,8 +1315,7 @@ test "an audit goes on through corrected exports and another top speed" with sce
 
     // The old exports bring back what was set aside. The undo takes back R6's, which was the
     // latest.
-    restored = run_command(kept_sample, input: "u\na\n")
-    expect restored.exit_code == 0
+    restored = answer("u;a", kept_sample)
     expect restored.stdout == """
       Receipt audit for Dana Ruiz
       Top speed 65 mph. Times are UTC-06:00.
@@ -1407,9 +1357,7 @@ test "an audit goes on through corrected exports and another top speed" with sce
       """
 
     // R5's old decision is replaced, though the new one is undone.
-    slower =
-      run_command("log.csv receipts.csv --top-speed 10 --work week.work", input: "a\nn\nx\nn\nu\n")
-    expect slower.exit_code == 0
+    slower = answer("a;n;x;n;u", command_line(top_speed: 10, work: "week.work"))
     expect slower.stdout == """
       Receipt audit for Dana Ruiz
       Top speed 10 mph. Times are UTC-06:00.
@@ -1450,8 +1398,7 @@ test "an audit goes on through corrected exports and another top speed" with sce
 
       """
 
-    last = run_command(kept_sample)
-    expect last.exit_code == 0
+    last = answer("", kept_sample)
     expect last.stdout == """
       Receipt audit for Dana Ruiz
       Top speed 65 mph. Times are UTC-06:00.
@@ -1496,29 +1443,30 @@ test "an audit goes on through corrected exports and another top speed" with sce
 test "a file that isn't this driver's work is named, and left untouched" with scenarios {
   (arguments, message) = each(
     (
-      "other-log.csv other-receipts.csv --top-speed 65 --work week.work",
+      command_line(log: "other-log.csv", receipts: "other-receipts.csv", work: "week.work"),
       "week.work: it's for Dana Ruiz, but the log is for Lee Park",
     ),
-    ("{sample} --work log2.csv", "log2.csv: it isn't a work file"),
+    (command_line(work: "log2.csv"), "log2.csv: it isn't a work file"),
   )
   with_exports(() => {
     write_file("log2.csv", corrected_log)
     write_file("other-log.csv", sample_log.replace("Dana Ruiz", "Lee Park"))
     write_file("other-receipts.csv", "{sample_receipts.lines()[0]}\n")
-    expect run_command(kept_sample, input: "a\n").exit_code == 0
+    _ = answer("a", kept_sample)
     before = read_file_bytes("week.work")
-    expect run_command(arguments, input: "a\n")
+    expect run_command(arguments, input: as_input("a"))
       == CommandResult { exit_code: 2, stderr: "reconcile: {message}\n" }
     expect read_file_bytes("week.work") == before and read_file("log2.csv") == corrected_log
   })
 }
 
 test "a refused option or export neither creates nor changes the work file" with scenarios {
-  arguments = each("log.csv x --top-speed 65", "log.csv log.csv --top-speed 65", "{sample} --fast")
+  arguments =
+    each(command_line(receipts: "x"), command_line(receipts: "log.csv"), "{sample} --fast")
   with_exports(() => {
-    if each(true, false) { expect run_command(kept_sample, input: "a\n").exit_code == 0 }
+    if each(true, false) { _ = answer("a", kept_sample) }
     before = read_file_bytes("week.work")
-    expect run_command("--work week.work {arguments}", input: "a\n").exit_code == 2
+    _ = answer("a", "--work week.work {arguments}", exit_code: 2)
     expect read_file_bytes("week.work") == before
   })
 }
@@ -1526,7 +1474,7 @@ test "a refused option or export neither creates nor changes the work file" with
 test "a match to a drive stands if the next entry moves, and is measured on the new route"
     with scenarios {
   with_exports(() => {
-    first = run_command(kept_sample, input: "a\n")
+    first = answer("a", kept_sample)
     write_file(
       "log.csv",
       sample_log.replace("09:45:00-06:00,Walcott IA,41.618", "09:45:00-06:00,,35"),
@@ -1537,11 +1485,9 @@ test "a match to a drive stands if the next entry moves, and is measured on the 
 
 test "a later sitting goes on past the receipts that were skipped" with scenarios {
   with_exports(() => {
-    for command in "s s a s u x a\nn".split(' ') {
-      expect run_command(kept_sample, input: "{command}\n").exit_code == 0
-    }
+    for command in "s s a s u x a;n".words() { _ = answer(command, kept_sample) }
 
-    last = run_command(kept_sample, input: "s\ns\np E1\n")
+    last = answer("s;s;p E1", kept_sample)
     expect outcome(last) == "R2=E1 R5=E6 R1 R3 R4 R6"
     expect last.stdout == answer("s;s;a;s;u;x;a;n;s;s;p E1").stdout
   })
@@ -1551,16 +1497,15 @@ test "a skip outlasts a sitting without its receipt, and replaces no decision th
     with scenarios {
   with_exports(() => {
     write_file("receipts2.csv", corrected_receipts)
-    first = run_command(kept_sample, input: "s\na\na\n")
+    first = answer("s;a;a", kept_sample)
 
     // R1 is gone, R7 is new and R3 has changed.
-    corrected =
-      run_command("log.csv receipts2.csv --top-speed 65 --work week.work", input: "s\ns\n")
+    corrected = answer("s;s", command_line(receipts: "receipts2.csv", work: "week.work"))
     expect corrected.stderr.contains("R3 is skipped.")
     expect corrected.stdout.ends_with("  R3 was matched to E4: the receipt has changed\n")
 
     expect kept_report() == first.stdout
-    expect run_command(kept_sample, input: "u\na\n").stdout == answer("s;a;s;a").stdout
+    expect answer("u;a", kept_sample).stdout == answer("s;a;s;a").stdout
   })
 }
 
@@ -1584,8 +1529,7 @@ test "a remark is marked while its number is another week's receipt" with scenar
       ),
     )
 
-    january = run_command(kept_sample, input: "r R4\nMeal stop.\nr R5\nDriver admits it.\na\n")
-    expect january.exit_code == 0
+    january = answer("r R4;Meal stop.;r R5;Driver admits it.;a", kept_sample)
     expect january.stdout == """
       Receipt audit for Dana Ruiz
       Top speed 65 mph. Times are UTC-06:00.
@@ -1615,11 +1559,10 @@ test "a remark is marked while its number is another week's receipt" with scenar
       """
 
     // R4's remark is written again in the same words, and R5 is only decided.
-    february = run_command(
-      "feb-log.csv feb-receipts.csv --top-speed 65 --work week.work",
-      input: "s\nr\nMeal stop.\na\na\nn\n",
+    february = answer(
+      "s;r;Meal stop.;a;a;n",
+      command_line(log: "feb-log.csv", receipts: "feb-receipts.csv", work: "week.work"),
     )
-    expect february.exit_code == 0
     expect february.stderr.contains(
       "\n  Remark (the receipt has since changed): Driver admits it.\n"
     )
@@ -1656,8 +1599,7 @@ test "a remark is marked while its number is another week's receipt" with scenar
       """
 
     // January's R5 is back, though it's written another way.
-    again = run_command("log.csv again.csv --top-speed 65 --work week.work")
-    expect again.exit_code == 0
+    again = answer("", command_line(receipts: "again.csv", work: "week.work"))
     expect again.stdout == """
       Receipt audit for Dana Ruiz
       Top speed 65 mph. Times are UTC-06:00.
@@ -1707,7 +1649,7 @@ test "an older work file's remark isn't marked, until it's written again and its
     write_file("receipts.csv", in_february(sample_receipts))
     expect kept_report().contains("\n    Remark: Driver admits it.\n")
 
-    expect run_command(kept_sample, input: "r R5\nDriver admits it.\n").exit_code == 0
+    _ = answer("r R5;Driver admits it.", kept_sample)
     write_file("receipts.csv", sample_receipts)
     expect kept_report().count("Remark (the receipt has since changed): Driver admits it.") == 2
   })
@@ -1733,11 +1675,11 @@ test "an older work file's answer to a flag stands, though its figures showed a 
       df8f444082fa413abfe2a4703d0ad7fb57c0e237894160e5a04440484f6d616861204e45
       """)
     write_file("log.csv", sample_log.replace("E7", "E7\u{200e}"))
-    same = run_command("log.csv receipts.csv --top-speed 10 --work week.work")
+    same = answer("", command_line(top_speed: 10, work: "week.work"))
     expect same.stdout.contains("confirmed by the auditor")
       and not same.stdout.contains("set aside")
 
-    faster = run_command("log.csv receipts.csv --top-speed 11 --work week.work")
+    faster = answer("", command_line(top_speed: 11, work: "week.work"))
     expect faster.stdout.ends_with("with its flag confirmed: its flag has changed\n")
   })
 }
@@ -1777,7 +1719,7 @@ test "through any sittings and corrections, the dialogue and the report are the 
       write_file("receipts.csv", week.receipts_export())
       actions = model.without_mistakes(week, top_speed, sitting.actions, kept)
       expected = model.play(week, top_speed, actions, :pipe, kept)
-      arguments = "log.csv receipts.csv --top-speed {top_speed} --work week.work"
+      arguments = command_line(top_speed: top_speed, work: "week.work")
       result = run_command(arguments, input: expected.typed.join(""))
       expect result.exit_code == 0
       expect model.about_the_week(result.stderr) == expected.shown
@@ -1794,31 +1736,23 @@ test "whole commands split over sittings give the same report as in one" (
   breaks: Set<u8>,
 ) with scenarios {
   commands = model.whole_commands(sketch, top_speed, actions)
-  arguments = "log.csv receipts.csv --top-speed {top_speed}"
+  kept = command_line(top_speed: top_speed, work: "week.work")
   with_exports(sketch.log_export(), sketch.receipts_export(), () => {
     var input = ""
     for at, command in commands {
       if breaks.any(number => Int(number) % commands.size == at) {
-        expect run_command("{arguments} --work week.work", input: replace(edit input, "")).exit_code
-          == 0
+        expect run_command(kept, input: replace(edit input, "")).exit_code == 0
       }
 
       input += command
     }
 
-    expect run_command("{arguments} --work week.work", input: input).stdout
-      == run_command(arguments, input: commands.join("")).stdout
+    expect run_command(kept, input: input).stdout
+      == run_command(command_line(top_speed: top_speed), input: commands.join("")).stdout
   })
 }
 
 // ## Sittings that are stopped
-
-// Returns the report on what's in the work file.
-fn kept_report() -> Text {
-  result = run_command(kept_sample)
-  expect result.exit_code == 0
-  result.stdout
-}
 
 test "wherever a signal or a kill finds the session, the file has the work so far" with scenarios {
   (question, has_terminal) = (each(Question.all), each(true, false))
@@ -1841,7 +1775,7 @@ test "a kill doesn't lose a skip" with scenarios {
     type_lines(console, "s", "\n")
     console.signal(:kill)
     expect console.wait_for_exit(10s) is not none
-    expect run_command(kept_sample, input: "a\n").stdout == answer("s;a").stdout
+    expect answer("a", kept_sample).stdout == answer("s;a").stdout
   })
 }
 
@@ -1859,9 +1793,9 @@ test "a signal in the middle of a save doesn't stop it" with scenarios {
 }
 
 test "a decision is saved even if the answer to its flag never comes" with scenarios {
-  (ending, exit_code) = each(("", 0), ("maybe\n", 1))
+  (ending, exit_code) = each(("", 0), (";maybe", 1))
   with_exports(() => {
-    expect run_command(kept_sample, input: "a\na\na\na\na\n{ending}").exit_code == exit_code
+    _ = answer("a;a;a;a;a{ending}", kept_sample, exit_code: exit_code)
     expect kept_report() == answer("a;a;a;a;a").stdout
   })
 }
@@ -1874,7 +1808,7 @@ test "a save that fails breaks off the session, and the report has that last com
     console = start_command(kept_sample)
     type_lines(console, "a;a;a;a", "\n")
     set_disk_fault(fault)
-    console.type_text("{last.replace(";", "\n")}\nx\n")
+    console.type_text(as_input("{last};x"))
     expect console.wait_for_exit(10s) == 1
     set_disk_fault(:ok)
     expect console.stderr().contains("the session broke off: the work wasn't saved: week.work: ")
@@ -1888,7 +1822,7 @@ test "after a kill, a power cut or a failing disk, at most the command in hand i
   commands: List<Text> = ["a", "r;{"long ".repeat(1000)}", "x", "u R1"]
   with_exports(() => {
     reports = List.filled_by(commands.size + 1, count => answer(commands[..count].join(";")).stdout)
-    input = "{commands.join(";").replace(";", "\n")}\n"
+    input = as_input(commands.join(";"))
     result = simulate(() => run_command(kept_sample, input: input))
 
     // Each prompt after the first shows that one more command was carried out. A fault may lose a
@@ -1899,9 +1833,9 @@ test "after a kill, a power cut or a failing disk, at most the command in hand i
     expect result.exit_code != 0 or found == commands.size
 
     // What's added after the fault lasts too.
-    next = run_command(kept_sample, input: "a\n")
+    next = answer("a", kept_sample)
     scenarios.power_loss()
-    expect next.exit_code == 0 and kept_report() == next.stdout
+    expect kept_report() == next.stdout
   })
 }
 
@@ -1910,7 +1844,7 @@ test "a second session is refused while the first is running" with scenarios {
     console = start_command(kept_sample)
     type_lines(console, each("", "a"), "\n")
     before = read_file_bytes("week.work")
-    expect run_command(kept_sample, input: "x\n") == CommandResult {
+    expect run_command(kept_sample, input: as_input("x")) == CommandResult {
       exit_code: 2,
       stderr: "reconcile: week.work: it's in use by another session\n",
     }
@@ -1927,8 +1861,8 @@ test "two sessions that start at once lose none of each other's work" with scena
       kept_sample,
       reads: [kept_sample],
       busy: ["in use"],
-      first_input: "a\nr R6\nfirst\n",
-      second_input: "x\n",
+      first_input: as_input("a;r R6;first"),
+      second_input: as_input("x"),
     )
   })
 }
