@@ -3,7 +3,6 @@ import codec
 import csv
 import exec { Script }
 import unix { SignalKind }
-import extra/tui
 import server/scenarios {
   CommandResult, HostProcess, becomes_true, read_file, read_file_bytes, set_disk_fault, run_command,
   start_command, write_file,
@@ -12,8 +11,8 @@ import ./drawn { Correction, Sketch }
 import ./fixtures { direction_marks, look_alike, sample_log, sample_receipts }
 import ./model { Action, Source, ctrl_c, ctrl_d }
 import ./scenes/machine {
-  answer, as_input, command_line, kept_report, kept_sample, log_of, only_receipts, outcome,
-  receipts_of, sample, with_exports,
+  Question, answer, answer_at, as_input, command_line, kept_report, kept_sample, log_of,
+  only_receipts, outcome, receipts_of, sample, start, with_exports,
 }
 
 test "a receipt that nobody reviewed is unexplained, and its flag is still reported"
@@ -41,21 +40,6 @@ test "the auditor has to state a top speed" with scenarios {
   })
 }
 
-// A real plain terminal turns Ctrl-D into the end of the input, but the simulated one doesn't.
-fn send(console: HostProcess, term: Str, keys: Str) {
-  if term == "dumb" and keys == ctrl_d { console.close_input() } else { console.type_text(keys) }
-}
-
-// Gives the answers at a terminal of this kind, and then ends them. What was shown there stands for
-// standard error.
-fn answer_at(term: Str, lines: Str) -> CommandResult {
-  console = start_with("TERM={term}")
-  type_lines(console, lines)
-  send(console, term, ctrl_d)
-  expect console.wait_for_exit(10s) == 0
-  CommandResult { exit_code: 0, stdout: console.stdout(), stderr: console.terminal_output() }
-}
-
 test "accepting every proposal" with scenarios {
   with_exports(() => {
     result = answer("a;a;a;a;a;y;a;done")
@@ -73,7 +57,8 @@ test "accepting every proposal" with scenarios {
 test "picking an entry from the menu or by name, and backing out" with scenarios {
   with_exports(() => {
     expect outcome(answer("a;pick;2;p E8")) == "R1=E2 R2=E2 R3=E8 R4 R5 R6"
-    expect outcome(answer_at("dumb", "a;pick;0;9;two;2;p E8")) == "R1=E2 R2=E2 R3=E8 R4 R5 R6"
+    expect outcome(answer_at(:plain_terminal, "a;pick;0;9;two;2;p E8"))
+      == "R1=E2 R2=E2 R3=E8 R4 R5 R6"
     expect outcome(answer("pick;;x;a")) == "R2=E3 R1 R3 R4 R5 R6"
   })
 }
@@ -81,7 +66,7 @@ test "picking an entry from the menu or by name, and backing out" with scenarios
 test "a flag needs a yes or a no, and is asked about again after an undo" with scenarios {
   with_exports(() => {
     expect answer("a;a;a;a;x;;no").stdout.contains("falsification: dismissed")
-    expect answer_at("dumb", "a;a;a;a;x;;a;no").stdout.contains("falsification: dismissed")
+    expect answer_at(:plain_terminal, "a;a;a;a;x;;a;no").stdout.contains("falsification: dismissed")
     expect answer("a;a;a;a;a;y;undo").stdout.contains("falsification: not reviewed")
     expect answer("a;a;a;a;a;n;undo;a;y").stdout.contains("falsification: confirmed")
   })
@@ -120,9 +105,9 @@ test "a command that can't be carried out says why, and changes nothing" with sc
     ("yes", "That isn't a command."),
     ("skip R2", "That isn't a command."),
   )
-  term = each("xterm", "dumb")
+  terminal = each(Source.terminal, :plain_terminal)
   with_exports(() => {
-    typed = answer_at(term, "{command};a")
+    typed = answer_at(terminal, "{command};a")
     expect typed.stderr.contains(message) and typed.stdout == answer("a").stdout
 
     piped = answer("{command};a", exit_code: 1)
@@ -144,7 +129,7 @@ test "the help and the prompt list skip, which is refused with no receipt open" 
     expect shown.contains("  s  skip ")
     expect shown.contains("\naccept, pick, unexplained, skip, remark, undo, done>\n")
 
-    typed = answer_at(each("xterm", "dumb"), "a;a;a;a;a;y;a;s;u")
+    typed = answer_at(each(Source.terminal, :plain_terminal), "a;a;a;a;a;y;a;s;u")
     expect typed.stderr.contains("No receipt is open.")
     expect typed.stdout == answer("a;a;a;a;a;y").stdout
   })
@@ -230,7 +215,7 @@ test "whatever is piped, it's used up to the line that's blamed, and no further"
 test "whatever is typed, each receipt and both findings are printed once" (typed: List<Typed>)
     with scenarios {
   with_exports(() => {
-    result = answer_at("dumb", as_answers(typed))
+    result = answer_at(:plain_terminal, as_answers(typed))
     expect outcome(result).words().map(word => word[..2]).sorted().join(" ") == "R1 R2 R3 R4 R5 R6"
     expect result.stdout.count("Possible falsification") == 1 and result.stdout.count("Note:") == 1
   })
@@ -264,38 +249,20 @@ test "for any week, answers and editor, the dialogue and the report are the mode
   })
 }
 
-fn screen(console: HostProcess) -> Text {
-  var pane = tui.Pane.new(80, 24, 0)
-  _ = pane.push(console.terminal_output().bytes)
-  pane.frame(0).text()
-}
-
-// Types the keys, and waits for the screen to show the text.
-fn press(console: HostProcess, keys: Str, expected: Str) {
-  console.type_text(keys)
-  expect becomes_true(1s, () => screen(console).contains(expected))
-}
-
-fn start_at_terminal() -> HostProcess {
-  console = start_command(sample, has_piped_output: true, has_terminal: true)
-  press(console, "", "done>")
-  console
-}
-
 test "a whole session at a terminal, with the report sent to a pipe" with scenarios {
   with_exports(() => {
-    console = start_at_terminal()
-    press(console, "a\r", "Receipt 2 of 6")
-    press(console, "p\r", "E4 driving")
-    press(console, "\u{1b}[B\r", "R2 is matched to E2.")
-    press(console, "x\r", "Receipt 4 of 6")
-    press(console, "a\r", "Receipt 5 of 6")
-    press(console, "a\r", "Confirm the finding")
-    press(console, "y\r", "Receipt 6 of 6")
-    press(console, "x\r", "No receipts are left")
-    console.type_text("done\r")
-    expect console.wait_for_exit(1s) == 0
-    expect console.stdout() == answer("a;p E2;x;a;a;y;x").stdout
+    session = start(:terminal)
+    session.wait_for("done>")
+    session.press("a\r", "Receipt 2 of 6")
+    session.press("p\r", "E4 driving")
+    session.press("\u{1b}[B\r", "R2 is matched to E2.")
+    session.press("x\r", "Receipt 4 of 6")
+    session.press("a\r", "Receipt 5 of 6")
+    session.press("a\r", "Confirm the finding")
+    session.press("y\r", "Receipt 6 of 6")
+    session.press("x\r", "No receipts are left")
+    session.send("done\r")
+    expect session.report(timeout: 1s) == answer("a;p E2;x;a;a;y;x").stdout
   })
 }
 
@@ -304,125 +271,96 @@ test "for any week and any keys at a terminal, the report is the model's" (
   top_speed: Mph,
   actions: List<Action>,
 ) with scenarios {
-  (term, source) = each(("xterm", Source.terminal), ("dumb", Source.plain_terminal))
+  source = each(Source.terminal, :plain_terminal)
   expected = model.play(sketch, top_speed, actions, source)
   with_exports(sketch.log_export(), sketch.receipts_export(), () => {
-    arguments = "TERM={term} {command_line(top_speed: top_speed)}"
-    console = start_command(arguments, has_piped_output: true, has_terminal: true)
+    session = start(source, command_line(top_speed: top_speed))
     for keys in expected.typed {
       scenarios.wait(1s)
-      send(console, term, keys)
+      session.send(keys)
     }
 
-    expect console.wait_for_exit(1s) == 0
-    expect console.stdout() == expected.report()
+    expect session.report(timeout: 1s) == expected.report()
   })
 }
 
 test "Ctrl-C backs out of a question, and Ctrl-D prints the report" with scenarios {
   with_exports(() => {
-    console = start_at_terminal()
-    press(console, "p\r", "E3 on duty")
-    press(console, "{ctrl_c}a\r", "R1 is matched to E2.")
-    press(console, "x{ctrl_c}a\ra\ra\r", "Receipt 5 of 6")
-    press(console, "a\r", "Confirm the finding")
-    console.type_text("{ctrl_c}{ctrl_d}")
-    expect console.wait_for_exit(1s) == 0
-    expect console.stdout() == answer("a;a;a;a").stdout
+    session = start(:terminal)
+    session.wait_for("done>")
+    session.press("p\r", "E3 on duty")
+    session.press("{ctrl_c}a\r", "R1 is matched to E2.")
+    session.press("x{ctrl_c}a\ra\ra\r", "Receipt 5 of 6")
+    session.press("a\r", "Confirm the finding")
+    session.send("{ctrl_c}{ctrl_d}")
+    expect session.report(timeout: 1s) == answer("a;a;a;a").stdout
   })
 }
 
 test "a signal at the prompt still prints the work so far" with scenarios {
   with_exports(() => {
-    console = start_at_terminal()
-    press(console, "a\r", "Receipt 2 of 6")
-    console.signal(:term)
-    expect console.wait_for_exit(10s) == 143
-    expect console.stdout() == answer("a").stdout
+    session = start(:terminal)
+    session.wait_for("done>")
+    session.press("a\r", "Receipt 2 of 6")
+    session.process.signal(:term)
+    expect session.report(exit_code: 143) == answer("a").stdout
   })
-}
-
-// Starts a session at a terminal, with these environment variables.
-fn start_with(variables: Str) -> HostProcess {
-  start_command("{variables} {sample}", has_piped_output: true, has_terminal: true)
-}
-
-// Gives the program time to ask each question before it's answered, and to act on the last answer.
-fn type_lines(console: HostProcess, lines: Str, enter: Str = "\r") {
-  for line in lines.split(';') {
-    scenarios.wait(1s)
-    console.type_text("{line}{enter}")
-  }
-
-  scenarios.wait(1s)
 }
 
 test "closing the terminal while the editor is open still prints the work so far" with scenarios {
   with_exports(() => {
     Exec.register("sh", Script { steps: [:sleep(1h)] })
-    console = start_with("EDITOR=vi")
-    type_lines(console, "a;r")
-    console.signal(:hup)
-    expect console.wait_for_exit(10s) == 129
-    expect console.stdout() == answer("a").stdout
+    session = start(:terminal, "EDITOR=vi {sample}")
+    session.type_lines("a;r")
+    session.process.signal(:hup)
+    expect session.report(exit_code: 129) == answer("a").stdout
   })
 }
 
 // A terminal that can't draw prompts sends Ctrl-C as a signal, and not as a key.
 test "Ctrl-C backs out of the menu at a plain terminal too" with scenarios {
   with_exports(() => {
-    console = start_with("TERM=dumb")
-    type_lines(console, "a;p")
-    console.signal(:int)
-    type_lines(console, "a;done;y")
-    expect console.wait_for_exit(10s) == 0
-    expect console.stdout() == answer("a;a").stdout
+    session = start(:plain_terminal)
+    session.type_lines("a;p")
+    session.process.signal(:int)
+    session.type_lines("a;done;y")
+    expect session.report() == answer("a;a").stdout
   })
-}
-
-// Every question that a session can wait at, and what's typed to get there. The first four receipts
-// have been accepted, and the fifth is flagged.
-table Question | lines: Str {
-  command      | "a;a;a;a"
-  menu         | "a;a;a;a;p"
-  flag         | "a;a;a;a;a"
-  finish       | "a;a;a;a;done"
-  remark       | "a;a;a;a;r"
 }
 
 test "wherever a signal finds the session, the report has the work so far" with scenarios {
   question = each(Question.all)
   editor = if question is :remark { each("", "EDITOR=vi") } else { "" }
-  (term, has_terminal) = each(("xterm", true), ("dumb", true), ("xterm", false))
+  source = each(Source.all)
   signal: SignalKind = each(:term, :hup, :int)
 
   // Ctrl-C belongs to an editor that's open, and only backs out of a plain terminal's question.
-  if signal is :int and has_terminal and (editor != "" or term == "dumb") { return }
+  if signal is :int and source is not :pipe and (editor != "" or source is :plain_terminal) {
+    return
+  }
+
   with_exports(() => {
     Exec.register("sh", Script { steps: [:sleep(1h)] })
-    arguments = "TERM={term} {editor} {sample}"
-    console = start_command(arguments, has_piped_output: has_terminal, has_terminal: has_terminal)
-    type_lines(console, question.lines, if has_terminal { "\r" } else { "\n" })
-    console.signal(signal)
-    expect console.wait_for_exit(10s) == Int(signal.exit_code())
-    expect console.stdout()
-      == answer(if question is :flag { question.lines } else { "a;a;a;a" }).stdout
+    session = start(source, "{editor} {sample}")
+    session.type_lines(question.answers)
+    session.process.signal(signal)
+    expect session.report(exit_code: Int(signal.exit_code()))
+      == answer(if question is :flag { question.answers } else { "a;a;a;a" }).stdout
   })
 }
 
 test "at a plain terminal, Ctrl-C backs out of any question, any number of times" with scenarios {
   (question, presses) = (each(Question.all), each(1, 3))
   with_exports(() => {
-    console = start_with("TERM=dumb")
-    type_lines(console, question.lines)
+    session = start(:plain_terminal)
+    session.type_lines(question.answers)
     for _ in 0..presses {
-      console.signal(:int)
+      session.process.signal(:int)
       scenarios.wait(1s)
     }
 
-    type_lines(console, "x;n;a;done")
-    expect console.wait_for_exit(10s) == 0
-    expect console.stdout() == answer("a;a;a;a;x;n;a").stdout
+    session.type_lines("x;n;a;done")
+    expect session.report() == answer("a;a;a;a;x;n;a").stdout
   })
 }
 
@@ -904,7 +842,7 @@ fn with_42_entries(scene: fn()) { with_entries(List.filled_by(42, at => "E{at + 
 
 test "typing E2 in the menu chooses E2, and not E29" with scenarios {
   with_42_entries(() => {
-    expect answer_at("xterm", "p;E2").stdout == answer("p E2").stdout
+    expect answer_at(:terminal, "p;E2").stdout == answer("p E2").stdout
   })
 }
 
@@ -930,7 +868,7 @@ test "whatever the entries are called, typing a name in the menu does what pick 
   names: List<Text> = Set.of(drawn_names + [wanted]).map(name => name.written)
   keys = "{if has_moved_cursor { "\u{1b}[B" } else { "" }}{wanted.typed}"
   with_entries(names, () => {
-    expect answer_at("xterm", "p;{keys}").stdout == answer("p {wanted.typed}").stdout
+    expect answer_at(:terminal, "p;{keys}").stdout == answer("p {wanted.typed}").stdout
   })
 }
 
@@ -951,28 +889,30 @@ test "the menu can be searched, and moved through by its keys" with scenarios {
     ("zzz\r\u{7f}\u{7f}\u{7f}{down}", "E41"),
   )
   with_42_entries(() => {
-    expect answer_at("xterm", "p;{keys}").stdout == answer("p {chosen}").stdout
+    expect answer_at(:terminal, "p;{keys}").stdout == answer("p {chosen}").stdout
   })
 }
 
 test "Esc, Ctrl-C and Ctrl-D leave the menu, and choose nothing" with scenarios {
   keys = "{each("", "E2")}{each("\u{1b}", ctrl_c, ctrl_d)}"
   with_42_entries(() => {
-    console = start_at_terminal()
-    press(console, "p\r", "42/42")
-    console.type_text(keys)
-    type_lines(console, "x;done")
-    expect console.wait_for_exit(1s) == 0 and console.stdout() == answer("x").stdout
+    session = start(:terminal)
+    session.wait_for("done>")
+    session.press("p\r", "42/42")
+    session.send(keys)
+    session.type_lines("x;done")
+    expect session.report(timeout: 1s) == answer("x").stdout
   })
 }
 
 test "a name can be typed ahead of the menu, but a stray Enter chooses nothing" with scenarios {
   with_42_entries(() => {
-    console = start_at_terminal()
-    press(console, "p\r\r", "42/42")
-    press(console, "E41\ru\rp\rE40\r", "R1 is matched to E40.")
-    expect screen(console).contains("Entry E41 on duty")
-    expect not console.terminal_output().contains("matched to E42")
+    session = start(:terminal)
+    session.wait_for("done>")
+    session.press("p\r\r", "42/42")
+    session.press("E41\ru\rp\rE40\r", "R1 is matched to E40.")
+    expect session.screen().contains("Entry E41 on duty")
+    expect not session.process.terminal_output().contains("matched to E42")
   })
 }
 
@@ -1755,40 +1695,40 @@ test "whole commands split over sittings give the same report as in one" (
 // ## Sittings that are stopped
 
 test "wherever a signal or a kill finds the session, the file has the work so far" with scenarios {
-  (question, has_terminal) = (each(Question.all), each(true, false))
+  (question, source) = (each(Question.all), each(Source.terminal, :pipe))
   signal: SignalKind = each(:term, :kill)
   with_exports(() => {
-    console = start_command(kept_sample, has_piped_output: has_terminal, has_terminal: has_terminal)
-    type_lines(console, question.lines, if has_terminal { "\r" } else { "\n" })
-    console.signal(signal)
-    expect console.wait_for_exit(10s) is not none
+    session = start(source, kept_sample)
+    session.type_lines(question.answers)
+    session.process.signal(signal)
+    expect session.process.wait_for_exit(10s) is not none
 
     // Only a kill loses the decision whose flag was being asked about.
     is_kept = question is :flag and signal is :term
-    expect kept_report() == answer(if is_kept { question.lines } else { "a;a;a;a" }).stdout
+    expect kept_report() == answer(if is_kept { question.answers } else { "a;a;a;a" }).stdout
   })
 }
 
 test "a kill doesn't lose a skip" with scenarios {
   with_exports(() => {
-    console = start_command(kept_sample)
-    type_lines(console, "s", "\n")
-    console.signal(:kill)
-    expect console.wait_for_exit(10s) is not none
+    session = start(:pipe, kept_sample)
+    session.type_lines("s")
+    session.process.signal(:kill)
+    expect session.process.wait_for_exit(10s) is not none
     expect answer("a", kept_sample).stdout == answer("s;a").stdout
   })
 }
 
 test "a signal in the middle of a save doesn't stop it" with scenarios {
   with_exports(() => {
-    console = start_command(kept_sample)
-    type_lines(console, "a", "\n")
+    session = start(:pipe, kept_sample)
+    session.type_lines("a")
     set_disk_fault(:slow(1500ms))
-    type_lines(console, "x", "\n")
-    console.signal(:term)
-    expect console.wait_for_exit(10s) == 143
+    session.type_lines("x")
+    session.process.signal(:term)
+    report = session.report(exit_code: 143)
     set_disk_fault(:ok)
-    expect console.stdout() == answer("a;x").stdout and kept_report() == console.stdout()
+    expect report == answer("a;x").stdout and kept_report() == report
   })
 }
 
@@ -1805,14 +1745,15 @@ test "a save that fails breaks off the session, and the report has that last com
   (last, fault) =
     (each("a;y", "x;n", "s", "u", "r;Card was lent."), each<scenarios.DiskFault>(:full, :error))
   with_exports(() => {
-    console = start_command(kept_sample)
-    type_lines(console, "a;a;a;a", "\n")
+    session = start(:pipe, kept_sample)
+    session.type_lines("a;a;a;a")
     set_disk_fault(fault)
-    console.type_text(as_input("{last};x"))
-    expect console.wait_for_exit(10s) == 1
+    session.send(as_input("{last};x"))
+    report = session.report(exit_code: 1)
     set_disk_fault(:ok)
-    expect console.stderr().contains("the session broke off: the work wasn't saved: week.work: ")
-    expect console.stdout() == answer("a;a;a;a;{last}").stdout
+    expect session.process.stderr()
+      .contains("the session broke off: the work wasn't saved: week.work: ")
+    expect report == answer("a;a;a;a;{last}").stdout
     expect kept_report() == answer("a;a;a;a").stdout
   })
 }
@@ -1841,8 +1782,8 @@ test "after a kill, a power cut or a failing disk, at most the command in hand i
 
 test "a second session is refused while the first is running" with scenarios {
   with_exports(() => {
-    console = start_command(kept_sample)
-    type_lines(console, each("", "a"), "\n")
+    session = start(:pipe, kept_sample)
+    session.type_lines(each("", "a"))
     before = read_file_bytes("week.work")
     expect run_command(kept_sample, input: as_input("x")) == CommandResult {
       exit_code: 2,

@@ -1,8 +1,10 @@
 // The tests in this folder run the real main on a simulated machine, with a file for each subject.
 // This one has the helpers that they share.
-import server/scenarios { CommandResult, run_command }
+import extra/tui
+import server/scenarios { CommandResult, HostProcess, becomes_true, run_command, start_command }
 import ../fixtures { sample_log, sample_receipts }
 import ../main
+import ../model { Source, ctrl_d }
 
 // ## The exports
 
@@ -62,4 +64,78 @@ pub fn outcome(result: CommandResult) -> Text {
   }
 
   listed.join(" ")
+}
+
+// ## Sessions that are still running
+
+pub data Session { source: Source, process: HostProcess }
+
+// Starts a session that waits for its answers. Its report goes to a pipe, even at a terminal.
+pub fn start(source: Source, arguments: Str = sample) -> Session {
+  term = if source is :plain_terminal { "dumb" } else { "xterm" }
+  has_terminal = source is not :pipe
+  process = start_command(
+    "TERM={term} {arguments}",
+    has_piped_output: has_terminal,
+    has_terminal: has_terminal,
+  )
+  Session { source, process }
+}
+
+// A real plain terminal turns Ctrl-D into the end of the input, but the simulated one doesn't.
+pub fn Session.send(self, keys: Str) {
+  if @source is :plain_terminal and keys == ctrl_d {
+    @process.close_input()
+  } else {
+    @process.type_text(keys)
+  }
+}
+
+// Gives the program time to ask each question before it's answered, and to act on the last answer.
+pub fn Session.type_lines(self, answers: Str) {
+  enter = if @source is :pipe { "\n" } else { "\r" }
+  for line in answers.split(';') {
+    scenarios.wait(1s)
+    @send("{line}{enter}")
+  }
+
+  scenarios.wait(1s)
+}
+
+pub fn Session.screen(self) -> Text {
+  var pane = tui.Pane.new(80, 24, 0)
+  _ = pane.push(@process.terminal_output().bytes)
+  pane.frame(0).text()
+}
+
+pub fn Session.wait_for(self, text: Str) { expect becomes_true(1s, () => @screen().contains(text)) }
+
+// Sends the keys, and waits for the screen to show the text.
+pub fn Session.press(self, keys: Str, expected: Str) {
+  @send(keys)
+  @wait_for(expected)
+}
+
+// Expects the session to end with this exit code, and returns its report.
+pub fn Session.report(self, exit_code: Int = 0, timeout: Duration = 10s) -> Text {
+  expect @process.wait_for_exit(timeout) == exit_code
+  @process.stdout()
+}
+
+// Runs a whole sitting at a terminal. What was shown there stands for standard error.
+pub fn answer_at(terminal: Source, answers: Str) -> CommandResult {
+  session = start(terminal)
+  session.type_lines(answers)
+  session.send(ctrl_d)
+  CommandResult { stdout: session.report(), stderr: session.process.terminal_output() }
+}
+
+// Every question that a session can wait at, and what's typed to get there. The first four receipts
+// have been accepted, and the fifth is flagged.
+pub table Question | answers: Str {
+  command          | "a;a;a;a"
+  menu             | "a;a;a;a;p"
+  flag             | "a;a;a;a;a"
+  finish           | "a;a;a;a;done"
+  remark           | "a;a;a;a;r"
 }
