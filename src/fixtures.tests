@@ -16,3 +16,10 @@ pub fn look_alike() -> Text {
 
 pub const direction_marks =
   "\u{61c}\u{200e}\u{200f}\u{202a}\u{202b}\u{202c}\u{202d}\u{202e}\u{2066}\u{2067}\u{2068}\u{2069}"
+
+pub const night_in_omaha = """
+  Dana Ruiz,E1,driving,2027-01-04T15:00:00-06:00,2027-01-04T21:00:00-06:00,Walcott IA,41.618,-90.781
+  Dana Ruiz,E2,sleeper,2027-01-04T21:00:00-06:00,2027-01-05T05:00:00-06:00,Omaha NE,41.257,-95.935
+  Dana Ruiz,E3,driving,2027-01-05T05:00:00-06:00,2027-01-05T10:00:00-06:00,Omaha NE,41.257,-95.935
+  Dana Ruiz,E4,on_duty,2027-01-05T10:00:00-06:00,2027-01-05T10:30:00-06:00,North Platte NE,41.124,-100.765
+  """
