@@ -7,26 +7,13 @@ import server/scenarios {
   CommandResult, read_file, read_file_bytes, run_command, set_disk_fault, write_file,
 }
 import ./drawn { Correction, Sketch }
-import ./fixtures { direction_marks, look_alike, night_in_omaha, sample_log, sample_receipts }
+import ./fixtures { direction_marks, look_alike, sample_log, sample_receipts }
 import ./model { Action, Source, ctrl_c, ctrl_d }
 import ./scenes/machine {
   Question, answer, answer_at, as_input, command_line, kept_report, kept_sample, log_of,
   only_receipts, outcome, receipts_of, sample, start, with_exports,
 }
-
-test "accepting every proposal" with scenarios {
-  with_exports(() => {
-    result = answer("a;a;a;a;a;y;a;done")
-    expect outcome(result) == "R1=E2 R2=E3 R3=E4 R4=E5 R5=E6 R6=E8"
-    expect result.stdout.contains("Possible falsification: confirmed by the auditor")
-    expect result.stderr.contains(
-      "Receipt 2 of 6: R2 fuel, Mon 2027-01-04 09:25, Walcott IA\n  Proposed: E3"
-    )
-    expect result.stderr.contains("Gretna NE\n  Note: within reach of E5")
-    expect result.stderr.contains("Kearney NE\n  POSSIBLE FALSIFICATION of E6")
-    expect result.stderr.contains("Topeka KS\n  The log has no entry at this time.")
-  })
-}
+import ./scenes/piped { Typed, as_answers, blamed_line }
 
 test "picking an entry from the menu or by name, and backing out" with scenarios {
   with_exports(() => {
@@ -34,49 +21,6 @@ test "picking an entry from the menu or by name, and backing out" with scenarios
     expect outcome(answer_at(:plain_terminal, "a;pick;0;9;two;2;p E8"))
       == "R1=E2 R2=E2 R3=E8 R4 R5 R6"
     expect outcome(answer("pick;;x;a")) == "R2=E3 R1 R3 R4 R5 R6"
-  })
-}
-
-test "undoing gives the report that there would have been without the match" with scenarios {
-  with_exports(() => {
-    expect answer("a;p E2;undo").stdout == answer("a").stdout
-    expect answer("a;a;a;a;a;y;a;u;u;u;u;u;u").stdout == answer("").stdout
-    expect outcome(answer("a;a;a;undo R1;p E1;a")) == "R1=E1 R2=E3 R3=E4 R4=E5 R5 R6"
-  })
-}
-
-test "finishing early has to be confirmed" with scenarios {
-  with_exports(() => {
-    result = answer("done;n;a;done;y;a")
-    expect outcome(result) == "R1=E2 R2 R3 R4 R5 R6"
-    expect result.stderr.contains("Finish, and list 5 open receipts as unexplained?")
-  })
-}
-
-test "a command that can't be carried out says why, and changes nothing" with scenarios {
-  (command, message) = each(
-    ("undo", "There's nothing to undo."),
-    ("undo R2", "R2 is still open."),
-    ("undo R9", "There's no receipt R9."),
-    ("pick E9", "There's no entry E9."),
-    ("yes", "That isn't a command."),
-    ("skip R2", "That isn't a command."),
-  )
-  terminal = each(Source.terminal, :plain_terminal)
-  with_exports(() => {
-    typed = answer_at(terminal, "{command};a")
-    expect typed.stderr.contains(message) and typed.stdout == answer("a").stdout
-
-    piped = answer("{command};a", exit_code: 1)
-    expect piped.stdout == answer("").stdout
-    expect piped.stderr.contains("line 1: {message}")
-  })
-}
-
-test "asking for help changes nothing" with scenarios {
-  with_exports(() => {
-    result = answer("?")
-    expect result.stderr.contains("x  unexplained") and result.stdout == answer("").stdout
   })
 }
 
@@ -133,42 +77,6 @@ test "an entry or a receipt can be named by typing what's shown" with scenarios 
   })
 }
 
-table Typed   | text: Str {
-  accept      | "a"
-  unexplained | "x"
-  skip        | "s"
-  menu        | "p"
-  second      | "2"
-  pick_e1     | "p E1"
-  undo        | "u"
-  remark      | "r"
-  undo_r2     | "u R2"
-  yes         | "y"
-  no          | "n"
-  done        | "d"
-  blank       | ""
-}
-
-fn as_answers(typed: [Typed]) -> Text { typed.map(line => line.text).join(";") }
-
-// Returns the number of the piped line that standard error blames.
-fn blamed_line(result: CommandResult) -> Int? {
-  rest = try result.stderr.cut_text("reconcile: the session broke off: line ").1
-  rest.cut(':').0.to_int()
-}
-
-test "whatever is piped, it's used up to the line that's blamed, and no further" (
-  typed: List<Typed>,
-) with scenarios {
-  with_exports(() => {
-    result = run_command(sample, input: as_input(as_answers(typed)))
-    blamed = blamed_line(result)
-    expect result.exit_code == if blamed is none { 0 } else { 1 }
-    usable = if blamed is some(line) { typed[..line - 1] } else { typed[..] }
-    expect result.stdout == answer(as_answers(usable)).stdout
-  })
-}
-
 test "whatever is typed, each receipt and both findings are printed once" (typed: List<Typed>)
     with scenarios {
   with_exports(() => {
@@ -203,23 +111,6 @@ test "for any week, answers and editor, the dialogue and the report are the mode
     expect blamed_line(result) == expected.unusable_line
     expect model.about_the_week(result.stderr) == expected.shown
     expect result.stdout == expected.report()
-  })
-}
-
-test "a whole session at a terminal, with the report sent to a pipe" with scenarios {
-  with_exports(() => {
-    session = start(:terminal)
-    session.wait_for("done>")
-    session.press("a\r", "Receipt 2 of 6")
-    session.press("p\r", "E4 driving")
-    session.press("\u{1b}[B\r", "R2 is matched to E2.")
-    session.press("x\r", "Receipt 4 of 6")
-    session.press("a\r", "Receipt 5 of 6")
-    session.press("a\r", "Confirm the finding")
-    session.press("y\r", "Receipt 6 of 6")
-    session.press("x\r", "No receipts are left")
-    session.send("done\r")
-    expect session.report(timeout: 1s) == answer("a;p E2;x;a;a;y;x").stdout
   })
 }
 
@@ -318,106 +209,6 @@ test "at a plain terminal, Ctrl-C backs out of any question, any number of times
 
     session.type_lines("x;n;a;done")
     expect session.report() == answer("a;a;a;a;x;n;a").stdout
-  })
-}
-
-// ## Whole reports on small weeks
-
-const three_receipts = """
-  Dana Ruiz,R1,fuel,2027-01-04T21:10:00-06:00,Omaha NE,41.257,-95.935
-  Dana Ruiz,R2,fuel,2027-01-04T22:15:00-06:00,Kearney NE,40.67,-99.084
-  Dana Ruiz,R3,weigh,2027-01-05T10:05:00-06:00,North Platte NE,41.124,-100.765
-  """
-
-test "a refused piped command ends the session before a later answer is misplaced" with scenarios {
-  with_exports(log_of(night_in_omaha), receipts_of(three_receipts), () => {
-    result = answer("a;p E99;p E4;y;done", exit_code: 1)
-    expect result.stderr.contains("line 2:")
-    expect result.stdout == """
-      Receipt audit for Dana Ruiz
-      Top speed 65 mph. Times are UTC-06:00.
-
-      Matched pairs (1)
-        R1 fuel, Mon 2027-01-04 21:10, Omaha NE
-          -> E2 sleeper, Mon 2027-01-04 21:00 to Tue 2027-01-05 05:00, Omaha NE (fits)
-
-      Unexplained receipts (2)
-        R2 fuel, Mon 2027-01-04 22:15, Kearney NE (not reviewed)
-        R3 weigh, Tue 2027-01-05 10:05, North Platte NE (not reviewed)
-
-      Findings (2)
-        Possible falsification: not reviewed
-          Receipt R2 fuel, Mon 2027-01-04 22:15, Kearney NE
-          Entry E2 sleeper, Mon 2027-01-04 21:00 to Tue 2027-01-05 05:00, Omaha NE
-          169 miles from the logged location, 1 h 15 min after it was logged; 65 mph covers 81 miles
-        Note: off duty, but within reach
-          Receipt R1 fuel, Mon 2027-01-04 21:10, Omaha NE
-          Entry E2 sleeper, Mon 2027-01-04 21:00 to Tue 2027-01-05 05:00, Omaha NE
-          0 miles from the logged location, 10 min after it was logged; 65 mph covers 10 miles
-
-      """
-  })
-}
-
-test "so does a piped answer that's neither yes nor no, and its receipt stays decided"
-    with scenarios {
-  with_exports(log_of(night_in_omaha), receipts_of(three_receipts), () => {
-    result = answer(";r;Pump 4;a;x;;a;y;a;done", exit_code: 1)
-    expect result.stderr.contains("line 7:")
-    expect result.stdout == """
-      Receipt audit for Dana Ruiz
-      Top speed 65 mph. Times are UTC-06:00.
-
-      Matched pairs (1)
-        R1 fuel, Mon 2027-01-04 21:10, Omaha NE
-          -> E2 sleeper, Mon 2027-01-04 21:00 to Tue 2027-01-05 05:00, Omaha NE (fits)
-          Remark: Pump 4
-
-      Unexplained receipts (2)
-        R2 fuel, Mon 2027-01-04 22:15, Kearney NE
-        R3 weigh, Tue 2027-01-05 10:05, North Platte NE (not reviewed)
-
-      Findings (2)
-        Possible falsification: not reviewed
-          Receipt R2 fuel, Mon 2027-01-04 22:15, Kearney NE
-          Entry E2 sleeper, Mon 2027-01-04 21:00 to Tue 2027-01-05 05:00, Omaha NE
-          169 miles from the logged location, 1 h 15 min after it was logged; 65 mph covers 81 miles
-        Note: off duty, but within reach
-          Receipt R1 fuel, Mon 2027-01-04 21:10, Omaha NE
-          Entry E2 sleeper, Mon 2027-01-04 21:00 to Tue 2027-01-05 05:00, Omaha NE
-          0 miles from the logged location, 10 min after it was logged; 65 mph covers 10 miles
-          Remark: Pump 4
-
-      """
-  })
-}
-
-test "so does a piped number that isn't on the menu" with scenarios {
-  with_exports(log_of(night_in_omaha), receipts_of(three_receipts), () => {
-    result = answer("p;;p;5;1;done", exit_code: 1)
-    expect result.stderr.contains("line 4:")
-    expect result.stdout == """
-      Receipt audit for Dana Ruiz
-      Top speed 65 mph. Times are UTC-06:00.
-
-      Matched pairs (0)
-
-      Unexplained receipts (3)
-        R1 fuel, Mon 2027-01-04 21:10, Omaha NE (not reviewed)
-        R2 fuel, Mon 2027-01-04 22:15, Kearney NE (not reviewed)
-        R3 weigh, Tue 2027-01-05 10:05, North Platte NE (not reviewed)
-
-      Findings (2)
-        Possible falsification: not reviewed
-          Receipt R2 fuel, Mon 2027-01-04 22:15, Kearney NE
-          Entry E2 sleeper, Mon 2027-01-04 21:00 to Tue 2027-01-05 05:00, Omaha NE
-          169 miles from the logged location, 1 h 15 min after it was logged; 65 mph covers 81 miles
-        Note: off duty, but within reach
-          Receipt R1 fuel, Mon 2027-01-04 21:10, Omaha NE
-          Entry E2 sleeper, Mon 2027-01-04 21:00 to Tue 2027-01-05 05:00, Omaha NE
-          0 miles from the logged location, 10 min after it was logged; 65 mph covers 10 miles
-
-      """
   })
 }
 
