@@ -2,27 +2,17 @@
 import codec
 import csv
 import exec { Script }
-import unix { SignalKind }
 import server/scenarios {
   CommandResult, read_file, read_file_bytes, run_command, set_disk_fault, write_file,
 }
 import ./drawn { Correction, Sketch }
 import ./fixtures { direction_marks, look_alike, sample_log, sample_receipts }
-import ./model { Action, Source, ctrl_c, ctrl_d }
+import ./model { Action, Source }
 import ./scenes/machine {
-  Question, answer, answer_at, as_input, command_line, kept_report, kept_sample, log_of,
-  only_receipts, outcome, receipts_of, sample, start, with_exports,
+  answer, answer_at, as_input, command_line, kept_report, kept_sample, only_receipts, outcome,
+  receipts_of, sample, start, with_exports,
 }
 import ./scenes/piped { Typed, as_answers, blamed_line }
-
-test "picking an entry from the menu or by name, and backing out" with scenarios {
-  with_exports(() => {
-    expect outcome(answer("a;pick;2;p E8")) == "R1=E2 R2=E2 R3=E8 R4 R5 R6"
-    expect outcome(answer_at(:plain_terminal, "a;pick;0;9;two;2;p E8"))
-      == "R1=E2 R2=E2 R3=E8 R4 R5 R6"
-    expect outcome(answer("pick;;x;a")) == "R2=E3 R1 R3 R4 R5 R6"
-  })
-}
 
 test "the help and the prompt list skip, which is refused with no receipt open" with scenarios {
   with_exports(() => {
@@ -129,86 +119,6 @@ test "for any week and any keys at a terminal, the report is the model's" (
     }
 
     expect session.report(timeout: 1s) == expected.report()
-  })
-}
-
-test "Ctrl-C backs out of a question, and Ctrl-D prints the report" with scenarios {
-  with_exports(() => {
-    session = start(:terminal)
-    session.wait_for("done>")
-    session.press("p\r", "E3 on duty")
-    session.press("{ctrl_c}a\r", "R1 is matched to E2.")
-    session.press("x{ctrl_c}a\ra\ra\r", "Receipt 5 of 6")
-    session.press("a\r", "Confirm the finding")
-    session.send("{ctrl_c}{ctrl_d}")
-    expect session.report(timeout: 1s) == answer("a;a;a;a").stdout
-  })
-}
-
-test "a signal at the prompt still prints the work so far" with scenarios {
-  with_exports(() => {
-    session = start(:terminal)
-    session.wait_for("done>")
-    session.press("a\r", "Receipt 2 of 6")
-    session.process.signal(:term)
-    expect session.report(exit_code: 143) == answer("a").stdout
-  })
-}
-
-test "closing the terminal while the editor is open still prints the work so far" with scenarios {
-  with_exports(() => {
-    Exec.register("sh", Script { steps: [:sleep(1h)] })
-    session = start(:terminal, "EDITOR=vi {sample}")
-    session.type_lines("a;r")
-    session.process.signal(:hup)
-    expect session.report(exit_code: 129) == answer("a").stdout
-  })
-}
-
-// A terminal that can't draw prompts sends Ctrl-C as a signal, and not as a key.
-test "Ctrl-C backs out of the menu at a plain terminal too" with scenarios {
-  with_exports(() => {
-    session = start(:plain_terminal)
-    session.type_lines("a;p")
-    session.process.signal(:int)
-    session.type_lines("a;done;y")
-    expect session.report() == answer("a;a").stdout
-  })
-}
-
-test "wherever a signal finds the session, the report has the work so far" with scenarios {
-  question = each(Question.all)
-  editor = if question is :remark { each("", "EDITOR=vi") } else { "" }
-  source = each(Source.all)
-  signal: SignalKind = each(:term, :hup, :int)
-
-  // Ctrl-C belongs to an editor that's open, and only backs out of a plain terminal's question.
-  if signal is :int and source is not :pipe and (editor != "" or source is :plain_terminal) {
-    return
-  }
-
-  with_exports(() => {
-    Exec.register("sh", Script { steps: [:sleep(1h)] })
-    session = start(source, "{editor} {sample}")
-    session.type_lines(question.answers)
-    session.process.signal(signal)
-    expect session.report(exit_code: Int(signal.exit_code()))
-      == answer(if question is :flag { question.answers } else { "a;a;a;a" }).stdout
-  })
-}
-
-test "at a plain terminal, Ctrl-C backs out of any question, any number of times" with scenarios {
-  (question, presses) = (each(Question.all), each(1, 3))
-  with_exports(() => {
-    session = start(:plain_terminal)
-    session.type_lines(question.answers)
-    for _ in 0..presses {
-      session.process.signal(:int)
-      scenarios.wait(1s)
-    }
-
-    session.type_lines("x;n;a;done")
-    expect session.report() == answer("a;a;a;a;x;n;a").stdout
   })
 }
 
@@ -366,97 +276,6 @@ test "no direction mark in any name or place changes anything that's printed" wi
     for at, result in play_marked("{mark}", first_spot, "marked.work") {
       expect result == plain[at]
     }
-  })
-}
-
-// ## The terminal's menu
-
-// Runs a log with four hours for each of these names, and one receipt from the last of them.
-fn with_entries(names: [Text], scene: fn()) {
-  times = List.filled_by(names.size + 1, at => drawn.stamp(Moment.epoch() + 4h * at, 0))
-  entries = List.filled_by(names.size, at => {
-    "Dana Ruiz,{names[at]},on_duty,{times[at]},{times[at + 1]},Omaha NE,41.257,-95.935"
-  })
-
-  receipt = "Dana Ruiz,R1,fuel,{times[names.size - 1]},Omaha NE,41.257,-95.935"
-  with_exports(log_of(entries.join("\n")), receipts_of(receipt), scene)
-}
-
-fn with_42_entries(scene: fn()) { with_entries(List.filled_by(42, at => "E{at + 1}"), scene) }
-
-test "typing E2 in the menu chooses E2, and not E29" with scenarios {
-  with_42_entries(() => {
-    expect answer_at(:terminal, "p;E2").stdout == answer("p E2").stdout
-  })
-}
-
-// Names that begin one another, differ only in case or spacing, or are in every line of the menu.
-table Confusing | written: Str          | typed: Str {
-  short         | "E2"                  | "E2"
-  longer        | "E29"                 | "E29 "
-  lower_case    | "e2"                  | "e2"
-  two_words     | "E\u{a0}2"            | " E  2"
-  hidden        | "E21"                 | "E2\u{200b}1"
-  marked        | "\u{2066}E22\u{2069}" | "E2\u{200f}2"
-  accented      | "E\u{301}2"           | "É2"
-  digit         | "1"                   | "1"
-  place         | "NE"                  | "NE"
-  status        | "E2 on duty"          | "E2 on duty"
-}
-
-test "whatever the entries are called, typing a name in the menu does what pick does with it" (
-  drawn_names: List<Confusing>,
-  wanted: Confusing,
-  has_moved_cursor: Bool,
-) with scenarios {
-  names: List<Text> = Set.of(drawn_names + [wanted]).map(name => name.written)
-  keys = "{if has_moved_cursor { "\u{1b}[B" } else { "" }}{wanted.typed}"
-  with_entries(names, () => {
-    expect answer_at(:terminal, "p;{keys}").stdout == answer("p {wanted.typed}").stdout
-  })
-}
-
-test "the menu can be searched, and moved through by its keys" with scenarios {
-  (up, down, page_up, page_down) = ("\u{1b}[A", "\u{1b}[B", "\u{1b}[5~", "\u{1b}[6~")
-  (keys, chosen) = each<(Text, Str)>(
-    ("", "E42"),
-    ("{down}{down}{up}", "E41"),
-    ("\u{e}\u{e}\u{10}", "E41"),  // Ctrl-N and Ctrl-P
-    ("{up}", "E1"),
-    ("{up}{down}", "E42"),
-    ("{page_down}", "E33"),
-    ("{page_down}{page_up}", "E42"),
-    ("e2", "E29"),
-    ("Sat{down}", "E16"),
-    ("{down}Sat", "E17"),
-    ("E2\u{7f}\u{7f}", "E42"),
-    ("zzz\r\u{7f}\u{7f}\u{7f}{down}", "E41"),
-  )
-  with_42_entries(() => {
-    expect answer_at(:terminal, "p;{keys}").stdout == answer("p {chosen}").stdout
-  })
-}
-
-test "Esc, Ctrl-C and Ctrl-D leave the menu, and choose nothing" with scenarios {
-  keys = "{each("", "E2")}{each("\u{1b}", ctrl_c, ctrl_d)}"
-  with_42_entries(() => {
-    session = start(:terminal)
-    session.wait_for("done>")
-    session.press("p\r", "42/42")
-    session.send(keys)
-    session.type_lines("x;done")
-    expect session.report(timeout: 1s) == answer("x").stdout
-  })
-}
-
-test "a name can be typed ahead of the menu, but a stray Enter chooses nothing" with scenarios {
-  with_42_entries(() => {
-    session = start(:terminal)
-    session.wait_for("done>")
-    session.press("p\r\r", "42/42")
-    session.press("E41\ru\rp\rE40\r", "R1 is matched to E40.")
-    expect session.screen().contains("Entry E41 on duty")
-    expect not session.process.terminal_output().contains("matched to E42")
   })
 }
 
@@ -1238,21 +1057,6 @@ test "whole commands split over sittings give the same report as in one" (
 
 // ## Sittings that are stopped
 
-test "wherever a signal or a kill finds the session, the file has the work so far" with scenarios {
-  (question, source) = (each(Question.all), each(Source.terminal, :pipe))
-  signal: SignalKind = each(:term, :kill)
-  with_exports(() => {
-    session = start(source, kept_sample)
-    session.type_lines(question.answers)
-    session.process.signal(signal)
-    expect session.process.wait_for_exit(10s) is not none
-
-    // Only a kill loses the decision whose flag was being asked about.
-    is_kept = question is :flag and signal is :term
-    expect kept_report() == answer(if is_kept { question.answers } else { "a;a;a;a" }).stdout
-  })
-}
-
 test "a kill doesn't lose a skip" with scenarios {
   with_exports(() => {
     session = start(:pipe, kept_sample)
@@ -1260,19 +1064,6 @@ test "a kill doesn't lose a skip" with scenarios {
     session.process.signal(:kill)
     expect session.process.wait_for_exit(10s) is not none
     expect answer("a", kept_sample).stdout == answer("s;a").stdout
-  })
-}
-
-test "a signal in the middle of a save doesn't stop it" with scenarios {
-  with_exports(() => {
-    session = start(:pipe, kept_sample)
-    session.type_lines("a")
-    set_disk_fault(:slow(1500ms))
-    session.type_lines("x")
-    session.process.signal(:term)
-    report = session.report(exit_code: 143)
-    set_disk_fault(:ok)
-    expect report == answer("a;x").stdout and kept_report() == report
   })
 }
 

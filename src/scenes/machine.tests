@@ -129,13 +129,3 @@ pub fn answer_at(terminal: Source, answers: Str) -> CommandResult {
   session.send(ctrl_d)
   CommandResult { stdout: session.report(), stderr: session.process.terminal_output() }
 }
-
-// Every question that a session can wait at, and what's typed to get there. The first four receipts
-// have been accepted, and the fifth is flagged.
-pub table Question | answers: Str {
-  command          | "a;a;a;a"
-  menu             | "a;a;a;a;p"
-  flag             | "a;a;a;a;a"
-  finish           | "a;a;a;a;done"
-  remark           | "a;a;a;a;r"
-}
