@@ -48,3 +48,10 @@ pub const corrected_receipts = """
   Dana Ruiz,R6,toll,2027-01-11T03:00:00-06:00,Topeka KS,39.030,-95.620
 
   """
+
+pub fn in_february(export: Str) -> Text {
+  export
+    .replace("2027-01-04", "2027-02-01")
+    .replace("2027-01-05", "2027-02-02")
+    .replace("2027-01-10", "2027-02-07")
+}

@@ -1,5 +1,4 @@
 // These tests run the real main on a simulated machine.
-import codec
 import exec { Script }
 import server/scenarios {
   CommandResult, read_file, read_file_bytes, run_command, set_disk_fault, write_file,
@@ -8,29 +7,10 @@ import ./drawn { Correction, Sketch }
 import ./fixtures { corrected_log, corrected_receipts, sample_log, sample_receipts }
 import ./model { Action, Source }
 import ./scenes/machine {
-  answer, answer_at, as_input, command_line, kept_report, kept_sample, only_receipts, outcome,
-  sample, start, with_exports,
+  answer, answer_at, as_input, command_line, kept_report, kept_sample, outcome, sample, start,
+  with_exports,
 }
 import ./scenes/piped { Typed, as_answers, blamed_line }
-
-test "with no editor, a remark is typed, and it outlasts an undo" with scenarios {
-  with_exports(() => {
-    result = answer("remark;plate is smudged;a;undo;r R5;card was lent")
-    expect result.stderr.contains("  Remark: plate is smudged\n  Proposed: E2")
-    expect result.stdout.contains("Dixon IL (not reviewed)\n    Remark: plate is smudged\n")
-    expect result.stdout.contains("65 mph covers 81 miles\n    Remark: card was lent\n")
-    expect answer("r;mistake;r;").stdout == answer("").stdout
-  })
-}
-
-test "a piped remark is the next line, even with an editor set" with scenarios {
-  with_exports(() => {
-    Exec.register("sh", Script {})
-    result = answer("r;a;x", "EDITOR=vi {sample}")
-    expect outcome(result) == "R1 R2 R3 R4 R5 R6"
-    expect result.stdout.contains("Dixon IL\n    Remark: a\n")
-  })
-}
 
 test "whatever is typed, each receipt and both findings are printed once" (typed: List<Typed>)
     with scenarios {
@@ -372,181 +352,6 @@ test "a match to a drive stands if the next entry moves, and is measured on the 
       sample_log.replace("09:45:00-06:00,Walcott IA,41.618", "09:45:00-06:00,,35"),
     )
     expect kept_report() == answer("p E2").stdout and kept_report() != first.stdout
-  })
-}
-
-fn in_february(export: Str) -> Text {
-  export
-    .replace("2027-01-04", "2027-02-01")
-    .replace("2027-01-05", "2027-02-02")
-    .replace("2027-01-10", "2027-02-07")
-}
-
-test "a remark is marked while its number is another week's receipt" with scenarios {
-  receipts = only_receipts("R2 R4 R5")
-  with_exports(receipts: receipts, () => {
-    write_file("feb-log.csv", in_february(sample_log))
-    write_file("feb-receipts.csv", in_february(receipts))
-    write_file(
-      "again.csv",
-      receipts.replace(
-        "2027-01-04T22:15:00-06:00,Kearney NE,40.670",
-        "2027-01-05T04:15:00+00:00,\"Kearney\nNE\",40.67",
-      ),
-    )
-
-    january = answer("r R4;Meal stop.;r R5;Driver admits it.;a", kept_sample)
-    expect january.stdout == """
-      Receipt audit for Dana Ruiz
-      Top speed 65 mph. Times are UTC-06:00.
-
-      Matched pairs (1)
-        R2 fuel, Mon 2027-01-04 09:25, Walcott IA
-          -> E3 on duty, Mon 2027-01-04 09:15 to 09:45, Walcott IA (fits)
-
-      Unexplained receipts (2)
-        R4 fuel, Mon 2027-01-04 16:30, Gretna NE (not reviewed)
-          Remark: Meal stop.
-        R5 fuel, Mon 2027-01-04 22:15, Kearney NE (not reviewed)
-          Remark: Driver admits it.
-
-      Findings (2)
-        Possible falsification: not reviewed
-          Receipt R5 fuel, Mon 2027-01-04 22:15, Kearney NE
-          Entry E6 sleeper, Mon 2027-01-04 21:00 to Tue 2027-01-05 05:00, Omaha NE
-          169 miles from the logged location, 1 h 15 min after it was logged; 65 mph covers 81 miles
-          Remark: Driver admits it.
-        Note: off duty, but within reach
-          Receipt R4 fuel, Mon 2027-01-04 16:30, Gretna NE
-          Entry E5 off duty, Mon 2027-01-04 15:00 to 21:00, Omaha NE
-          20 miles from the logged location, 1 h 30 min after it was logged; 65 mph covers 97 miles
-          Remark: Meal stop.
-
-      """
-
-    // R4's remark is written again in the same words, and R5 is only decided.
-    february = answer(
-      "s;r;Meal stop.;a;a;n",
-      command_line(log: "feb-log.csv", receipts: "feb-receipts.csv", work: "week.work"),
-    )
-    expect february.stderr.contains(
-      "\n  Remark (the receipt has since changed): Driver admits it.\n"
-    )
-    expect february.stdout == """
-      Receipt audit for Dana Ruiz
-      Top speed 65 mph. Times are UTC-06:00.
-
-      Matched pairs (2)
-        R4 fuel, Mon 2027-02-01 16:30, Gretna NE
-          -> E5 off duty, Mon 2027-02-01 15:00 to 21:00, Omaha NE (20 miles off)
-          Remark: Meal stop.
-        R5 fuel, Mon 2027-02-01 22:15, Kearney NE
-          -> E6 sleeper, Mon 2027-02-01 21:00 to Tue 2027-02-02 05:00, Omaha NE (169 miles off)
-          Remark (the receipt has since changed): Driver admits it.
-
-      Unexplained receipts (1)
-        R2 fuel, Mon 2027-02-01 09:25, Walcott IA (not reviewed)
-
-      Findings (2)
-        Possible falsification: dismissed by the auditor
-          Receipt R5 fuel, Mon 2027-02-01 22:15, Kearney NE
-          Entry E6 sleeper, Mon 2027-02-01 21:00 to Tue 2027-02-02 05:00, Omaha NE
-          169 miles from the logged location, 1 h 15 min after it was logged; 65 mph covers 81 miles
-          Remark (the receipt has since changed): Driver admits it.
-        Note: off duty, but within reach
-          Receipt R4 fuel, Mon 2027-02-01 16:30, Gretna NE
-          Entry E5 off duty, Mon 2027-02-01 15:00 to 21:00, Omaha NE
-          20 miles from the logged location, 1 h 30 min after it was logged; 65 mph covers 97 miles
-          Remark: Meal stop.
-
-      Decisions set aside (1)
-        R2 was matched to E3: the receipt has changed
-
-      """
-
-    // January's R5 is back, though it's written another way.
-    again = answer("", command_line(receipts: "again.csv", work: "week.work"))
-    expect again.stdout == """
-      Receipt audit for Dana Ruiz
-      Top speed 65 mph. Times are UTC-06:00.
-
-      Matched pairs (1)
-        R2 fuel, Mon 2027-01-04 09:25, Walcott IA
-          -> E3 on duty, Mon 2027-01-04 09:15 to 09:45, Walcott IA (fits)
-
-      Unexplained receipts (2)
-        R4 fuel, Mon 2027-01-04 16:30, Gretna NE (not reviewed)
-          Remark (the receipt has since changed): Meal stop.
-        R5 fuel, Mon 2027-01-04 22:15, Kearney NE (not reviewed)
-          Remark: Driver admits it.
-
-      Findings (2)
-        Possible falsification: not reviewed
-          Receipt R5 fuel, Mon 2027-01-04 22:15, Kearney NE
-          Entry E6 sleeper, Mon 2027-01-04 21:00 to Tue 2027-01-05 05:00, Omaha NE
-          169 miles from the logged location, 1 h 15 min after it was logged; 65 mph covers 81 miles
-          Remark: Driver admits it.
-        Note: off duty, but within reach
-          Receipt R4 fuel, Mon 2027-01-04 16:30, Gretna NE
-          Entry E5 off duty, Mon 2027-01-04 15:00 to 21:00, Omaha NE
-          20 miles from the logged location, 1 h 30 min after it was logged; 65 mph covers 97 miles
-          Remark (the receipt has since changed): Meal stop.
-
-      Decisions set aside (2)
-        R4 was matched to E5: the receipt has changed
-        R5 was matched to E6, with its flag dismissed: the receipt has changed
-
-      """
-  })
-}
-
-// Puts the bytes of a work file that an earlier version wrote in week.work.
-fn restore_work_file(hex: Str) {
-  write_file("week.work", codec.from_hex(hex.replace("\n", "")) else panic("that's hex"))
-}
-
-test "an older work file's remark isn't marked, until it's written again and its receipt changes"
-    with scenarios {
-  with_exports(() => {
-    restore_work_file("""
-      7265636f6e63696c6520776f726b2066696c650a0000000000000025ef395c60818bfc4944616e61
-      205275697ac22165425235514472697665722061646d6974732069742e
-      """)
-    write_file("receipts.csv", in_february(sample_receipts))
-    expect kept_report().contains("\n    Remark: Driver admits it.\n")
-
-    _ = answer("r R5;Driver admits it.", kept_sample)
-    write_file("receipts.csv", sample_receipts)
-    expect kept_report().count("Remark (the receipt has since changed): Driver admits it.") == 2
-  })
-}
-
-test "an older work file's answer to a flag stands, though its figures showed a direction mark"
-    with scenarios {
-  with_exports(() => {
-    // Four skips, and then R5's flag confirmed at 10 mph, with U+FFFD after E7 in its second line.
-    restore_work_file("""
-      7265636f6e63696c6520776f726b2066696c650a00000000000001e4c2552405818bfc4944616e61
-      205275697ac199cb425231c199cb425232c199cb425233c199cb425234c1cc46853d157f37b650a5
-      58e3f162585a313639206d696c65732066726f6d20746865206c6f67676564206c6f636174696f6e
-      2c20312068203135206d696e20616674657220697420776173206c6f676765643b203130206d7068
-      20636f76657273203132206d696c65735859313639206d696c65732066726f6d2077686572652045
-      37efbfbd20626567616e2c20362068203435206d696e206265666f726520697420776173206c6f67
-      6765643b203130206d706820636f76657273203637206d696c657387241fdf30f461a4cd61d645dd
-      2afa1e00ace9815064064245361e008c4ccd496406c00c2d82fa413abfe2a4703d0ad7fb57c0e237
-      894160e5a0444082fa413abfe2a4703d0ad7fb57c0e237894160e5a04440484f6d616861204e45c0
-      ae5785df30503bd8c645dd2afa425235c0e5761e001985d94a640682fa413abfe24c37894160c558
-      c0e2f6285c8fc25544404a4b6561726e6579204e4587241fdf30f461a4cd61d645dd2afa1e00e0cb
-      b2546406454537e2808e1e00ace981506406c0d53582fa413abfe2295c8fc2f53059c0e21d5a643b
-      df8f444082fa413abfe2a4703d0ad7fb57c0e237894160e5a04440484f6d616861204e45
-      """)
-    write_file("log.csv", sample_log.replace("E7", "E7\u{200e}"))
-    same = answer("", command_line(top_speed: 10, work: "week.work"))
-    expect same.stdout.contains("confirmed by the auditor")
-      and not same.stdout.contains("set aside")
-
-    faster = answer("", command_line(top_speed: 11, work: "week.work"))
-    expect faster.stdout.ends_with("with its flag confirmed: its flag has changed\n")
   })
 }
 
