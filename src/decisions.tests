@@ -33,7 +33,7 @@ test "a receipt under another number is gone" {
   expect reason(1, 2, receipts_with("R1", each("r1", "R 1", "R7"))) == :receipt_gone
 }
 
-test "a change to any part of a receipt counts" {
+test "a change to any part of a receipt sets its decision aside" {
   (was, now) = each(
     ("R1,toll", "R1,fuel"),
     ("07:40:00", "07:40:00.000001"),
@@ -45,7 +45,7 @@ test "a change to any part of a receipt counts" {
   expect reason(1, 2, receipts_with(was, now)) == :receipt_changed
 }
 
-test "a change to any part of the matched entry, or of the covering one, counts" {
+test "a change to any part of the matched entry, or of the covering one, sets a decision aside" {
   (was, now) = each(
     ("E3", "E9"),
     ("E3,on_duty", "E3,driving"),
@@ -63,14 +63,14 @@ test "a change to any part of the matched entry, or of the covering one, counts"
   expect reason(1, 2, later) is none
 }
 
-test "so does an entry that comes to cover a receipt, or stops" {
+test "a decision is set aside if an entry comes to cover its receipt, or stops covering it" {
   longer = log_with("2027-01-10T23:00", "2027-01-11T03:01")
   expect reason(6, none, longer) == :log_changed
   expect reason(6, none, Evidence {}, first: longer) == :log_changed
   expect reason(6, none, log_with("2027-01-10T23:00", "2027-01-11T03:00")) is none
 }
 
-test "how a row is written doesn't count" {
+test "a decision stands however its rows are written" {
   (was, now) = each(
     ("2027-01-04T22:15:00-06:00", "2027-01-05T04:15:00.000Z"),
     ("2027-01-04T21:00:00-06:00", "2027-01-05T04:00:00+01:00"),
@@ -87,11 +87,11 @@ test "how a row is written doesn't count" {
   expect later != Evidence {} and reason(5, 6, later) is none
 }
 
-test "nor does the sign of a zero" {
+test "a decision stands if a zero in its position changes sign" {
   expect reason(1, 2, receipts_with("-89.440", "-0.0"), receipts_with("-89.440", "0")) is none
 }
 
-test "nor does how a name is written, even in a flag's figures" {
+test "a decision stands however a name is written, even in its flag's figures" {
   (name, entry) = (look_alike(), each("E6", "E7"))
   first = Evidence {
     log: sample_log.replace(entry, "Ré 1"),
@@ -124,7 +124,7 @@ test "the next entry only counts through the second gap's line" {
     == :flag_changed
 }
 
-test "the first reason that applies is given" {
+test "a decision is set aside for the first reason that applies" {
   moved = Evidence { ..log_with("Omaha NE", "Lincoln NE"), top_speed: 66 }
   expect reason(5, 6, moved) == :log_changed
   expect reason(5, 6, Evidence { ..moved, receipts: receipts_with("Kearney", "York").receipts })

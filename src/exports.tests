@@ -167,7 +167,7 @@ test "a row or a header of several lines needs fewer commas in its cells than be
     }
 }
 
-test "that goes for a place too" {
+test "a place of several lines is refused if it holds a row's worth of commas" {
   expect receipts_refusal("Dixon IL", each("\",,,,,,,\n\"", "\"\n,,,,,,,\""))
     == "receipts: line 2: a quote joins this line to later rows"
 }

@@ -47,7 +47,7 @@ test "a receipt from on-duty time is no finding, however far away" {
   expect verdict("2027-01-05T05:00:00", 20.0, 65) == "nothing"
 }
 
-test "nor is one from outside the log" {
+test "a receipt from outside the log is no finding, however far away" {
   expect verdict(
     each("0001-01-01T00:00:00", "2027-01-10T23:00:00", "9999-01-01T00:00:00"),
     20.0,

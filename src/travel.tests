@@ -8,7 +8,7 @@ test "distances agree with published ones" {
   expect miles_between(at(60.0, 10.0), at(60.0, 11.0)) == 34  // a degree of longitude at 60 north
 }
 
-test "the date line, the poles and opposite sides of the earth" {
+test "distances are right across the date line, at the poles and to the far side of the earth" {
   expect miles_between(at(0.0, 179.5), at(0.0, -179.5)) == 69
   expect miles_between(at(90.0, 0.0), at(90.0, 120.0)) == 0
   expect miles_between(at(90.0, 0.0), at(-90.0, 0.0)) == 12_436
@@ -56,7 +56,7 @@ test "a distance is the true one rounded down, at any two places" (a: Position, 
   expect is_rounded_down(a, b)
 }
 
-test "and on trips of every length, from a few yards up" (seed: u16) {
+test "a distance is the true one rounded down, on trips from a few yards up" (seed: u16) {
   var rng = random.new(seed)
   for degrees in [0.001, 0.02, 0.3, 5.0, 40.0] {
     from = at(rng.float() * 130.0 - 65.0, rng.float() * 320.0 - 160.0)

@@ -53,7 +53,7 @@ test "a decision that's set aside is listed last, and its answer doesn't count" 
     """
 }
 
-test "deciding the receipt again replaces it, even if that's undone" {
+test "deciding a receipt again replaces its set-aside decision, even if that's undone" {
   var resumed = work_of([decided(5, 6, :confirmed)]).resume(sample_week(), 66)
   receipt = resumed.week.receipts.id_at(4)
   resumed.decide(receipt, none, :dismissed)

@@ -50,7 +50,7 @@ test "a file that's empty, or cut short anywhere, is refused" {
   expect refusal(whole) == "accepted"
 }
 
-test "so is one with any byte changed" {
+test "a file with any byte changed is refused" {
   (whole, flipped) = (sample_file(), each(u8(1), 0x80))
   for at in 0..whole.size {
     var damaged = copy whole
@@ -59,11 +59,11 @@ test "so is one with any byte changed" {
   }
 }
 
-test "so is any other kind of file" {
+test "a file that isn't a work file is refused" {
   expect refusal(each("x", "\n", sample_log)) == "it isn't a work file"
 }
 
-test "so is another driver's, with names compared as in the exports" {
+test "another driver's file is refused, with names compared as in the exports" {
   whole = sample_file()
   expect refusal(whole, "Lee Park") == "it's for Dana Ruiz, but the log is for Lee Park"
   expect refusal(whole, "DANA\u{a0} ruiz") == "accepted"
@@ -148,7 +148,7 @@ test "a power cut at any write or sync loses at most the change in hand" {
   expect_only_the_last_in_doubt(finished)
 }
 
-test "so does a failure of any one of them" {
+test "a failure of any one write or sync loses at most the change in hand" {
   Fs.failing_changes = [each(0..changes_to_try)]
   finished = save_until_stopped()
   Fs.failing_changes = []

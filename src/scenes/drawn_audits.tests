@@ -65,12 +65,10 @@ test "for any week and any keys at a terminal, the report is the model's" (
 // ## Several sittings
 
 type Corrections = List<Correction> where it.size <= 2
-
 type Actions = List<Action> where it.size <= 16
 
 // Each sitting's corrections are to the first week, so what's set aside often stands again.
 data Sitting { corrections: Corrections, other_speed: Mph?, actions: Actions }
-
 type Sittings = List<Sitting> where it.size <= 5
 
 test "through any sittings and corrections, the dialogue and the report are the model's" (

@@ -2,7 +2,7 @@
 import csv
 import server/scenarios { CommandResult, run_command, write_file }
 import ../fixtures { direction_marks, look_alike, sample_log, sample_receipts }
-import ./machine { answer, as_input, command_line, receipts_of, sample, start, with_exports }
+import ./machine { answer, as_input, command_line, receipts_of, sample, with_exports }
 
 test "an entry or a receipt can be named by typing what's shown" with scenarios {
   name = look_alike()
