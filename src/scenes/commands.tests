@@ -1,7 +1,8 @@
 // Accepting, undoing, finishing and asking for help, from a pipe and at a terminal.
 import server/scenarios
+import ../fixtures { sample_receipts }
 import ../model { Source }
-import ./machine { answer, answer_at, outcome, start, with_exports }
+import ./machine { answer, answer_at, log_of, outcome, receipts_of, start, with_exports }
 
 test "accepting every proposal matches each receipt to its best entry" with scenarios {
   with_exports(() => {
@@ -74,5 +75,65 @@ test "asking for help changes nothing" with scenarios {
   with_exports(() => {
     result = answer("?")
     expect result.stderr.contains("x  unexplained") and result.stdout == answer("").stdout
+  })
+}
+
+test "with no receipts, done asks nothing, and no later line is read" with scenarios {
+  with_exports(receipts: "{sample_receipts.lines()[0]}\n", () => {
+    expect answer("done;oops").stdout == """
+      Receipt audit for Dana Ruiz
+      Top speed 65 mph. Times are UTC-06:00.
+
+      Matched pairs (0)
+
+      Unexplained receipts (0)
+
+      Findings (0)
+
+      """
+  })
+}
+
+test "a tie goes to the entry that covers the receipt's time, and then to the earlier one"
+    with scenarios {
+  entries = """
+    Dana Ruiz,E1,on_duty,2027-01-04T06:00:00-06:00,2027-01-04T07:00:00-06:00,Joliet IL,41.525,-88.082
+    Dana Ruiz,E2,on_duty,2027-01-04T09:00:00-06:00,2027-01-04T10:00:00-06:00,Joliet IL,41.525,-88.082
+    Dana Ruiz,E3,off_duty,2027-01-04T10:00:00-06:00,2027-01-04T20:00:00-06:00,Joliet IL,41.525,-88.082
+    """
+  receipts = """
+    Dana Ruiz,R1,weigh,2027-01-04T08:00:00-06:00,Joliet IL,41.525,-88.082
+    Dana Ruiz,R2,fuel,2027-01-04T10:00:00-06:00,Joliet IL,41.525,-88.082
+    Dana Ruiz,R3,toll,2027-01-04T10:00:00-06:00,Joliet IL,41.525,-88.082
+    """
+  with_exports(log_of(entries), receipts_of(receipts), () => {
+    expect answer("r;Wrong truck?;r;;ACCEPT;done;no;a;pick;2;done").stdout == """
+      Receipt audit for Dana Ruiz
+      Top speed 65 mph. Times are UTC-06:00.
+
+      Matched pairs (3)
+        R1 weigh, Mon 2027-01-04 08:00, Joliet IL
+          -> E1 on duty, Mon 2027-01-04 06:00 to 07:00, Joliet IL (1 h off)
+        R2 fuel, Mon 2027-01-04 10:00, Joliet IL
+          -> E3 off duty, Mon 2027-01-04 10:00 to 20:00, Joliet IL (fits)
+        R3 toll, Mon 2027-01-04 10:00, Joliet IL
+          -> E2 on duty, Mon 2027-01-04 09:00 to 10:00, Joliet IL (fits)
+
+      Unexplained receipts (0)
+
+      Findings (2)
+        Note: off duty, but within reach
+          Receipt R2 fuel, Mon 2027-01-04 10:00, Joliet IL
+          Entry E3 off duty, Mon 2027-01-04 10:00 to 20:00, Joliet IL
+          0 miles from the logged location, 0 min after it was logged; 65 mph covers 0 miles
+        Note: off duty, but within reach
+          Receipt R3 toll, Mon 2027-01-04 10:00, Joliet IL
+          Entry E3 off duty, Mon 2027-01-04 10:00 to 20:00, Joliet IL
+          0 miles from the logged location, 0 min after it was logged; 65 mph covers 0 miles
+
+      Not covered by the log (1)
+        R1 weigh, Mon 2027-01-04 08:00, Joliet IL
+
+      """
   })
 }

@@ -1,7 +1,7 @@
-// Options and exports that are refused before the session starts.
+// Reading the options and the exports, before the session starts.
 import server/scenarios { CommandResult, run_command }
 import ../fixtures { night_in_omaha, sample_log }
-import ./machine { answer, command_line, log_of, receipts_of, sample, with_exports }
+import ./machine { answer, command_line, log_of, receipts_of, sample, start, with_exports }
 
 test "a file that can't be used is named" with scenarios {
   with_exports(() => {
@@ -59,5 +59,64 @@ test "ditto marks after an address of two lines don't hide an entry" with scenar
       exit_code: 2,
       stderr: "reconcile: log.csv: line 6: a quote joins this line to later rows\n",
     }
+  })
+}
+
+test "a header that swallows the only receipt is refused" with scenarios {
+  receipts = """
+    driver,receipt,kind,time,place,latitude,longitude,"memo
+    Dana Ruiz",R5,fuel,2027-01-04T22:15:00-06:00,Kearney NE,40.670,-99.084,cash
+
+    """
+  with_exports(receipts: receipts, () => {
+    expect run_command(sample) == CommandResult {
+      exit_code: 2,
+      stderr: "reconcile: receipts.csv: line 1: a quote joins this line to later rows\n",
+    }
+  })
+}
+
+test "a log whose entries overlap is refused" with scenarios {
+  log = sample_log.replace("E3,on_duty,2027-01-04T09:15", "E3,on_duty,2027-01-04T09:14")
+  with_exports(log: log, () => {
+    expect run_command(sample)
+      == CommandResult { exit_code: 2, stderr: "reconcile: log.csv: E3 starts before E2 ends\n" }
+  })
+}
+
+test "a spreadsheet's exports are read, and shown at the offset of the log's first row"
+    with scenarios {
+  log = """
+    driver,entry,status,start,end,place,latitude,longitude
+    Dana Ruiz,E2,sleeper,2027-01-04T23:30:00-05:00,2027-01-05T09:30:00-05:00,Toledo OH,41.654,-83.538
+    Dana Ruiz,E1,driving,2027-01-04T18:30:00-06:00,2027-01-04T22:30:00-06:00,Gary IN,41.593,-87.346
+
+    """
+  receipts = """
+    \u{feff}Receipt,Tax,Kind,Time,Tax,Place,Longitude,Latitude,Driver
+    F-18,0.40,fuel,2027-01-05T05:10:30Z,0.10,"Perrysburg, OH",-83.627,41.557,DANA RUIZ
+    T-7,0,toll,2027-01-04T19:35:00-06:00,0,South Bend IN,-86.252,41.676,dana ruiz
+
+    """
+  with_exports(log.replace("\n", "\r\n"), receipts.replace("\n", "\r\n"), () => {
+    expect answer("accept\r;accept\r;done\r").stdout == """
+      Receipt audit for Dana Ruiz
+      Top speed 65 mph. Times are UTC-05:00.
+
+      Matched pairs (2)
+        T-7 toll, Mon 2027-01-04 20:35, South Bend IN
+          -> E1 driving, Mon 2027-01-04 19:30 to 23:30, Gary IN (fits)
+        F-18 fuel, Tue 2027-01-05 00:10:30, Perrysburg, OH
+          -> E2 sleeper, Mon 2027-01-04 23:30 to Tue 2027-01-05 09:30, Toledo OH (8 miles off)
+
+      Unexplained receipts (0)
+
+      Findings (1)
+        Note: off duty, but within reach
+          Receipt F-18 fuel, Tue 2027-01-05 00:10:30, Perrysburg, OH
+          Entry E2 sleeper, Mon 2027-01-04 23:30 to Tue 2027-01-05 09:30, Toledo OH
+          8 miles from the logged location, 40 min 30 s after it was logged; 65 mph covers 43 miles
+
+      """
   })
 }

@@ -1,7 +1,7 @@
 // Going on with an audit, when the exports or the top speed may have changed.
 import server/scenarios { write_file }
 import ../fixtures { corrected_log, corrected_receipts, sample_log }
-import ./machine { answer, command_line, kept_report, kept_sample, with_exports }
+import ./machine { answer, command_line, kept_report, kept_sample, only_receipts, with_exports }
 
 test "an audit goes on through corrected exports and another top speed" with scenarios {
   with_exports(() => {
@@ -255,5 +255,79 @@ test "a match to a drive stands if the next entry moves, and is measured on the 
       sample_log.replace("09:45:00-06:00,Walcott IA,41.618", "09:45:00-06:00,,35"),
     )
     expect kept_report() == answer("p E2").stdout and kept_report() != first.stdout
+  })
+}
+
+test "a renumbered receipt is a new one, and its remark and skip come back with its old number"
+    with scenarios {
+  receipts = only_receipts("R1 R2 R3 R5")
+  with_exports(receipts: receipts, () => {
+    write_file("renumbered.csv", receipts.replace("R1", "R9"))
+    expect answer("r;Billed by plate.;s;s;s;a", kept_sample).stdout == """
+      Receipt audit for Dana Ruiz
+      Top speed 65 mph. Times are UTC-06:00.
+
+      Matched pairs (1)
+        R5 fuel, Mon 2027-01-04 22:15, Kearney NE
+          -> E6 sleeper, Mon 2027-01-04 21:00 to Tue 2027-01-05 05:00, Omaha NE (169 miles off)
+
+      Unexplained receipts (3)
+        R1 toll, Mon 2027-01-04 07:40, Dixon IL (not reviewed)
+          Remark: Billed by plate.
+        R2 fuel, Mon 2027-01-04 09:25, Walcott IA (not reviewed)
+        R3 weigh, Mon 2027-01-04 14:10, Avoca IA (not reviewed)
+
+      Findings (1)
+        Possible falsification: not reviewed
+          Receipt R5 fuel, Mon 2027-01-04 22:15, Kearney NE
+          Entry E6 sleeper, Mon 2027-01-04 21:00 to Tue 2027-01-05 05:00, Omaha NE
+          169 miles from the logged location, 1 h 15 min after it was logged; 65 mph covers 81 miles
+
+      """
+
+    renumbered = answer("s;x", command_line(receipts: "renumbered.csv", work: "week.work"))
+    expect renumbered.stdout == """
+      Receipt audit for Dana Ruiz
+      Top speed 65 mph. Times are UTC-06:00.
+
+      Matched pairs (1)
+        R5 fuel, Mon 2027-01-04 22:15, Kearney NE
+          -> E6 sleeper, Mon 2027-01-04 21:00 to Tue 2027-01-05 05:00, Omaha NE (169 miles off)
+
+      Unexplained receipts (3)
+        R9 toll, Mon 2027-01-04 07:40, Dixon IL (not reviewed)
+        R2 fuel, Mon 2027-01-04 09:25, Walcott IA
+        R3 weigh, Mon 2027-01-04 14:10, Avoca IA (not reviewed)
+
+      Findings (1)
+        Possible falsification: not reviewed
+          Receipt R5 fuel, Mon 2027-01-04 22:15, Kearney NE
+          Entry E6 sleeper, Mon 2027-01-04 21:00 to Tue 2027-01-05 05:00, Omaha NE
+          169 miles from the logged location, 1 h 15 min after it was logged; 65 mph covers 81 miles
+
+      """
+
+    expect answer("a", kept_sample).stdout == """
+      Receipt audit for Dana Ruiz
+      Top speed 65 mph. Times are UTC-06:00.
+
+      Matched pairs (2)
+        R1 toll, Mon 2027-01-04 07:40, Dixon IL
+          -> E2 driving, Mon 2027-01-04 06:30 to 09:15, Joliet IL (1 mile off)
+          Remark: Billed by plate.
+        R5 fuel, Mon 2027-01-04 22:15, Kearney NE
+          -> E6 sleeper, Mon 2027-01-04 21:00 to Tue 2027-01-05 05:00, Omaha NE (169 miles off)
+
+      Unexplained receipts (2)
+        R2 fuel, Mon 2027-01-04 09:25, Walcott IA
+        R3 weigh, Mon 2027-01-04 14:10, Avoca IA (not reviewed)
+
+      Findings (1)
+        Possible falsification: not reviewed
+          Receipt R5 fuel, Mon 2027-01-04 22:15, Kearney NE
+          Entry E6 sleeper, Mon 2027-01-04 21:00 to Tue 2027-01-05 05:00, Omaha NE
+          169 miles from the logged location, 1 h 15 min after it was logged; 65 mph covers 81 miles
+
+      """
   })
 }
