@@ -1,9 +1,9 @@
 // What the auditor has decided so far.
 import idmap { Groups, Id }
-import ./decisions { SetAside, is_same_receipt }
+import ./decisions { SetAside }
 import ./names { as_seen }
 import ./travel { Mph }
-import ./week { Entry, Receipt, Week }
+import ./week { Entry, Receipt, Week, is_same_receipt }
 
 // The auditor's answer to a receipt's flag. A receipt with no flag stays `unreviewed`.
 pub type Review = unreviewed | confirmed | dismissed

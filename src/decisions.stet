@@ -6,7 +6,7 @@ import ./audit { Review }
 import ./findings { finding_for }
 import ./names { as_seen, place_key }
 import ./travel { Mph }
-import ./week { Entry, Receipt, Week }
+import ./week { Entry, Receipt, Week, is_same_entry, is_same_receipt }
 import ./wording
 
 // `matched` is none if the receipt was unexplained, and `covering` if the log had no entry at its
@@ -200,25 +200,11 @@ pub fn judge(saved: Decision, week: Week, index: Index, top_speed: Mph) -> Verdi
   :stands(receipt, entry)
 }
 
-pub fn is_same_receipt(was: Receipt, now: Receipt) -> Bool {
-  was.kind == now.kind
-    and was.time == now.time
-    and place_key(was.place) == place_key(now.place)
-    and was.position == now.position
-}
-
-// A drive's destination doesn't count, since it comes from the next entry's row.
 fn unchanged_entry(was: Entry, week: Week, index: Index) -> Id<Entry>? {
   proved require index.is_of(week)
 
   id = try index.entries.get(as_seen(was.name))
-  now = week.entries.at(id)
-  is_same = was.status == now.status
-    and was.start == now.start
-    and was.end == now.end
-    and place_key(was.place) == place_key(now.place)
-    and was.position == now.position
-  if is_same { id } else { none }
+  if is_same_entry(was, week.entries.at(id)) { id } else { none }
 }
 
 fn has_same_flag(week: Week, receipt: Id<Receipt>, top_speed: Mph, saved: [Text]) -> Bool {

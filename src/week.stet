@@ -1,6 +1,7 @@
 // One driver's week: the duty log, and the receipts that it's checked against.
 import idmap { Id, IdMap }
 import time
+import ./names { place_key }
 import ./travel { Position }
 
 pub table Status | label: Str | is_off_duty: Bool {
@@ -25,8 +26,26 @@ pub data Entry {
 // The instant at which the status changes belongs to the new entry.
 pub fn Entry.covers(self, at: Moment) -> Bool { @start <= at < @end }
 
+// Whether two exports' rows for one entry mean the same. A drive's destination doesn't count, since
+// it comes from the next entry's row.
+pub fn is_same_entry(was: Entry, now: Entry) -> Bool {
+  was.status == now.status
+    and was.start == now.start
+    and was.end == now.end
+    and place_key(was.place) == place_key(now.place)
+    and was.position == now.position
+}
+
 pub type ReceiptKind = fuel | toll | weigh
 pub data Receipt { name: Text, kind: ReceiptKind, time: Moment, place: Text, position: Position }
+
+// Whether two exports' rows for one receipt mean the same.
+pub fn is_same_receipt(was: Receipt, now: Receipt) -> Bool {
+  was.kind == now.kind
+    and was.time == now.time
+    and place_key(was.place) == place_key(now.place)
+    and was.position == now.position
+}
 
 // `utc_offset` is the one that the week's times are shown in.
 pub type Week {
