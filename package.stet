@@ -7,4 +7,4 @@ limits src/main.stet
   // These are for the auditor's editor, which can be any program, and the file that it edits.
   may edit $TMPDIR, /tmp
   may run anything
-  only src/remarks may use programs
+  only src/remark_input may use programs

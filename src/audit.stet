@@ -1,20 +1,10 @@
 // What the auditor has decided so far.
 import idmap { Groups, Id }
-import ./decisions { SetAside }
+import ./decisions { Review, SetAside }
 import ./names { as_seen }
+import ./remarks { Remark }
 import ./travel { Mph }
-import ./week { Entry, Receipt, Week, is_same_receipt }
-
-// The auditor's answer to a receipt's flag. A receipt with no flag stays `unreviewed`.
-pub type Review = unreviewed | confirmed | dismissed
-
-// `written_on` is the receipt as it was when the remark was written. Older work files don't have
-// it.
-pub data Remark { text: Text, written_on: Receipt? }
-
-pub fn Remark.is_outdated(self, now: Receipt) -> Bool {
-  @written_on is some(was) and not is_same_receipt(was, now)
-}
+import ./week { Entry, Receipt, Week }
 
 // A receipt is open until it's in `decided`, which is in the order that the decisions were made.
 // An entry may have several receipts, as a drive has several tolls. `set_aside` has the earlier

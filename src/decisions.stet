@@ -2,12 +2,14 @@
 // whether it still stands.
 import idmap { Id }
 import printf { replace_control_chars }
-import ./audit { Review }
+import ./figures
 import ./findings { finding_for }
 import ./names { as_seen, place_key }
 import ./travel { Mph }
 import ./week { Entry, Receipt, Week, is_same_entry, is_same_receipt }
-import ./wording
+
+// The auditor's answer to a receipt's flag. A receipt with no flag stays `unreviewed`.
+pub type Review = unreviewed | confirmed | dismissed
 
 // `matched` is none if the receipt was unexplained, and `covering` if the log had no entry at its
 // time. `flag` has the flag's lines of figures, and is empty if there was no flag.
@@ -226,5 +228,5 @@ fn flag_lines(week: Week, receipt: Id<Receipt>, top_speed: Mph) -> List<Text> {
 
   finding = finding_for(week, receipt, top_speed) else return []
   if not finding.is_flagged() { return [] }
-  wording.reach_lines(week, finding, top_speed).map(line => as_seen(line))
+  figures.reach_lines(week, finding, top_speed).map(line => as_seen(line))
 }

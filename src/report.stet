@@ -2,6 +2,7 @@
 // receipts that the log doesn't cover and any decisions that are set aside.
 import idmap { Id }
 import ./audit { Audit }
+import ./figures
 import ./findings { Finding, finding_for, is_from_off_duty_time, is_justified }
 import ./names { printed }
 import ./week { Entry, Receipt, Week }
@@ -148,7 +149,7 @@ fn finding_lines(audit: Audit, finding: Finding) -> Text {
   "  {heading}\n"
     + "    Receipt {describe_receipt(audit.week, finding.receipt)}\n"
     + "    Entry {describe_entry(audit.week, finding.entry)}\n"
-    + indented(wording.reach_lines(audit.week, finding, audit.top_speed))
+    + indented(figures.reach_lines(audit.week, finding, audit.top_speed))
     + remark_on(audit, finding.receipt)
 }
 

@@ -1,4 +1,4 @@
-import ./audit { Review }
+import ./decisions { Review }
 import ./exports
 import ./fixtures { sample_log, sample_receipts, sample_week }
 

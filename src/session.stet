@@ -4,13 +4,15 @@ import io
 import printf { replace_control_chars }
 import user
 import ./ask { InputEnded, say }
-import ./audit { Audit, Remark, Review }
+import ./audit { Audit }
 import ./commands { Command }
-import ./decisions
+import ./decisions { Review }
+import ./figures
 import ./findings { finding_for }
 import ./fit
 import ./names { as_seen, printed, unmarked }
-import ./remarks
+import ./remark_input
+import ./remarks { Remark }
 import ./week { Entry, Receipt }
 import ./wording { describe_entry, describe_match, describe_receipt, describe_zone }
 import ./work_file { NotSaved, WorkFile }
@@ -90,7 +92,7 @@ fn show(audit: Audit, receipt: Id<Receipt>) {
     }
 
     say("  {verdict} {describe_entry(audit.week, finding.entry)}")
-    for line in wording.reach_lines(audit.week, finding, audit.top_speed) { say("    {line}") }
+    for line in figures.reach_lines(audit.week, finding, audit.top_speed) { say("    {line}") }
   }
 
   for line in wording.remark_lines(audit.remarks.get(receipt), receipts.at(receipt)) {
@@ -268,7 +270,7 @@ fn write_remark(edit audit: Audit, edit file: WorkFile?, name: Text?) {
 
   receipt = if name is some(wanted) { receipt_named(audit, wanted) } else { current_receipt(audit) }
   about = describe_receipt(audit.week, receipt)
-  text = remarks.write(about, audit.remarks.get(receipt)?.text else "") else return
+  text = remark_input.write(about, audit.remarks.get(receipt)?.text else "") else return
   written_on = audit.week.receipts.at(receipt)
   audit.set_remark(receipt, Remark { text, written_on })
   if edit file is some(open) { open.add(:remarked_on(written_on, text)) }

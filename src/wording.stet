@@ -1,13 +1,13 @@
-// How receipts, entries and findings are put in words, at the prompt and in the report. Each is one
-// line, and text from the exports can't break it or control the terminal.
+// How receipts, entries, decisions and remarks are put in words, at the prompt and in the report.
+// Text from the exports can't break a line or control the terminal.
 import idmap { Id }
 import printf { replace_control_chars }
 import time
-import ./audit { Remark }
 import ./decisions { SetAside }
-import ./findings { Finding, Gap }
+import ./figures { length, miles }
 import ./fit
 import ./names { printed, printed_place }
+import ./remarks { Remark }
 import ./week { Entry, Receipt, Week }
 
 const weekdays: [Str; 7] = ["Mon", "Tue", "Wed", "Thu", "Fri", "Sat", "Sun"]
@@ -27,21 +27,6 @@ fn clock(week: Week, at: Moment) -> Text {
   local = time.time_of_day(at + 1m * week.utc_offset)
   seconds = if local.second == 0 { "" } else { ":{local.second.zero_pad(2)}" }
   "{local.hour.zero_pad(2)}:{local.minute.zero_pad(2)}{seconds}"
-}
-
-fn length(duration: Duration) -> Text {
-  seconds = duration.seconds()
-  counts: List<(Int, Str)> = [
-    (seconds / 3600, "h"),
-    (seconds / 60 % 60, "min"),
-    (seconds % 60, "s"),
-  ]
-  parts = counts.filter(((count, _)) => count > 0).map(((count, unit)) => "{count} {unit}")
-  if parts.is_empty() { "0 min" } else { parts.join(" ") }
-}
-
-fn miles(count: i128) -> Text {
-  if count == 1 { "1 mile" } else { "{count} miles" }
 }
 
 fn with_place(description: Str, place: Str) -> Text {
@@ -83,25 +68,6 @@ pub fn describe_match(week: Week, entry: Id<Entry>, receipt: Id<Receipt>) -> Tex
   if apart.miles_off > 0 { misses.push(miles(apart.miles_off)) }
   remark = if misses.is_empty() { "fits" } else { "{misses.join(" and ")} off" }
   "{describe_entry(week, entry)} ({remark})"
-}
-
-// Gives the figures that make a finding a flag or a note. The second gap only has a line if it's
-// out of reach.
-pub fn reach_lines(week: Week, finding: Finding, top_speed: Int) -> List<Text> {
-  require if finding.next is some((id, _)) { week.entries.has(id) }
-
-  var lines: List<Text> = [describe_gap(finding.gap, "the logged location", "after", top_speed)]
-  if finding.next is some((id, gap)) and gap.is_out_of_reach() {
-    name = printed(week.entries.at(id).name)
-    lines.push(describe_gap(gap, "where {name} began", "before", top_speed))
-  }
-
-  lines
-}
-
-fn describe_gap(gap: Gap, place: Str, before_or_after: Str, top_speed: Int) -> Text {
-  "{miles(gap.miles)} from {place}, {length(gap.length)} {before_or_after} it was logged; "
-    + "{top_speed} mph covers {miles(gap.drivable_miles)}"
 }
 
 pub fn describe_set_aside(aside: SetAside) -> Text {

@@ -1,10 +1,6 @@
 import ./exports
 import ./fixtures { sample_log, sample_receipts, sample_week }
 
-expect length(0s) == "0 min"
-expect length(2h + 5s) == "2 h 5 s"
-expect length(135m) == "2 h 15 min"
-
 test "times are shown in the log's zone, whichever zone they were written in" {
   loaded = exports.read_week(
     sample_log,

@@ -2,11 +2,12 @@
 // doesn't depend on which exports are open.
 import bytes { Bytes }
 import idmap { Id }
-import ./audit { Audit, Remark }
+import ./audit { Audit }
 import ./decisions {
   Decision, Index, SetAside, first_reason, has_distinct_names, is_same_match, judge,
 }
 import ./names { as_seen }
+import ./remarks { Remark }
 import ./travel { Mph }
 import ./week { Receipt, Week }
 
