@@ -208,12 +208,7 @@ fn decide(edit audit: Audit, edit file: WorkFile?, receipt: Id<Receipt>, entry: 
 
   review = answer else return
   keep_decision(edit audit, edit file, receipt, entry, review)
-  outcome = if entry is some(id) {
-    "matched to {printed(audit.week.entries.at(id).name)}"
-  } else {
-    "unexplained"
-  }
-
+  outcome = wording.describe_outcome(entry.map(id => audit.week.entries.at(id)))
   say("{printed(audit.week.receipts.at(receipt).name)} is {outcome}.")
 }
 

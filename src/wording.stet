@@ -66,18 +66,18 @@ pub fn describe_match(week: Week, entry: Id<Entry>, receipt: Id<Receipt>) -> Tex
   var misses = List<Text>()
   if apart.time_off > 0s { misses.push(length(apart.time_off)) }
   if apart.miles_off > 0 { misses.push(miles(apart.miles_off)) }
-  remark = if misses.is_empty() { "fits" } else { "{misses.join(" and ")} off" }
-  "{describe_entry(week, entry)} ({remark})"
+  closeness = if misses.is_empty() { "fits" } else { "{misses.join(" and ")} off" }
+  "{describe_entry(week, entry)} ({closeness})"
+}
+
+// Says what was decided about a receipt, given the entry that it's matched to.
+pub fn describe_outcome(matched: Entry?) -> Text {
+  if matched is some(entry) { "matched to {printed(entry.name)}" } else { "unexplained" }
 }
 
 pub fn describe_set_aside(aside: SetAside) -> Text {
   made = aside.decision
-  outcome = if made.matched is some(entry) {
-    "matched to {printed(entry.name)}"
-  } else {
-    "unexplained"
-  }
-
+  outcome = describe_outcome(made.matched)
   answer = match made.review {
     :confirmed => ", with its flag confirmed"
     :dismissed => ", with its flag dismissed"
