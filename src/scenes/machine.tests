@@ -1,12 +1,13 @@
 // The tests in this folder run the real main on a simulated machine, with a file for each subject.
 // This one has the helpers that they share.
+import codec
 import extra/tui
 import server/scenarios { CommandResult, HostProcess, becomes_true, run_command, start_command }
 import ../fixtures { sample_log, sample_receipts }
 import ../main
 import ../model { Source, ctrl_d }
 
-// ## The exports
+// ## The files
 
 // Runs the scene on a machine that has these exports as log.csv and receipts.csv.
 pub fn with_exports(log: Str = sample_log, receipts: Str = sample_receipts, scene: fn()) {
@@ -22,6 +23,11 @@ pub fn receipts_of(rows: Str) -> Text { "{sample_receipts.lines()[0]}\n{rows}\n"
 pub fn only_receipts(names: Str) -> Text {
   rows = sample_receipts.lines().filter(row => names.words().any(name => row.contains(",{name},")))
   receipts_of(rows.join("\n"))
+}
+
+// Reads a work file's bytes from lines of hex.
+pub fn bytes_of(hex: Str) -> List<u8> {
+  codec.from_hex(hex.replace("\n", "")) else panic("that's hex")
 }
 
 // ## The command line

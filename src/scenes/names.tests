@@ -2,7 +2,7 @@
 import csv
 import server/scenarios { CommandResult, run_command, write_file }
 import ../fixtures { direction_marks, look_alike, sample_log, sample_receipts }
-import ./machine { answer, as_input, command_line, receipts_of, sample, with_exports }
+import ./machine { answer, answer_at, as_input, command_line, receipts_of, sample, with_exports }
 
 test "an entry or a receipt can be named by typing what's shown" with scenarios {
   name = look_alike()
@@ -11,6 +11,14 @@ test "an entry or a receipt can be named by typing what's shown" with scenarios 
     result = answer("pick Ré 1;undo Ré 1")
     expect result.stderr.contains("{name} is matched to {name}.")
     expect result.stderr.contains("{name} is open again.")
+  })
+}
+
+test "a name's control character is U+FFFD at the prompt, and is escaped in an error message"
+    with scenarios {
+  with_exports(receipts: sample_receipts.replace("R1", "R\u{1}1"), () => {
+    expect answer_at(:plain_terminal, "u R\u{fffd}1").stderr.contains("R\u{fffd}1 is still open.")
+    expect answer("u R\u{fffd}1", exit_code: 1).stderr.ends_with("line 1: R\\x011 is still open.\n")
   })
 }
 

@@ -1,21 +1,16 @@
 // Work files that earlier versions wrote still open. The bytes here are those versions' own.
-import codec
 import server/scenarios { write_file }
 import ../fixtures { in_february, sample_log, sample_receipts }
-import ./machine { answer, command_line, kept_report, kept_sample, with_exports }
-
-// Puts the bytes of a work file that an earlier version wrote in week.work.
-fn restore_work_file(hex: Str) {
-  write_file("week.work", codec.from_hex(hex.replace("\n", "")) else panic("that's hex"))
-}
+import ./machine { answer, bytes_of, command_line, kept_report, kept_sample, with_exports }
 
 test "an older work file's remark isn't marked, until it's written again and its receipt changes"
     with scenarios {
   with_exports(() => {
-    restore_work_file("""
+    saved = bytes_of("""
       7265636f6e63696c6520776f726b2066696c650a0000000000000025ef395c60818bfc4944616e61
       205275697ac22165425235514472697665722061646d6974732069742e
       """)
+    write_file("week.work", saved)
     write_file("receipts.csv", in_february(sample_receipts))
     expect kept_report().contains("\n    Remark: Driver admits it.\n")
 
@@ -29,7 +24,7 @@ test "an older work file's answer to a flag stands, though its figures showed a 
     with scenarios {
   with_exports(() => {
     // Four skips, and then R5's flag confirmed at 10 mph, with U+FFFD after E7 in its second line.
-    restore_work_file("""
+    saved = bytes_of("""
       7265636f6e63696c6520776f726b2066696c650a00000000000001e4c2552405818bfc4944616e61
       205275697ac199cb425231c199cb425232c199cb425233c199cb425234c1cc46853d157f37b650a5
       58e3f162585a313639206d696c65732066726f6d20746865206c6f67676564206c6f636174696f6e
@@ -44,6 +39,7 @@ test "an older work file's answer to a flag stands, though its figures showed a 
       b2546406454537e2808e1e00ace981506406c0d53582fa413abfe2295c8fc2f53059c0e21d5a643b
       df8f444082fa413abfe2a4703d0ad7fb57c0e237894160e5a04440484f6d616861204e45
       """)
+    write_file("week.work", saved)
     write_file("log.csv", sample_log.replace("E7", "E7\u{200e}"))
     same = answer("", command_line(top_speed: 10, work: "week.work"))
     expect same.stdout.contains("confirmed by the auditor")

@@ -4,7 +4,23 @@ import server/scenarios {
 }
 import ../fixtures { corrected_log, sample_log, sample_receipts }
 import ./machine {
-  answer, as_input, command_line, kept_report, kept_sample, sample, start, with_exports,
+  answer, as_input, bytes_of, command_line, kept_report, kept_sample, sample, start, with_exports,
+}
+
+test "each kind of change is saved in the bytes that work files already have" with scenarios {
+  with_exports(() => {
+    _ = answer("r;seen;s;x;u", kept_sample)
+    expect read_file_bytes("week.work") == bytes_of("""
+      7265636f6e63696c6520776f726b2066696c650a00000000000001062e30b003818bfc4944616e61
+      205275697ac2605c85df30503bd8c645dd2afa425231c0b0f31e00ac46a03e640682fa413abfe25c
+      8fc2f5285c56c0e248e17a14aee74440484469786f6e20494c447365656ec199cb425231c1cc4685
+      3d157f37b650a558e3f16087241fdf30f461a4cd61d645dd2afa1e00974f5f4064064245331e00c5
+      05f43f6406c01cf982fa413abfe2448b6ce7fbb156c0e2c976be9f1acf444082fa413abfe2448b6c
+      e7fbb156c0e2c976be9f1acf44404a57616c636f7474204941c0431785df30503bd8c645dd2afa42
+      5232c0e5761e000bc91740640682fa413abfe28b6ce7fba9b156c0e2736891ed7ccf44404a57616c
+      636f7474204941e0c12007425232
+      """)
+  })
 }
 
 // ## Refusals
