@@ -1,8 +1,8 @@
 // What the auditor has written about a receipt.
 import ./week { Receipt, is_same_receipt }
 
-// `written_on` is the receipt as it was when the remark was written. Older work files don't have
-// it.
+// `written_on` is the receipt as it was when the remark was written. It's only none for a remark
+// from an older work file, which is never outdated.
 pub data Remark { text: Text, written_on: Receipt? }
 
 pub fn Remark.is_outdated(self, now: Receipt) -> Bool {

@@ -11,16 +11,18 @@ import ./remarks { Remark }
 import ./travel { Mph }
 import ./week { Receipt, Week }
 
-// What one command did. An empty remark removes the one that was there. Only older files have
-// `remarked`, which knows no more of its receipt than the name.
+// What one command did. An empty remark removes the one that was there.
 pub type Change =
   | decided(Decision)
   | undone(receipt: Text)
-  | remarked(receipt: Text, remark: Text)
   | skipped(receipt: Text)
   | remarked_on(receipt: Receipt, remark: Text)
+  | older_remark(receipt: Text, remark: Text)  // This is never written. Only older files have it.
 
-pub Change is Bytes { is_saved = true }
+pub Change is Bytes {
+  is_saved = true
+  older_remark as "remarked"
+}
 
 // The decisions and the skips are in the order that they were made.
 pub type Work {
@@ -49,7 +51,7 @@ pub fn Work.apply(edit self, change: Change) {
       :remarked_on(receipt, text) if as_seen(receipt.name) == name => {
         @remarks.get(name) is some(saved) and identical(saved, Remark { text, written_on: receipt })
       }
-      :remarked(receipt, text) if as_seen(receipt) == name => {
+      :older_remark(receipt, text) if as_seen(receipt) == name => {
         @remarks.get(name) is some(saved) and identical(saved, Remark { text, written_on: none })
       }
       else => identical(@remarks.get(name), (old @remarks).get(name))
@@ -63,12 +65,11 @@ pub fn Work.apply(edit self, change: Change) {
       @decisions[name] = decision
     }
     :undone(receipt) => @forget(as_seen(receipt))
-    :remarked_on(receipt, text) => @remarks[as_seen(receipt.name)] = Remark {
-      text,
-      written_on: receipt,
+    :remarked_on(receipt, text) => {
+      @remarks[as_seen(receipt.name)] = Remark { text, written_on: receipt }
     }
-    :remarked(receipt, text) => @remarks[as_seen(receipt)] = Remark { text, written_on: none }
     :skipped(receipt) => @skips.push(as_seen(receipt))
+    :older_remark(receipt, text) => @remarks[as_seen(receipt)] = Remark { text, written_on: none }
   }
 }
 

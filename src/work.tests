@@ -4,10 +4,15 @@ import ./fixtures { sample_log, sample_receipts, sample_week }
 import ./report
 
 // Matches the sample's receipt with this number to the entry with that one, at 65 mph.
-fn decided(receipt: Size, entry: Size?, review: Review = :unreviewed) -> Change {
+pub fn decided(receipt: Size, entry: Size?, review: Review = :unreviewed) -> Change {
   sample = sample_week()
   matched = entry.map(number => sample.entries.id_at(number - 1))
   :decided(decisions.record(sample, 65, sample.receipts.id_at(receipt - 1), matched, review))
+}
+
+// Writes a remark on the sample's receipt with this number.
+pub fn remarked(receipt: Size, text: Str) -> Change {
+  :remarked_on(sample_week().receipts.values[receipt - 1], text)
 }
 
 fn work_of(changes: [Change]) -> Work {
@@ -62,7 +67,7 @@ test "deciding a receipt again replaces its set-aside decision, even if that's u
 }
 
 test "a remark stays with its receipt's number" {
-  work = work_of([:remarked("R1", "first"), :remarked("R2", "second"), :remarked("R2", "")])
+  work = work_of([remarked(1, "first"), remarked(2, "second"), remarked(2, "")])
   changed = exports.read_week(sample_log, sample_receipts.replace("R1,toll", "R1\u{200b},fuel"))
   expect work.resume(changed, 65).remarks.values().map(remark => remark.text) == ["first"]
   expect work.resume(without_r1(), 65).remarks.is_empty()
@@ -86,4 +91,14 @@ test "a name can't break the line of a decision that's set aside" {
   saved = decisions.record(odd, 65, odd.receipts.id_at(0), none, :unreviewed)
   expect last_section(work_of([:decided(saved)]).resume(sample_week(), 65))
     == "Decisions set aside (1)\n  R\u{fffd}1 was unexplained: the receipt is gone\n"
+}
+
+// ## Older work files
+
+test "an older file's remark stays with its receipt's number, and an empty one removes it" {
+  work =
+    work_of([:older_remark("R1", "first"), :older_remark("R2", "second"), :older_remark("R2", "")])
+  changed = exports.read_week(sample_log, sample_receipts.replace("R1,toll", "R1\u{200b},fuel"))
+  expect work.resume(changed, 65).remarks.values() == [Remark { text: "first", written_on: none }]
+  expect work.resume(without_r1(), 65).remarks.is_empty()
 }

@@ -1,6 +1,6 @@
 import system { FakeDisk }
-import ./decisions
-import ./fixtures { sample_log, sample_week }
+import ./fixtures { sample_log }
+import ./work { decided, remarked }
 
 with Fs, Disk, FileInfo, FileControl = FakeDisk.new()
 
@@ -13,10 +13,7 @@ fn kept() -> Work { open("week.work", "Dana Ruiz").1 }
 
 // Returns a file with a confirmed flag and a remark in it, which is left as week.work.
 fn sample_file() -> List<u8> {
-  sample = sample_week()
-  flagged = sample.receipts.id_at(4)
-  decision = decisions.record(sample, 65, flagged, sample.entries.id_at(5), :confirmed)
-  keep([:decided(decision), :remarked("R5", "Card was lent.")])
+  keep([decided(5, 6, :confirmed), remarked(5, "Card was lent.")])
   io.read("week.work")
 }
 
@@ -32,7 +29,7 @@ fn refusal(contents: [u8], driver: Str = "Dana Ruiz") -> Text {
   "accepted"
 }
 
-test "any changes are read back, however they're split between sittings" (
+test "any changes, even an older file's, are read back however they're split between sittings" (
   sittings: List<List<Change>>,
 ) {
   var expected = Work.new()
@@ -71,7 +68,7 @@ test "another driver's file is refused, with names compared as in the exports" {
 
 test "a file is in use until its session lets go of it, whatever is saved meanwhile" {
   var file = open("week.work", "Dana Ruiz").0
-  if each(true, false) { file.add(:remarked("R1", "seen")) }
+  if each(true, false) { file.add(remarked(1, "seen")) }
   expect kept() fails Refused { why: "it's in use by another session" }
   _ = take file
   _ = kept()
@@ -87,11 +84,11 @@ test "a file that can't be opened or created is refused" {
 }
 
 test "a save that fills the disk loses only its own change" {
-  keep([:remarked("R1", "first")])
+  keep([remarked(1, "first")])
   Fs.free_bytes = each(0, 5)
-  expect keep([:remarked("R2", "long ".repeat(2000))]) fails NotSaved { .. }
+  expect keep([remarked(2, "long ".repeat(2000))]) fails NotSaved { .. }
   Fs.free_bytes = 1_000_000
-  keep([:remarked("R3", "third")])
+  keep([remarked(3, "third")])
   expect kept().remarks.values().map(remark => remark.text) == ["first", "third"]
 }
 
@@ -107,19 +104,17 @@ test "a save fails if another program has taken the file away, or written over i
   }
 
   before = copy Fs.files
-  expect file.add(:remarked("R1", "lost")) fails NotSaved { .. }
+  expect file.add(remarked(1, "lost")) fails NotSaved { .. }
   expect Fs.files == before
 }
 
-const remarked_on: List<Text> = ["R1", "R2", "R3"]
-
-// Saves three remarks, of which one takes several sectors, and returns how many saves finished.
+// Saves remarks on R1 to R3, of which one takes several sectors. Returns how many saves finished.
 fn save_until_stopped() -> Int {
   var finished = 0
   {
     var file = open("week.work", "Dana Ruiz").0
-    for name in remarked_on {
-      file.add(:remarked(name, if name == "R2" { "long ".repeat(1000) } else { "short" }))
+    for receipt in 1..=3 {
+      file.add(remarked(receipt, if receipt == 2 { "long ".repeat(1000) } else { "short" }))
       finished += 1
     }
   } catch _ {}
@@ -128,10 +123,11 @@ fn save_until_stopped() -> Int {
 }
 
 fn expect_only_the_last_in_doubt(finished: Int) {
+  in_order: List<Text> = ["R1", "R2", "R3"]
   found = kept().remarks.keys()
-  expect finished <= found.size <= finished + 1 and found == remarked_on[..found.size]
+  expect finished <= found.size <= finished + 1 and found == in_order[..found.size]
 
-  keep([:remarked("R4", "later")])
+  keep([remarked(4, "later")])
   Disk.restart(0)
   expect kept().remarks.keys() == found + ["R4"]
 }
