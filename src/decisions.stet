@@ -1,9 +1,8 @@
 // A decision together with the evidence that it was made on, so that a later sitting can tell
 // whether it still stands.
 import idmap { Id }
-import printf { replace_control_chars }
-import ./figures
-import ./findings { finding_for }
+import ./figures { older_reach_lines, reach_lines }
+import ./findings { flag_for }
 import ./names { as_seen, place_key }
 import ./travel { Mph }
 import ./week { Entry, Receipt, Week, is_same_entry, is_same_receipt }
@@ -212,21 +211,17 @@ fn unchanged_entry(was: Entry, week: Week, index: Index) -> Id<Entry>? {
 fn has_same_flag(week: Week, receipt: Id<Receipt>, top_speed: Mph, saved: [Text]) -> Bool {
   require week.receipts.has(receipt)
 
-  lines = flag_lines(week, receipt, top_speed)
-  if saved == lines { return true }
-
-  // Older work files have U+FFFD for each direction mark in the next entry's name.
-  next = week.entry_after(week.receipts.at(receipt).time) else return false
-  name = week.entries.at(next).name
-  (now, older) = (as_seen(name), as_seen(replace_control_chars(name)))
-  saved == lines.map(line => line.replace("where {now} began", "where {older} began"))
+  flag = flag_for(week, receipt, top_speed) else return saved.is_empty()
+  saved == as_saved(reach_lines(week, flag, top_speed))
+    or saved == as_saved(older_reach_lines(week, flag, top_speed))
 }
 
-// The lines are kept as they're seen, since one of them may have an entry's name in it.
 fn flag_lines(week: Week, receipt: Id<Receipt>, top_speed: Mph) -> List<Text> {
   require week.receipts.has(receipt)
 
-  finding = finding_for(week, receipt, top_speed) else return []
-  if not finding.is_flagged() { return [] }
-  figures.reach_lines(week, finding, top_speed).map(line => as_seen(line))
+  flag = flag_for(week, receipt, top_speed) else return []
+  as_saved(reach_lines(week, flag, top_speed))
 }
+
+// A flag's lines are saved and compared as names are, since one of them may have an entry's name.
+fn as_saved(lines: [Text]) -> List<Text> { lines.map(line => as_seen(line)) }

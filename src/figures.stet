@@ -1,5 +1,6 @@
 // How a finding's figures are put in words. A saved decision holds its flag's lines of figures, so
 // rewording them would set aside every answer to a flag that's already in a work file.
+import printf { replace_control_chars }
 import ./findings { Finding, Gap }
 import ./names { printed }
 import ./week { Week }
@@ -9,9 +10,28 @@ import ./week { Week }
 pub fn reach_lines(week: Week, finding: Finding, top_speed: Int) -> List<Text> {
   require if finding.next is some((id, _)) { week.entries.has(id) }
 
+  spelled_lines(week, finding, top_speed, printed)
+}
+
+// This is only for comparing with older work files. The versions that wrote them put U+FFFD for
+// each direction mark in the next entry's name.
+pub fn older_reach_lines(week: Week, finding: Finding, top_speed: Int) -> List<Text> {
+  require if finding.next is some((id, _)) { week.entries.has(id) }
+
+  spelled_lines(week, finding, top_speed, replace_control_chars)
+}
+
+fn spelled_lines(
+  week: Week,
+  finding: Finding,
+  top_speed: Int,
+  spell_name: fn(Str) -> Text,
+) -> List<Text> {
+  require if finding.next is some((id, _)) { week.entries.has(id) }
+
   var lines: List<Text> = [describe_gap(finding.gap, "the logged location", "after", top_speed)]
   if finding.next is some((id, gap)) and gap.is_out_of_reach() {
-    name = printed(week.entries.at(id).name)
+    name = spell_name(week.entries.at(id).name)
     lines.push(describe_gap(gap, "where {name} began", "before", top_speed))
   }
 

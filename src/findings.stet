@@ -117,6 +117,14 @@ pub fn finding_for(week: Week, id: Id<Receipt>, top_speed: Mph) -> Finding? {
   Finding { receipt: id, entry: entry_id, gap: gap_between(entry, receipt, top_speed), next }
 }
 
+// Returns the receipt's finding only if that's a flag.
+pub fn flag_for(week: Week, id: Id<Receipt>, top_speed: Mph) -> Finding? {
+  require week.receipts.has(id)
+
+  finding = try finding_for(week, id, top_speed)
+  if finding.is_flagged() { finding } else { none }
+}
+
 fn gap_between(entry: Entry, receipt: Receipt, top_speed: Mph) -> Gap {
   claim has_true_figures(result, entry, receipt, top_speed)
 

@@ -8,7 +8,7 @@ import ./audit { Audit }
 import ./commands { Command }
 import ./decisions { Review }
 import ./figures
-import ./findings { finding_for }
+import ./findings { finding_for, flag_for }
 import ./fit
 import ./names { as_seen, printed, unmarked }
 import ./remark_input
@@ -232,8 +232,7 @@ fn keep_decision(
 fn review_flag(audit: Audit, receipt: Id<Receipt>) -> Review? {
   require audit.week.receipts.has(receipt)
 
-  finding = finding_for(audit.week, receipt, audit.top_speed) else return :unreviewed
-  if not finding.is_flagged() { return :unreviewed }
+  if flag_for(audit.week, receipt, audit.top_speed) is none { return :unreviewed }
   if try ask.confirm("Confirm the finding of possible falsification?") {
     :confirmed
   } else {
