@@ -1,14 +1,14 @@
 // What the auditor has decided so far.
 import idmap { Groups, Id }
 import ./decisions { Review, SetAside }
-import ./names { as_seen }
+import ./names { name_key }
 import ./remarks { Remark }
 import ./travel { Mph }
 import ./week { Entry, Receipt, Week }
 
 // A receipt is open until it's in `decided`, which is in the order that the decisions were made.
 // An entry may have several receipts, as a drive has several tolls. `set_aside` has the earlier
-// sittings' decisions that don't count, in order too, by their receipts' names as they're seen.
+// sittings' decisions that don't count, in order too, by the keys of their receipts' names.
 //
 // `queue` has every receipt, open or not: those that have never been skipped, in order of time, and
 // then the rest, in the order of their last skips.
@@ -81,7 +81,7 @@ pub fn Audit.decide(edit self, receipt: Id<Receipt>, entry: Id<Entry>?, review: 
   claim every other: Id<Receipt> { other == receipt or @agrees_on(old self, other) }
   claim identical(@remarks, old @remarks) and @queue == old @queue
   claim every name: Text {
-    if name == as_seen(@week.receipts.at(receipt).name) {
+    if name == name_key(@week.receipts.at(receipt).name) {
       not @set_aside.has(name)
     } else {
       identical(@set_aside.get(name), (old @set_aside).get(name))
@@ -90,7 +90,7 @@ pub fn Audit.decide(edit self, receipt: Id<Receipt>, entry: Id<Entry>?, review: 
 
   @decided[receipt] = review
   if entry is some(id) { @matches.put(id, receipt) }
-  name = as_seen(@week.receipts.at(receipt).name)
+  name = name_key(@week.receipts.at(receipt).name)
   if @set_aside.has(name) { @set_aside.retain((other, _) => other != name) }
 }
 
@@ -140,7 +140,7 @@ pub fn Audit.set_remark(edit self, receipt: Id<Receipt>, remark: Remark) {
 
 pub fn Audit.put_aside(edit self, take aside: SetAside) {
   claim every name: Text {
-    if name == as_seen(aside.decision.receipt.name) {
+    if name == name_key(aside.decision.receipt.name) {
       @set_aside.get(name) is some(listed) and identical(listed, aside)
     } else {
       identical(@set_aside.get(name), (old @set_aside).get(name))
@@ -149,7 +149,7 @@ pub fn Audit.put_aside(edit self, take aside: SetAside) {
 
   claim identical(self, Audit { ..old self, set_aside: @set_aside })
 
-  name = as_seen(aside.decision.receipt.name)
+  name = name_key(aside.decision.receipt.name)
   @set_aside[name] = aside
 }
 

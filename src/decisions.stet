@@ -3,7 +3,7 @@
 import idmap { Id }
 import ./figures { older_reach_lines, reach_lines }
 import ./findings { flag_for }
-import ./names { as_seen, place_key }
+import ./names { name_key, place_key }
 import ./travel { Mph }
 import ./week { Entry, Receipt, Week, is_same_entry, is_same_receipt }
 
@@ -32,21 +32,21 @@ pub data SetAside { decision: Decision, reason: Reason }
 // A decision that stands has this week's ids for its receipt and its entry.
 pub type Verdict = stands(receipt: Id<Receipt>, entry: Id<Entry>?) | set_aside(Reason)
 
-// Finds a week's rows by their names as they're seen.
+// Finds a week's rows by the keys of their names.
 pub type Index { pub readonly receipts: Map<Text, Id<Receipt>>, entries: Map<Text, Id<Entry>> }
 
 pub spec fn Index.is_of(self, week: Week) -> Bool {
   (every name, id in @receipts {
-    week.receipts.has(id) and as_seen(week.receipts.at(id).name) == name
+    week.receipts.has(id) and name_key(week.receipts.at(id).name) == name
   })
     and (every name, id in @entries {
-      week.entries.has(id) and as_seen(week.entries.at(id).name) == name
+      week.entries.has(id) and name_key(week.entries.at(id).name) == name
     })
     and (every id: Id<Receipt> {
-      if week.receipts.has(id) { @receipts.has(as_seen(week.receipts.at(id).name)) }
+      if week.receipts.has(id) { @receipts.has(name_key(week.receipts.at(id).name)) }
     })
     and every id: Id<Entry> {
-      if week.entries.has(id) { @entries.has(as_seen(week.entries.at(id).name)) }
+      if week.entries.has(id) { @entries.has(name_key(week.entries.at(id).name)) }
     }
 }
 
@@ -54,8 +54,8 @@ pub fn Index.new(week: Week) -> Index {
   claim result.is_of(week)
 
   Index {
-    receipts: Map.of(week.receipts.ids(), id => (as_seen(week.receipts.at(id).name), id)),
-    entries: Map.of(week.entries.ids(), id => (as_seen(week.entries.at(id).name), id)),
+    receipts: Map.of(week.receipts.ids(), id => (name_key(week.receipts.at(id).name), id)),
+    entries: Map.of(week.entries.ids(), id => (name_key(week.entries.at(id).name), id)),
   }
 }
 
@@ -83,7 +83,7 @@ pub fn record(
   }
 }
 
-spec fn is_named(name: Str, was: Str) -> Bool { as_seen(name) == as_seen(was) }
+spec fn is_named(name: Str, was: Str) -> Bool { name_key(name) == name_key(was) }
 
 // Loading refuses any other week.
 pub spec fn has_distinct_names(week: Week) -> Bool {
@@ -179,7 +179,7 @@ pub fn judge(saved: Decision, week: Week, index: Index, top_speed: Mph) -> Verdi
   // Nor is a driver's flag confirmed or dismissed by an answer that was given to other figures.
   claim if result is :stands(receipt, _) { has_same_flag(week, receipt, top_speed, saved.flag) }
 
-  receipt = index.receipts.get(as_seen(saved.receipt.name)) else return :set_aside(:receipt_gone)
+  receipt = index.receipts.get(name_key(saved.receipt.name)) else return :set_aside(:receipt_gone)
   if not is_same_receipt(saved.receipt, week.receipts.at(receipt)) {
     return :set_aside(:receipt_changed)
   }
@@ -204,7 +204,7 @@ pub fn judge(saved: Decision, week: Week, index: Index, top_speed: Mph) -> Verdi
 fn unchanged_entry(was: Entry, week: Week, index: Index) -> Id<Entry>? {
   proved require index.is_of(week)
 
-  id = try index.entries.get(as_seen(was.name))
+  id = try index.entries.get(name_key(was.name))
   if is_same_entry(was, week.entries.at(id)) { id } else { none }
 }
 
@@ -224,4 +224,4 @@ fn flag_lines(week: Week, receipt: Id<Receipt>, top_speed: Mph) -> List<Text> {
 }
 
 // A flag's lines are saved and compared as names are, since one of them may have an entry's name.
-fn as_saved(lines: [Text]) -> List<Text> { lines.map(line => as_seen(line)) }
+fn as_saved(lines: [Text]) -> List<Text> { lines.map(line => name_key(line)) }

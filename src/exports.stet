@@ -1,14 +1,14 @@
 // Reads a week from the carrier's two CSV exports.
 import csv
 import time
-import ./names { as_seen, driver_key, unmarked }
+import ./names { name_key, driver_key, name_in_error }
 import ./travel { Latitude, Longitude, Position }
 import ./week { Entry, Receipt, ReceiptKind, Status, Week }
 
 pub type Export = log | receipts
 pub data InvalidExport { export: Export, message: Text }
 
-type Name = Text where not as_seen(it).is_empty(), "can't be blank"
+type Name = Text where not name_key(it).is_empty(), "can't be blank"
 
 // The times are kept as text, because reading one as a Moment would lose its UTC offset.
 data EntryRow {
@@ -137,7 +137,7 @@ fn week_from(rows: [(Int, EntryRow)]) -> Week {
 
     if not loaded.add_entry(entry) {
       fail Mistake {
-        message: "{unmarked(entry.name)} starts before {unmarked(entries[at - 1].name)} ends",
+        message: "{name_in_error(entry.name)} starts before {name_in_error(entries[at - 1].name)} ends",
       }
     }
   }
@@ -157,7 +157,7 @@ fn entries_from(rows: [(Int, EntryRow)], driver: Str) -> List<Entry> {
 
     // Until the sort, each entry is at the position of the row that it came from.
     invariant every done in 0..at { rows[done].1.describes(entries[done]) }
-    invariant every done in 0..at { names.has(as_seen(rows[done].1.entry)) }
+    invariant every done in 0..at { names.has(name_key(rows[done].1.entry)) }
 
     // check_row refuses a name that it has seen, so the names so far all differ.
     invariant every done in 0..at {
@@ -168,7 +168,7 @@ fn entries_from(rows: [(Int, EntryRow)], driver: Str) -> List<Entry> {
     (start, _) = read_time(line, "start", row.start)
     (end, _) = read_time(line, "end", row.end)
     if end <= start {
-      fail mistake(line, "{unmarked(row.entry)} doesn't end after it starts")
+      fail mistake(line, "{name_in_error(row.entry)} doesn't end after it starts")
     }
 
     position = read_position(line, row.latitude, row.longitude)
@@ -211,7 +211,7 @@ fn receipts_from(rows: [(Int, ReceiptRow)], driver: Str) -> List<Receipt> {
 
     // Until the sort, each receipt is at the position of the row that it came from.
     invariant every done in 0..at { rows[done].1.describes(receipts[done]) }
-    invariant every done in 0..at { names.has(as_seen(rows[done].1.receipt)) }
+    invariant every done in 0..at { names.has(name_key(rows[done].1.receipt)) }
 
     // check_row refuses a name that it has seen, so the names so far all differ.
     invariant every done in 0..at {
@@ -316,11 +316,11 @@ fn check_row(line: Int, driver: Str, expected_driver: Str, name: Str, edit names
   if driver_key(driver) != driver_key(expected_driver) {
     fail mistake(
       line,
-      "this row is for {unmarked(driver)}, but the log is for {unmarked(expected_driver)}",
+      "this row is for {name_in_error(driver)}, but the log is for {name_in_error(expected_driver)}",
     )
   }
 
-  shown = as_seen(name)
+  shown = name_key(name)
   if names.has(shown) { fail mistake(line, "{shown} is listed twice") }
   names.add(shown)
 }

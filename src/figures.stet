@@ -2,7 +2,7 @@
 // rewording them would set aside every answer to a flag that's already in a work file.
 import printf { replace_control_chars }
 import ./findings { Finding, Gap }
-import ./names { printed }
+import ./names { printed_name }
 import ./week { Week }
 
 // Gives the figures that make a finding a flag or a note. The second gap only has a line if it's
@@ -10,7 +10,7 @@ import ./week { Week }
 pub fn reach_lines(week: Week, finding: Finding, top_speed: Int) -> List<Text> {
   require if finding.next is some((id, _)) { week.entries.has(id) }
 
-  spelled_lines(week, finding, top_speed, printed)
+  spelled_lines(week, finding, top_speed, printed_name)
 }
 
 // This is only for comparing with older work files. The versions that wrote them put U+FFFD for

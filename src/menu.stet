@@ -4,7 +4,7 @@ import unicode
 import extra/fuzzy
 import extra/term_ui as ui
 import extra/tui { Run, Style }
-import ./names { as_seen }
+import ./names { name_key }
 
 const max_rows = 10
 
@@ -12,13 +12,13 @@ const max_rows = 10
 type Menu {
   question: Text,
   labels: List<Text>,
-  seen_names: List<Text>,
+  name_keys: List<Text>,
   typed: Text = "",
   shown: List<Size> = [],
   cursor: Size = 0,
   chosen: Size? = none,
 }
-  claim @seen_names.size == @labels.size
+  claim @name_keys.size == @labels.size
   claim every at in @shown { at < @labels.size }
   claim if @chosen is some(at) { at < @labels.size }
   claim every method { @labels.size == (old @labels).size }
@@ -28,7 +28,7 @@ pub fn select(question: Str, labels: [Text], names: [Text]) -> Size? {
   require names.size == labels.size
   claim if succeeds and result is some(at) { at < labels.size }
 
-  var menu = Menu { question, labels, seen_names: names.map(name => as_seen(name)) }
+  var menu = Menu { question, labels, name_keys: names.map(name => name_key(name)) }
   menu.search()
   theme = ui.Theme { selection: Style { color: :cyan } }
   options = ui.Options { theme, leaves_type_ahead: true, drops_stray_enter: true }
@@ -39,23 +39,23 @@ pub fn select(question: Str, labels: [Text], names: [Text]) -> Size? {
 }
 
 // Returns the choices to show, with the best first.
-fn matching(typed: Str, labels: [Text], seen_names: [Text]) -> List<Size> {
-  require seen_names.size == labels.size
+fn matching(typed: Str, labels: [Text], name_keys: [Text]) -> List<Size> {
+  require name_keys.size == labels.size
   claim every at in result { at < labels.size }
 
   // A whole name puts its choice first, however well the others match.
-  claim if seen_names.has(as_seen(typed)) {
-    result.first() is some(at) and seen_names[at] == as_seen(typed)
+  claim if name_keys.has(name_key(typed)) {
+    result.first() is some(at) and name_keys[at] == name_key(typed)
   }
 
   found = fuzzy.query(typed).best_match_indexes(labels, labels.size)
   if found.any(at => at >= labels.size) { panic("a search only finds what it was given") }
-  named = seen_names.find(as_seen(typed)) else return found
+  named = name_keys.find(name_key(typed)) else return found
   [named] + found.filter(at => at != named)
 }
 
 fn Menu.search(edit self) {
-  @shown = matching(@typed, @labels, @seen_names)
+  @shown = matching(@typed, @labels, @name_keys)
   @cursor = 0
 }
 

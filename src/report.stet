@@ -4,7 +4,7 @@ import idmap { Id }
 import ./audit { Audit }
 import ./figures
 import ./findings { Finding, finding_for, is_from_off_duty_time, is_justified }
-import ./names { printed }
+import ./names { printed_name }
 import ./week { Entry, Receipt, Week }
 import ./wording { describe_entry, describe_match, describe_receipt, describe_zone }
 
@@ -96,7 +96,7 @@ fn uncovered_receipts(week: Week) -> List<Id<Receipt>> {
 
 pub fn render(audit: Audit) -> Text {
   report = compile(audit)
-  "Receipt audit for {printed(audit.week.driver)}\n"
+  "Receipt audit for {printed_name(audit.week.driver)}\n"
     + "Top speed {audit.top_speed} mph. Times are {describe_zone(audit.week)}.\n"
     + section("Matched pairs", report.matched.map(pair => pair_lines(audit, pair)))
     + section("Unexplained receipts", report.unexplained.map(id => unexplained_lines(audit, id)))

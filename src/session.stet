@@ -10,7 +10,7 @@ import ./decisions { Review }
 import ./figures
 import ./findings { finding_for, flag_for }
 import ./fit
-import ./names { as_seen, printed, unmarked }
+import ./names { name_key, printed_name, name_in_error }
 import ./remark_input
 import ./remarks { Remark }
 import ./week { Entry, Receipt }
@@ -35,7 +35,7 @@ pub fn run(edit audit: Audit, edit file: WorkFile?) {
   // A save that fails always breaks off the session.
   claim WorkFile.add never failed or fails NotSaved
 
-  say("Auditing {printed(audit.week.driver)} at a top speed of {audit.top_speed} mph.")
+  say("Auditing {printed_name(audit.week.driver)} at a top speed of {audit.top_speed} mph.")
   say("Times are {describe_zone(audit.week)}. Type ? for help.")
   converse(edit audit, edit file) catch InputEnded {} {}
 }
@@ -76,7 +76,7 @@ fn show(audit: Audit, receipt: Id<Receipt>) {
   receipts = audit.week.receipts
   number = receipts.position_of(receipt) + 1
   say("\nReceipt {number} of {receipts.size()}: {describe_receipt(audit.week, receipt)}")
-  if audit.set_aside.get(as_seen(receipts.at(receipt).name)) is some(aside) {
+  if audit.set_aside.get(name_key(receipts.at(receipt).name)) is some(aside) {
     say("  {wording.describe_set_aside(aside)}")
   }
 
@@ -159,9 +159,9 @@ fn current_receipt(audit: Audit) -> Id<Receipt> {
 
 fn receipt_named(audit: Audit, name: Str) -> Id<Receipt> {
   receipts = audit.week.receipts
-  seen = as_seen(name)
-  receipts.ids().first_where(id => as_seen(receipts.at(id).name) == seen)
-    else fail Refusal { message: "There's no receipt {unmarked(name)}." }
+  seen = name_key(name)
+  receipts.ids().first_where(id => name_key(receipts.at(id).name) == seen)
+    else fail Refusal { message: "There's no receipt {name_in_error(name)}." }
 }
 
 fn proposal(audit: Audit, receipt: Id<Receipt>) -> Id<Entry> {
@@ -177,9 +177,9 @@ fn pick_entry(audit: Audit, receipt: Id<Receipt>, name: Text?) -> Id<Entry>? {
 
   entries = fit.ranked_entries(audit.week, audit.week.receipts.at(receipt), audit.top_speed)
   if name is some(wanted) {
-    seen = as_seen(wanted)
-    return entries.first_where(id => as_seen(audit.week.entries.at(id).name) == seen)
-      else fail Refusal { message: "There's no entry {unmarked(wanted)}." }
+    seen = name_key(wanted)
+    return entries.first_where(id => name_key(audit.week.entries.at(id).name) == seen)
+      else fail Refusal { message: "There's no entry {name_in_error(wanted)}." }
   }
 
   choices = entries.map(id => describe_match(audit.week, id, receipt))
@@ -209,7 +209,7 @@ fn decide(edit audit: Audit, edit file: WorkFile?, receipt: Id<Receipt>, entry: 
   review = answer else return
   keep_decision(edit audit, edit file, receipt, entry, review)
   outcome = wording.describe_outcome(entry.map(id => audit.week.entries.at(id)))
-  say("{printed(audit.week.receipts.at(receipt).name)} is {outcome}.")
+  say("{printed_name(audit.week.receipts.at(receipt).name)} is {outcome}.")
 }
 
 // The audit changes first, so that the report has the decision even if it can't be saved.
@@ -245,11 +245,11 @@ fn skip(edit audit: Audit, edit file: WorkFile?) {
   receipt_name = audit.week.receipts.at(receipt).name
   audit.skip(receipt)
   if edit file is some(open) { open.add(:skipped(receipt_name)) }
-  say("{printed(receipt_name)} is skipped.")
+  say("{printed_name(receipt_name)} is skipped.")
 }
 
 fn write_remark(edit audit: Audit, edit file: WorkFile?, name: Text?) {
-  // A new remark is kept and saved with its receipt as that is now, so it starts out unmarked.
+  // A new remark is kept and saved with its receipt as that is now, so it isn't outdated.
   claim before Audit.set_remark(_, id, remark) {
     remark.written_on is some(was)
       and (old audit).week.receipts.get(id) is some(now)
@@ -280,12 +280,12 @@ fn undo(edit audit: Audit, edit file: WorkFile?, name: Text?) {
 
   receipt_name = audit.week.receipts.at(receipt).name
   if not audit.decided.has(receipt) {
-    fail Refusal { message: "{unmarked(receipt_name)} is still open." }
+    fail Refusal { message: "{name_in_error(receipt_name)} is still open." }
   }
 
   audit.undo(receipt)
   if edit file is some(open) { open.add(:undone(receipt_name)) }
-  say("{printed(receipt_name)} is open again.")
+  say("{printed_name(receipt_name)} is open again.")
 }
 
 fn is_ready_to_finish(audit: Audit) -> Bool {

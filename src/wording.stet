@@ -6,7 +6,7 @@ import time
 import ./decisions { SetAside }
 import ./figures { length, miles }
 import ./fit
-import ./names { printed, printed_place }
+import ./names { printed_name, printed_place }
 import ./remarks { Remark }
 import ./week { Entry, Receipt, Week }
 
@@ -39,7 +39,7 @@ pub fn describe_receipt(week: Week, id: Id<Receipt>) -> Text {
 
   receipt = week.receipts.at(id)
   when = "{day(week, receipt.time)} {clock(week, receipt.time)}"
-  with_place("{printed(receipt.name)} {receipt.kind.name}, {when}", receipt.place)
+  with_place("{printed_name(receipt.name)} {receipt.kind.name}, {when}", receipt.place)
 }
 
 pub fn describe_entry(week: Week, id: Id<Entry>) -> Text {
@@ -55,7 +55,7 @@ pub fn describe_entry(week: Week, id: Id<Entry>) -> Text {
   }
 
   when = "{start_day} {clock(week, entry.start)} to {end}"
-  with_place("{printed(entry.name)} {entry.status.label}, {when}", entry.place)
+  with_place("{printed_name(entry.name)} {entry.status.label}, {when}", entry.place)
 }
 
 // Describes an entry, and how far the receipt is from it in time and in place.
@@ -72,7 +72,7 @@ pub fn describe_match(week: Week, entry: Id<Entry>, receipt: Id<Receipt>) -> Tex
 
 // Says what was decided about a receipt, given the entry that it's matched to.
 pub fn describe_outcome(matched: Entry?) -> Text {
-  if matched is some(entry) { "matched to {printed(entry.name)}" } else { "unexplained" }
+  if matched is some(entry) { "matched to {printed_name(entry.name)}" } else { "unexplained" }
 }
 
 pub fn describe_set_aside(aside: SetAside) -> Text {
@@ -84,7 +84,7 @@ pub fn describe_set_aside(aside: SetAside) -> Text {
     :unreviewed => ""
   }
 
-  "{printed(made.receipt.name)} was {outcome}{answer}: {aside.reason.message}"
+  "{printed_name(made.receipt.name)} was {outcome}{answer}: {aside.reason.message}"
 }
 
 // Every line has a label, so that a remark can't pass for part of the report.

@@ -1,4 +1,4 @@
-// What's kept from one sitting to the next. It knows receipts by their names as they're seen, and
+// What's kept from one sitting to the next. It knows receipts by the keys of their names, and
 // doesn't depend on which exports are open.
 import bytes { Bytes }
 import idmap { Id }
@@ -6,7 +6,7 @@ import ./audit { Audit }
 import ./decisions {
   Decision, Index, SetAside, first_reason, has_distinct_names, is_same_match, judge,
 }
-import ./names { as_seen }
+import ./names { name_key }
 import ./remarks { Remark }
 import ./travel { Mph }
 import ./week { Receipt, Week }
@@ -30,7 +30,7 @@ pub type Work {
   pub readonly remarks: Map<Text, Remark> = Map(),
   pub readonly skips: List<Text> = [],
 }
-  claim every name, saved in @decisions { name == as_seen(saved.receipt.name) }
+  claim every name, saved in @decisions { name == name_key(saved.receipt.name) }
 
 pub fn Work.new() -> Work { Work {} }
 
@@ -38,20 +38,20 @@ pub fn Work.apply(edit self, change: Change) {
   // Only deciding or undoing a receipt touches its decision, so no sitting destroys another's work.
   claim every name: Text {
     match change {
-      :decided(made) if as_seen(made.receipt.name) == name => {
+      :decided(made) if name_key(made.receipt.name) == name => {
         @decisions.get(name) is some(saved) and identical(saved, made)
       }
-      :undone(receipt) if as_seen(receipt) == name => not @decisions.has(name)
+      :undone(receipt) if name_key(receipt) == name => not @decisions.has(name)
       else => identical(@decisions.get(name), (old @decisions).get(name))
     }
   }
 
   claim every name: Text {
     match change {
-      :remarked_on(receipt, text) if as_seen(receipt.name) == name => {
+      :remarked_on(receipt, text) if name_key(receipt.name) == name => {
         @remarks.get(name) is some(saved) and identical(saved, Remark { text, written_on: receipt })
       }
-      :older_remark(receipt, text) if as_seen(receipt) == name => {
+      :older_remark(receipt, text) if name_key(receipt) == name => {
         @remarks.get(name) is some(saved) and identical(saved, Remark { text, written_on: none })
       }
       else => identical(@remarks.get(name), (old @remarks).get(name))
@@ -60,16 +60,16 @@ pub fn Work.apply(edit self, change: Change) {
 
   match change {
     :decided(decision) => {
-      name = as_seen(decision.receipt.name)
+      name = name_key(decision.receipt.name)
       @forget(name)
       @decisions[name] = decision
     }
-    :undone(receipt) => @forget(as_seen(receipt))
+    :undone(receipt) => @forget(name_key(receipt))
     :remarked_on(receipt, text) => {
-      @remarks[as_seen(receipt.name)] = Remark { text, written_on: receipt }
+      @remarks[name_key(receipt.name)] = Remark { text, written_on: receipt }
     }
-    :skipped(receipt) => @skips.push(as_seen(receipt))
-    :older_remark(receipt, text) => @remarks[as_seen(receipt)] = Remark { text, written_on: none }
+    :skipped(receipt) => @skips.push(name_key(receipt))
+    :older_remark(receipt, text) => @remarks[name_key(receipt)] = Remark { text, written_on: none }
   }
 }
 
@@ -111,7 +111,7 @@ pub fn Work.resume(self, week: Week, top_speed: Mph) -> Audit {
   claim identical(result.week, week) and result.top_speed == top_speed
   claim every id: Id<Receipt> {
     if has_distinct_names(week) and week.receipts.get(id) is some(receipt) {
-      counts_as_saved(result, id, @decisions.get(as_seen(receipt.name)))
+      counts_as_saved(result, id, @decisions.get(name_key(receipt.name)))
     }
   }
 
@@ -122,7 +122,7 @@ pub fn Work.resume(self, week: Week, top_speed: Mph) -> Audit {
   // A remark comes back under its own number, and still has the receipt that it was written on.
   claim every id: Id<Receipt> {
     if week.receipts.get(id) is some(receipt) {
-      has_saved_remark(result, id, @remarks.get(as_seen(receipt.name)))
+      has_saved_remark(result, id, @remarks.get(name_key(receipt.name)))
     }
   }
 
@@ -131,13 +131,13 @@ pub fn Work.resume(self, week: Week, top_speed: Mph) -> Audit {
   for _, decision in @decisions {
     invariant identical(resumed.week, week) and resumed.top_speed == top_speed
     invariant every id: Id<Receipt> {
-      if resumed.decided.has(id) { not _rest.has(as_seen(week.receipts.at(id).name)) }
+      if resumed.decided.has(id) { not _rest.has(name_key(week.receipts.at(id).name)) }
     }
 
     invariant every id: Id<Receipt> {
       if has_distinct_names(week) and week.receipts.get(id) is some(receipt) {
-        _rest.has(as_seen(receipt.name))
-          or counts_as_saved(resumed, id, @decisions.get(as_seen(receipt.name)))
+        _rest.has(name_key(receipt.name))
+          or counts_as_saved(resumed, id, @decisions.get(name_key(receipt.name)))
       }
     }
 
@@ -161,13 +161,13 @@ pub fn Work.resume(self, week: Week, top_speed: Mph) -> Audit {
   for at, receipt in receipts {
     invariant every id: Id<Receipt> {
       if receipts[..at].has(id) {
-        has_saved_remark(resumed, id, @remarks.get(as_seen(week.receipts.at(id).name)))
+        has_saved_remark(resumed, id, @remarks.get(name_key(week.receipts.at(id).name)))
       } else {
         not resumed.remarks.has(id)
       }
     }
 
-    name = as_seen(week.receipts.at(receipt).name)
+    name = name_key(week.receipts.at(receipt).name)
     if @remarks.get(name) is some(remark) { resumed.set_remark(receipt, remark) }
   }
 

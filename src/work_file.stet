@@ -8,7 +8,7 @@ import bytes { Bytes }
 import crc
 import io
 import system
-import ./names { driver_key, unmarked }
+import ./names { driver_key, name_in_error }
 import ./work { Change, Work }
 
 const signature = "reconcile work file\n"
@@ -98,7 +98,9 @@ fn replay(body: [u8], driver: Str) -> Work {
   var at = 0, saved = Work.new()
   owner = bytes.try_decode_at<Owner>(body, edit at) else fail unreadable
   if driver_key(owner.driver) != driver_key(driver) {
-    fail Refused { why: "it's for {unmarked(owner.driver)}, but the log is for {unmarked(driver)}" }
+    fail Refused {
+      why: "it's for {name_in_error(owner.driver)}, but the log is for {name_in_error(driver)}",
+    }
   }
 
   while at < body.size {
