@@ -57,3 +57,9 @@ pub fn driver_key(name: Str) -> Text { caseless_key(without_direction_marks(name
 pub fn place_key(place: Str) -> Text { caseless_key(printed_place(place)) }
 
 fn caseless_key(text: Str) -> Text { name_key(unicode.name_key(text)) }
+
+// Returns the first of these entries or receipts that has the name.
+pub inline fn find_named<Row: Plain>(name: Str, rows: [Row], name_of: fn(Row) -> Str) -> Row? {
+  key = name_key(name)
+  rows.first_where(row => name_key(name_of(row)) == key)
+}

@@ -10,7 +10,7 @@ import ./decisions { Review }
 import ./figures
 import ./findings { finding_for, flag_for }
 import ./fit
-import ./names { name_key, printed_name, name_in_error }
+import ./names { find_named, name_key, printed_name, name_in_error }
 import ./remark_input
 import ./remarks { Remark }
 import ./week { Entry, Receipt }
@@ -18,7 +18,24 @@ import ./wording { describe_entry, describe_match, describe_receipt, describe_zo
 import ./work_file { NotSaved, WorkFile }
 
 // A command that can't be carried out, which leaves the audit as it was.
-data Refusal { message: Text }
+type Refusal =
+  | not_a_command
+  | no_open_receipt
+  | nothing_to_undo
+  | no_such_receipt(name: Text)
+  | no_such_entry(name: Text)
+  | still_open(name: Text)
+
+fn Refusal.message(self) -> Text {
+  match self {
+    :not_a_command => "That isn't a command. Type ? for help."
+    :no_open_receipt => "No receipt is open."
+    :nothing_to_undo => "There's nothing to undo."
+    :no_such_receipt(name) => "There's no receipt {name_in_error(name)}."
+    :no_such_entry(name) => "There's no entry {name_in_error(name)}."
+    :still_open(name) => "{name_in_error(name)} is still open."
+  }
+}
 
 // Returns when the auditor is done, or their input ends. Fails at a piped line that can't be used,
 // or a change that can't be saved in the file.
@@ -60,7 +77,8 @@ fn converse(edit audit: Audit, edit file: WorkFile?) {
 
     typed = ask.line(choices) else continue
     if typed.is_blank() { continue }
-    is_done = carry_out(edit audit, edit file, command_in(typed)) catch Refusal { message } {
+    is_done = carry_out(edit audit, edit file, command_in(typed)) catch Refusal(refusal) {
+      message = refusal.message()
       ask.stop_if_piped(message)
       say(replace_control_chars(message))
       false
@@ -102,9 +120,7 @@ fn show(audit: Audit, receipt: Id<Receipt>) {
   say("  Proposed: {describe_match(audit.week, proposal(audit, receipt), receipt)}")
 }
 
-fn command_in(line: Str) -> Command {
-  commands.parse(line) else fail Refusal { message: "That isn't a command. Type ? for help." }
-}
+fn command_in(line: Str) -> Command { commands.parse(line) else fail Refusal.not_a_command }
 
 // Returns true if the session is over.
 fn carry_out(edit audit: Audit, edit file: WorkFile?, command: Command) -> Bool {
@@ -154,14 +170,13 @@ fn carry_out(edit audit: Audit, edit file: WorkFile?, command: Command) -> Bool 
 }
 
 fn current_receipt(audit: Audit) -> Id<Receipt> {
-  audit.next_receipt() else fail Refusal { message: "No receipt is open." }
+  audit.next_receipt() else fail Refusal.no_open_receipt
 }
 
 fn receipt_named(audit: Audit, name: Str) -> Id<Receipt> {
   receipts = audit.week.receipts
-  seen = name_key(name)
-  receipts.ids().first_where(id => name_key(receipts.at(id).name) == seen)
-    else fail Refusal { message: "There's no receipt {name_in_error(name)}." }
+  find_named(name, receipts.ids(), id => receipts.at(id).name)
+    else fail Refusal.no_such_receipt(name)
 }
 
 fn proposal(audit: Audit, receipt: Id<Receipt>) -> Id<Entry> {
@@ -177,9 +192,8 @@ fn pick_entry(audit: Audit, receipt: Id<Receipt>, name: Text?) -> Id<Entry>? {
 
   entries = fit.ranked_entries(audit.week, audit.week.receipts.at(receipt), audit.top_speed)
   if name is some(wanted) {
-    seen = name_key(wanted)
-    return entries.first_where(id => name_key(audit.week.entries.at(id).name) == seen)
-      else fail Refusal { message: "There's no entry {name_in_error(wanted)}." }
+    return find_named(wanted, entries, id => audit.week.entries.at(id).name)
+      else fail Refusal.no_such_entry(wanted)
   }
 
   choices = entries.map(id => describe_match(audit.week, id, receipt))
@@ -275,14 +289,11 @@ fn undo(edit audit: Audit, edit file: WorkFile?, name: Text?) {
   receipt = if name is some(wanted) {
     receipt_named(audit, wanted)
   } else {
-    audit.last_decided() else fail Refusal { message: "There's nothing to undo." }
+    audit.last_decided() else fail Refusal.nothing_to_undo
   }
 
   receipt_name = audit.week.receipts.at(receipt).name
-  if not audit.decided.has(receipt) {
-    fail Refusal { message: "{name_in_error(receipt_name)} is still open." }
-  }
-
+  if not audit.decided.has(receipt) { fail Refusal.still_open(receipt_name) }
   audit.undo(receipt)
   if edit file is some(open) { open.add(:undone(receipt_name)) }
   say("{printed_name(receipt_name)} is open again.")
