@@ -1,6 +1,7 @@
-// Reads a week from the carrier's two CSV exports.
+// Builds a week from the rows of the carrier's two exports.
 import csv
 import time
+import ./csv_rows { Mistake, mistake, read_rows }
 import ./names { name_key, driver_key, name_in_error }
 import ./travel { Latitude, Longitude, Position }
 import ./week { Entry, Receipt, ReceiptKind, Status, Week }
@@ -34,9 +35,6 @@ data ReceiptRow {
 
 EntryRow is csv.Csv
 ReceiptRow is csv.Csv
-
-// What's wrong with an export, before it's known which one that is.
-data Mistake { message: Text }
 
 spec fn says_time(text: Str, at: Moment) -> Bool {
   time.Timestamp.parse_zoned(text) returns (timestamp, _) and timestamp.moment() == at
@@ -234,83 +232,6 @@ fn receipts_from(rows: [(Int, ReceiptRow)], driver: Str) -> List<Receipt> {
   receipts
 }
 
-// Returns each row with the number of its line.
-fn read_rows<Row: csv.Csv + Owned>(text: Str) -> List<(Int, Row)> {
-  if text.is_blank() { fail Mistake { message: "the file is empty" } }
-  var rows = List<(Int, Row)>()
-  {
-    needed = csv.column_names<Row>()
-    renamed = with_repeats_numbered(text, needed)
-    var reader = csv.named_reader(renamed, ',')
-    check_header_not_joined(reader.names, needed.size)  // Renaming could trim off a line break.
-    reader.rename_columns(column_name)
-    while reader.next() {
-      check_not_joined(reader.line, reader.row, reader.names.size)
-      rows.push((reader.line, reader.decode<Row>(csv.RecordOptions { trim_cells: true })))
-    }
-
-    // Only decoding a row checks the header, so a lone receipt could otherwise pass for one.
-    if needed.first_where(name => not reader.names.has(name)) is some(missing) {
-      fail Mistake { message: "the header has no column called {missing}" }
-    }
-  } catch e {
-    fail match e {
-      Mistake(own) => own
-      csv.ParseError(bad) => mistake(bad.line, "{bad.kind.message()}")
-      csv.RecordError(bad) => {
-        hint = if bad.hint.is_empty() { "" } else { " ({bad.hint})" }
-        mistake(bad.line, "{bad.column}: {bad.message}{hint}")
-      }
-    }
-  }
-
-  rows
-}
-
-fn column_name(heading: Str) -> Text { heading.trim().lower_ascii() }
-
-// The reader refuses any heading that's repeated, so this numbers the ones that aren't needed.
-fn with_repeats_numbered(text: Str, needed: [Text]) -> Text {
-  var header = csv.reader(text, ','), seen = Set<Text>(), changes = List<csv.Change>()
-  _ = header.next()
-  for at, heading in header.row {
-    name = column_name(heading)
-    if seen.has(name) and not needed.has(name) {
-      changes.push(:set(header.row_number, at, "{heading} (column {at + 1})"))
-    }
-
-    seen.add(name)
-  }
-
-  csv.with_changes(text, csv.Writer.for_programs(','), changes) catch csv.MissingRow(_) {
-    panic("the header was read from that row")
-  }
-}
-
-// Two stray quotes, such as ditto marks, make one valid row of all the rows between them. It has no
-// more cells than any other, so a whole row's worth of commas has to end up inside them.
-fn check_not_joined(line: Int, cells: [Text], width: Size) {
-  text = cells.join("")
-  is_wrapped = text.has('\n') or text.has('\r')
-  if is_wrapped and text.count(",") >= width - 1 { fail joined_rows(line) }
-}
-
-// A header sets its own width, so it can also swallow a row by taking its cells for more headings.
-// What tells those from real headings is that every row has a time.
-fn check_header_not_joined(headings: [Text], min_width: Size) {
-  check_not_joined(1, headings, headings.size)
-  later_lines = headings.join(",").replace("\r", "\n").cut('\n').1 else return
-  has_time = later_lines.split_in(ascii_set(",\n")).any(is_time)
-  if has_time and later_lines.count(",") >= min_width - 1 { fail joined_rows(1) }
-}
-
-fn is_time(cell: Str) -> Bool {
-  _ = time.Timestamp.parse_zoned(cell.trim()) catch _ { return false }
-  true
-}
-
-fn joined_rows(line: Int) -> Mistake { mistake(line, "a quote joins this line to later rows") }
-
 // Refuses another driver's row, and a name that a finding couldn't tell from an earlier row's.
 fn check_row(line: Int, driver: Str, expected_driver: Str, name: Str, edit names: Set<Text>) {
   if driver_key(driver) != driver_key(expected_driver) {
@@ -345,5 +266,3 @@ fn read_position(line: Int, latitude: Latitude, longitude: Longitude) -> Positio
 
   Position { latitude, longitude }
 }
-
-fn mistake(line: Int, message: Str) -> Mistake { Mistake { message: "line {line}: {message}" } }
