@@ -157,12 +157,13 @@ fn entries_from(rows: [(Int, EntryRow)], driver: Str) -> List<Entry> {
     invariant every done in 0..at { rows[done].1.describes(entries[done]) }
     invariant every done in 0..at { names.has(name_key(rows[done].1.entry)) }
 
-    // check_row refuses a name that it has seen, so the names so far all differ.
+    // add_new_name refuses a name that it has seen, so the names so far all differ.
     invariant every done in 0..at {
       every earlier in 0..done { rows[earlier].1.entry != rows[done].1.entry }
     }
 
-    check_row(line, row.driver, driver, row.entry, edit names)
+    check_driver(line, row.driver, driver)
+    add_new_name(line, row.entry, edit names)
     (start, _) = read_time(line, "start", row.start)
     (end, _) = read_time(line, "end", row.end)
     if end <= start {
@@ -211,12 +212,13 @@ fn receipts_from(rows: [(Int, ReceiptRow)], driver: Str) -> List<Receipt> {
     invariant every done in 0..at { rows[done].1.describes(receipts[done]) }
     invariant every done in 0..at { names.has(name_key(rows[done].1.receipt)) }
 
-    // check_row refuses a name that it has seen, so the names so far all differ.
+    // add_new_name refuses a name that it has seen, so the names so far all differ.
     invariant every done in 0..at {
       every earlier in 0..done { rows[earlier].1.receipt != rows[done].1.receipt }
     }
 
-    check_row(line, row.driver, driver, row.receipt, edit names)
+    check_driver(line, row.driver, driver)
+    add_new_name(line, row.receipt, edit names)
     (paid_at, _) = read_time(line, "time", row.time)
     position = read_position(line, row.latitude, row.longitude)
     receipts.push(Receipt {
@@ -232,18 +234,20 @@ fn receipts_from(rows: [(Int, ReceiptRow)], driver: Str) -> List<Receipt> {
   receipts
 }
 
-// Refuses another driver's row, and a name that a finding couldn't tell from an earlier row's.
-fn check_row(line: Int, driver: Str, expected_driver: Str, name: Str, edit names: Set<Text>) {
-  if driver_key(driver) != driver_key(expected_driver) {
+fn check_driver(line: Int, driver: Str, expected: Str) {
+  if driver_key(driver) != driver_key(expected) {
     fail mistake(
       line,
-      "this row is for {name_in_error(driver)}, but the log is for {name_in_error(expected_driver)}",
+      "this row is for {name_in_error(driver)}, but the log is for {name_in_error(expected)}",
     )
   }
+}
 
-  shown = name_key(name)
-  if names.has(shown) { fail mistake(line, "{shown} is listed twice") }
-  names.add(shown)
+// Adds the name's key, and refuses a name that a finding couldn't tell from an earlier row's.
+fn add_new_name(line: Int, name: Str, edit names: Set<Text>) {
+  key = name_key(name)
+  if names.has(key) { fail mistake(line, "{key} is listed twice") }
+  names.add(key)
 }
 
 fn read_time(line: Int, column: Str, text: Str) -> (Moment, time.Offset) {
