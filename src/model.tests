@@ -1,7 +1,7 @@
-// A slow, plain model of a whole audit, written from SPEC.md and NOTES.md. Given a drawn week and
-// an auditor's actions, it says what they'd type and what has to be printed. The only logic that it
-// shares with the program is miles_between, which travel.tests checks against another formula, and
-// place_key, which decisions.tests tries.
+// A slow, plain model of a whole audit, written from SPEC.md, README.md and NOTES.md. Given a drawn
+// week and an auditor's actions, it says what they'd type and what has to be printed. The only
+// logic that it shares with the program is miles_between, which travel.tests checks against another
+// formula, and place_key, which decisions.tests tries.
 import printf { replace_control_chars }
 import time
 import ./drawn { Sketch }
