@@ -23,7 +23,7 @@ None.
 ## Other rules
 
 ### Exports
-- An export is refused if it has another driver's rows, two names that would be printed the same, entries that overlap or one that has no length. That includes two vendors' receipts with one number. So is a log with no entries, and a file whose first line isn't a full header, even if no rows follow. A log may have holes, and may be longer than a week.
+- An export is refused if it has another driver's rows, two names that would be printed the same, entries that overlap or one that has no length. So is a log with no entries, and a file whose first line isn't a full header, even if no rows follow. Receipts are told apart by number alone, so two vendors' receipts with one number are refused. A log may have holes, and may be longer than a week.
 - A header that runs over several lines is refused, whatever commas its cells hold, if its later lines have a time with its UTC offset and enough commas to be a row. Stray quotes have then made headings of a row, which rule 1 doesn't allow.
 - Names and places are compared as they look, in the exports, at the prompt and in a work file. Characters that can't be seen, the kind or number of spaces between words, and how an accent is encoded don't count. A look-alike letter from another alphabet does. Case counts in the name of an entry or a receipt, but not in a driver's name or a place. In a place, a line break or a tab counts as a space.
 
